@@ -1,0 +1,19 @@
+# Notes
+
+## Open questions about the spec
+
+- **How sharp is "sufficiently sharp"?** The spec gives no scale. The manager sets a minimum for each survey, on whatever scale the pilots use. Higher is sharper, and a score that equals the minimum is enough.
+- **What is the "best view"?** It's taken to be the sharpest picture that shows the whole panel, and the earliest upload of those that tie.
+- **How short is a "short" repeat flight?** A run is taken to be short if it has only missed panels. It has no greatest length, and the pilot chooses the order of the runs.
+- **Does a new layout apply to old surveys?** It does, so that correcting a misplaced row corrects every survey. A row that was built later then shows as missed in the earlier ones.
+- **What are the coordinates?** They're taken to be metres on a flat grid, and not latitude and longitude.
+
+## Rules that must always hold
+
+1. A panel counts as covered only when one sufficiently sharp picture contains all four of its corners.
+2. Every panel is either covered or in exactly one repeat run, never both.
+3. Pictures from another survey never fill a gap.
+4. A repeat run stays in one row, and never sends the pilot over a panel that's already covered.
+5. The view that a technician is given shows the whole panel, and that survey has no sharper one that does.
+6. A picture that the service accepted is still there after a crash, byte for byte.
+7. Only a site's crew can see it. Only its managers can change the layout or the sharpness that's needed, and only they and its pilots can add or remove pictures.
