@@ -1,0 +1,35 @@
+// These tests break each rule in `State.rules` on purpose. The routes never do, so nothing else
+// would notice if a rule were weakened or removed.
+
+// Ann manages the site "farm", where Pat is a pilot and Tess a technician.
+fn farm() -> State {
+  var state = State {}, site = Site("Farm", "ann")
+  site.crew["pat"] = :pilot
+  site.crew["tess"] = :technician
+  state.sites.insert("farm", site)
+  state
+}
+
+// Returns whether the rules let `user_id` make this edit to the farm.
+fn is_allowed(user_id: Str, make_edit: fn(edit State)) -> Bool {
+  before = farm()
+  var after = copy before, tx = saved_state.fake_tx(user_id, Moment.epoch())
+  make_edit(edit after)
+  saved_state.run_rules(before, after, edit tx)
+  tx.broken_rule is none
+}
+
+test "only a site's managers can change it" {
+  user = each("ann", "pat", "tess", "stranger", "")
+  expect is_allowed(user, state => state.sites.put("farm", Site("Mine", user))) == (user == "ann")
+  expect is_allowed(user, state => state.sites.put("new", Site("New", "pat"))) == (user == "pat")
+}
+
+test "a member founds at most 100 sites" {
+  count = each(100, 101)
+  is_within = is_allowed("pat", state => {
+    for i in 0..count { state.sites.insert("{i}", Site("New", "pat")) }
+  })
+
+  expect is_within == (count == 100)
+}
