@@ -1,0 +1,37 @@
+import ./shapes { point, quad, rectangle }
+
+test "corners may go around in either direction, but have to make a convex shape" {
+  (a, b, c, d) = (point(0, 0), point(4, 0), point(4, 4), point(0, 4))
+  expect Quad.through(a, b, c, d) == Quad { a, b, c, d }
+  expect Quad.through(a, d, c, b) == Quad { a, b, c, d }
+  expect Quad.through(a, b, d, c) is none            // It crosses itself.
+  expect Quad.through(a, b, point(1, 1), d) is none  // It has a dent.
+  expect Quad.through(a, b, point(2, 2), d) is none  // It's a triangle.
+  expect Quad.through(a, a, a, a) is none
+}
+
+test "a corner on the edge is inside, and one a millimetre past it isn't" {
+  picture = rectangle(0, 0, 10, 10)
+  expect picture.has(Point { x: 10, y: 5 })
+  expect not picture.has(Point { x: 10.001, y: 5 })
+}
+
+test "a turned picture has just the ground within its outline" {
+  diamond = quad((5, 0), (10, 5), (5, 10), (0, 5))
+  (x, y) = (each(-1..=11), each(-1..=11))
+  expect diamond.has(point(x, y)) == ((x - 5).abs() + (y - 5).abs() <= 5)
+}
+
+test "three corners of four aren't enough" {
+  diamond = quad((5, 0), (10, 5), (5, 10), (0, 5))
+  expect diamond.contains(rectangle(3, 3, 7, 7))
+  (x, y) = (each(2, 5), each(2, 5))
+  expect not diamond.contains(rectangle(x, y, x + 3, y + 3))
+}
+
+test "the answer is exact at the ends of the grid" {
+  far = 10_000_000
+  picture = quad((-far, -far), (far, far), (0, far), (-far, 0))
+  expect picture.has(Point { x: 9_999_999.999, y: 9_999_999.999 })
+  expect not picture.has(Point { x: 9_999_999.999, y: 9_999_999.998 })
+}
