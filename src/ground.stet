@@ -28,12 +28,22 @@ pub data Quad { a: Point, b: Point, c: Point, d: Point } where turns_left(a, b, 
 // The corners may go around in either direction. Returns none if the outline crosses itself, has a
 // dent, or has three corners in a line.
 pub fn Quad.through(a: Point, b: Point, c: Point, d: Point) -> Quad? {
+  claim if result is some(quad) { quad.corners() == [a, b, c, d] or quad.corners() == [a, d, c, b] }
+
   if turns_left(a, b, c, d) { return Quad { a, b, c, d } }
   if turns_left(a, d, c, b) { return Quad { a, b: d, c, d: b } }
   none
 }
 
 pub fn Quad.corners(self) -> List<Point> { [@a, @b, @c, @d] }
+
+// The average of the corners, to within a millimetre.
+pub fn Quad.centre(self) -> Point {
+  Point {
+    x: Metres.units((@a.x.units + @b.x.units + @c.x.units + @d.x.units) / 4),
+    y: Metres.units((@a.y.units + @b.y.units + @c.y.units + @d.y.units) / 4),
+  }
+}
 
 // A point on the outline counts as inside.
 pub fn Quad.has(self, point: Point) -> Bool {

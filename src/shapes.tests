@@ -1,5 +1,6 @@
 // Shapes for tests, in whole metres.
 import ./ground { Coordinate, Metres, Point, Quad }
+import ./layout { Panel }
 
 pub fn point(x: Int, y: Int) -> Point { Point { x: Metres(x), y: Metres(y) } }
 
@@ -10,4 +11,9 @@ pub fn quad(a: (Int, Int), b: (Int, Int), c: (Int, Int), d: (Int, Int)) -> Quad 
 
 pub fn rectangle(west: Int, south: Int, east: Int, north: Int) -> Quad {
   quad((west, south), (east, south), (east, north), (west, north))
+}
+
+// A panel that's 1 m by 2 m, with its south-west corner here.
+pub fn panel(name: Str, x: Int, y: Int) -> Panel {
+  Panel { name: name, outline: rectangle(x, y, x + 1, y + 2) }
 }

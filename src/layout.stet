@@ -1,0 +1,44 @@
+// The panels of a site, in their rows.
+import server/store
+import ./ground { Point, Quad }
+
+const max_panels_per_row = 2_000
+
+const label_characters = ascii_set_where(c => c is 'a'..='z' | 'A'..='Z' | '0'..='9' | '-' | '_')
+
+// The name of a row, or of a panel in its row. It can go in a path as it is.
+pub type Label = Text
+  where 1 <= it.size <= 40 and it.bytes.all(c => label_characters.has(c)),
+    "must have 1 to 40 letters, digits, hyphens or underscores"
+
+pub data Panel { name: Label, outline: Quad }
+
+// The panels are in order along the row.
+pub type Row { pub readonly panels: List<Panel> }
+pub Row is store.Row, Equal
+
+pub type RowError = no_panels | too_many_panels | repeated_name
+
+// The panels may come in any order. They're put from west to east, or from south to north if the
+// row is longer that way.
+pub fn Row.new(panels: [Panel]) -> Row {
+  claim if succeeds { is_permutation(result.panels, panels) }
+
+  if panels.is_empty() { fail RowError.no_panels }
+  if panels.size > max_panels_per_row { fail RowError.too_many_panels }
+  if Set.of(panels.map(panel => panel.name)).size < panels.size { fail RowError.repeated_name }
+
+  centres = panels.map(panel => panel.outline.centre())
+  runs_east = spread(centres.map(it => it.x.units)) >= spread(centres.map(it => it.y.units))
+  Row { panels: panels.sorted_by(panel => position(panel.outline.centre(), runs_east)) }
+}
+
+fn spread(values: [Int]) -> Int {
+  require not values.is_empty()
+
+  (values.max() else panic("there are values")) - (values.min() else panic("there are values"))
+}
+
+fn position(point: Point, runs_east: Bool) -> (Int, Int) {
+  if runs_east { (point.x.units, point.y.units) } else { (point.y.units, point.x.units) }
+}
