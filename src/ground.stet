@@ -28,14 +28,16 @@ pub data Quad { a: Point, b: Point, c: Point, d: Point } where turns_left(a, b, 
 // The corners may go around in either direction. Returns none if the outline crosses itself, has a
 // dent, or has three corners in a line.
 pub fn Quad.through(a: Point, b: Point, c: Point, d: Point) -> Quad? {
-  claim if result is some(quad) { quad.corners() == [a, b, c, d] or quad.corners() == [a, d, c, b] }
+  claim if result is some(quad) {
+    quad.corners() == [a, b, c, d] or quad.corners() == [a, d, c, b]
+  }
 
   if turns_left(a, b, c, d) { return Quad { a, b, c, d } }
   if turns_left(a, d, c, b) { return Quad { a, b: d, c, d: b } }
   none
 }
 
-pub fn Quad.corners(self) -> List<Point> { [@a, @b, @c, @d] }
+pub fn Quad.corners(self) -> [Point; 4] { [@a, @b, @c, @d] }
 
 // The average of the corners, to within a millimetre.
 pub fn Quad.centre(self) -> Point {

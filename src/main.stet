@@ -7,14 +7,21 @@ import server/auth
 import server/config
 import server/http
 import server/members
+import server/private_rows
 import server/saved_state
+import ./access
 import ./accounts
+import ./layout_routes
 import ./site_routes
 import ./state { database }
+
+// What a site has saved can only be read for one of its crew.
+claim never uses private_rows.read_as except [access.viewer_for, access.writer_for]
 
 fn add_routes(edit router: http.Router<Text>) {
   accounts.add_routes(edit router)
   site_routes.add_routes(edit router)
+  layout_routes.add_routes(edit router)
   router.health("/healthz", () => true)
 }
 

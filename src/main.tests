@@ -2,7 +2,9 @@
 import json
 import server/access_test { Customer }
 import server/request_search
-import server/scenarios { TestClient, anonymous, as_user, kill, start }
+import server/scenarios { Reply, TestClient, anonymous, as_user, kill, start }
+import ./ground { Point }
+import ./shapes { panel }
 
 fn with_server(scenario: fn()) { scenarios.run(main, scenario) }
 
@@ -19,6 +21,21 @@ fn log_in(name: Str) -> TestClient {
 fn add_site(manager: TestClient, name: Str = "Hilltop") -> Text {
   id = manager.post("/sites", json.object().put("name", name).finish()).text_at("id")
   "/sites/{id}"
+}
+
+data SentPanel is json.Json { name: Text, corners: [Point; 4] }
+
+// The panels are named from 1. They're 1 m by 2 m, and side by side from x = 0.
+fn row_body(count: Int, y: Int = 0) -> Text {
+  panels = List.filled_by(count, i => {
+    SentPanel { name: "{i + 1}", corners: panel("any", i, y).outline.corners() }
+  })
+
+  json.object().put("panels", panels).finish()
+}
+
+fn put_row(manager: TestClient, site: Str, name: Str, count: Int, y: Int = 0) {
+  expect manager.put("{site}/rows/{name}", row_body(count, y)).status() == 200
 }
 
 // ## Sites
@@ -39,11 +56,56 @@ test "a site survives a crash, and is listed only for its crew" with scenarios {
   })
 }
 
+// ## The layout
+
+test "a row can be supplied, replaced and removed" with scenarios {
+  with_server(() => {
+    ann = sign_up("ann")
+    site = add_site(ann)
+    put_row(ann, site, "A", 3)
+    put_row(ann, site, "B", 2, y: 5)
+    put_row(ann, site, "A", 4)
+    expect ann.get("{site}/rows/A").body == row_body(4)
+
+    first = ann.get("{site}/rows?limit=1")
+    expect first.json_at("items") == `[{"name":"A","panel_count":4}]`
+    second = ann.get("{site}/rows?from={first.text_at("next")}")
+    expect second.body == `{"items":[{"name":"B","panel_count":2}],"next":null}`
+
+    expect ann.delete("{site}/rows/A").status() == 204
+    expect ann.get("{site}/rows/A").status() == 404 and ann.delete("{site}/rows/A").status() == 404
+  })
+}
+
+test "a bad row is refused, and the old one stays" with scenarios {
+  with_server(() => {
+    ann = sign_up("ann")
+    site = add_site(ann)
+    put_row(ann, site, "A", 2)
+    good = row_body(2)
+    bad_rows = [
+      row_body(0),
+      good.replace(`"name":"2"`, `"name":"1"`),
+      good.replace(`"name":"2"`, `"name":"a/b"`),
+      good.replace(`"x":2.000`, `"x":2.0001`),
+      good.replace(`"x":2.000`, `"x":10000000.001`),
+      good.replace(`{"x":2.000,"y":0.000},`, ""),
+    ]
+
+    for body in bad_rows { expect ann.put("{site}/rows/A", body).status() == 400 }
+    flat = ann.put("{site}/rows/A", good.replace(`"x":2.000`, `"x":1.000`))
+    expect flat.status() == 400 and flat.text_at("field") == "panels[1].corners"
+    expect ann.put("{site}/rows/A%20B", good).status() == 400
+    expect ann.get("{site}/rows/A").body == good
+  })
+}
+
 // ## Every route
 
 fn set_up_customer(name: Str) -> Customer {
   (manager, spare) = (sign_up(name), log_in(name))
-  _ = add_site(manager, name)
+  site = add_site(manager, name)
+  _ = manager.put("{site}/rows/{name}", row_body(3).replace(`"1"`, json.quote(name)))
   Customer { people: [manager], leavers: [(spare, spare.new_request("POST", "/logout", ""))] }
 }
 

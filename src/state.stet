@@ -1,11 +1,29 @@
 // The stored data, and the rules that every change to it has to follow.
+import server/private_rows { Private }
 import server/saved_state { Tx }
 import server/store
+import ./layout { Row }
 import ./site { Role, Site, SiteIndexes }
 
 const max_sites_per_founder = 100
+const max_panels_per_site = 500_000
 
-pub type State { pub sites: store.Table<Text, Site, store.InMemory, SiteIndexes> = store.Table() }
+// `panels` counts each site's panels.
+pub data RowIndexes { panels: store.Index<Text> }
+
+pub RowIndexes is store.Indexes<(Text, Text), Private<Row>> {
+  fn add_keys(edit self, key: (Text, Text), stored: Private<Row>) {
+    @panels.add_amount(key.0, stored.read_for_index(@panels).panels.size)
+  }
+}
+
+// Every key begins with a site's id, and that site owns the `Private` row.
+pub type State {
+  pub sites: store.Table<Text, Site, store.InMemory, SiteIndexes> = store.Table(),
+  // by site and the row's name
+  pub rows: store.Table<(Text, Text), Private<Row>, store.InMemory, RowIndexes> = store.Table(),
+}
+
 pub State is store.Tables
 
 pub const database = saved_state.Database<State>.new()
@@ -21,7 +39,7 @@ pub State is saved_state.Stored {
 
   fn rules(before: State, after: State, edit tx: Tx) {
     // A new table won't compile until it's listed here.
-    State { sites } = after
+    State { sites, rows } = after
 
     by_manager = sites.all_changes(before.sites, (id, old_site, new_site) => {
       if old_site is none {
@@ -33,10 +51,31 @@ pub State is saved_state.Stored {
 
     tx.guard_rule("only a site's managers can change it", by_manager)
 
+    layout_by_manager = rows.all_changes(before.rows, ((site_id, _), _, _) => {
+      before.role(site_id, tx.user_id) == :manager
+    })
+
+    tx.guard_rule("only a site's managers can change its layout", layout_by_manager)
+
+    true_owners = rows.all_changes(before.rows, ((site_id, _), _, row) => is_kept_for(site_id, row))
+    tx.guard_rule("what's saved under a site belongs to it", true_owners)
+
     tx.guard_rule(
       "a member founds at most 100 sites",
       sites.count_by(it => it.founder, tx.user_id) <= max_sites_per_founder,
       message: "You have too many sites.",
     )
+
+    tx.guard_rule(
+      "a site has at most 500,000 panels",
+      rows.all_changes(before.rows, ((site_id, _), _, _) => {
+        rows.sum_by(it => it.panels, site_id) <= max_panels_per_site
+      }),
+      message: "The site has too many panels.",
+    )
   }
+}
+
+fn is_kept_for<T>(site_id: Str, stored: Private<T>?) -> Bool {
+  stored is none or stored?.owner == site_id
 }

@@ -1,5 +1,6 @@
 // These tests break each rule in `State.rules` on purpose. The routes never do, so nothing else
 // would notice if a rule were weakened or removed.
+import ./shapes { panel }
 
 // Ann manages the site "farm", where Pat is a pilot and Tess a technician.
 fn farm() -> State {
@@ -32,4 +33,28 @@ test "a member founds at most 100 sites" {
   })
 
   expect is_within == (count == 100)
+}
+
+fn short_row(owner: Str = "farm") -> Private<Row> { Private(owner, Row([panel("1", 0, 0)])) }
+
+test "only a site's managers can change its layout" {
+  user = each("ann", "pat", "tess", "stranger", "")
+  row = short_row()
+  expect is_allowed(user, state => state.rows.put(("farm", "A"), row)) == (user == "ann")
+}
+
+test "what's saved under a site belongs to it" {
+  row = short_row("other")
+  expect not is_allowed("ann", state => state.rows.put(("farm", "A"), row))
+}
+
+test "a site has at most 500,000 panels" {
+  long_row = Private("farm", Row(List.filled_by(2_000, i => panel("{i}", i, 0))))
+  (extra_row, has_extra) = (short_row(), each(false, true))
+  is_within = is_allowed("ann", state => {
+    for i in 0..250 { state.rows.insert(("farm", "{i}"), long_row) }
+    if has_extra { state.rows.insert(("farm", "extra"), extra_row) }
+  })
+
+  expect is_within == not has_extra
 }

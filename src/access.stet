@@ -1,0 +1,54 @@
+// Who may do what. Handlers look inside a site's rows only through these functions, and don't test
+// the caller themselves.
+import error
+import server/http
+import server/private_rows { Private, Reader }
+import server/saved_state { Tx }
+import ./layout { Row }
+import ./site { Role }
+import ./state { State }
+
+// One of a site's crew, all of whom may see everything in it.
+pub check Viewer { reader: Reader }
+
+// A site that the caller isn't part of gets 404, as if it didn't exist.
+pub fn viewer_for(state: State, caller: http.SignedIn<Text>, site_id: Str) -> Viewer {
+  claim succeeds == (state.role(site_id, caller.id) is not none)
+  claim if succeeds { result.site_id() == site_id }
+
+  _ = error.found(state.role(site_id, caller.id))
+  Viewer { reader: private_rows.read_as(site_id) }
+}
+
+pub type Action = manage | handle_pictures
+
+table may(role: Role, action: Action) -> Bool {
+  :manager | _                => true
+  :pilot   | :handle_pictures => true
+  _        | _                => false
+}
+
+// The same for whoever a change is for. It fails with 403 if their role doesn't allow the action.
+pub fn writer_for(state: State, tx: Tx, site_id: Str, action: Action) -> Viewer {
+  claim succeeds == (state.role(site_id, tx.user_id) is some(role) and may(role, action))
+  claim if succeeds { result.site_id() == site_id }
+
+  role = error.found(state.role(site_id, tx.user_id))
+  if not may(role, action) {
+    fail error.forbidden("A {role} can't do that.", code: "not_allowed")
+  }
+
+  Viewer { reader: private_rows.read_as(site_id) }
+}
+
+pub fn Viewer.site_id(self) -> Str { @reader.owner }
+
+// Looks inside a row that was found under the viewer's site.
+pub fn Viewer.open<T>(self, stored: Private<T>) -> read T {
+  stored.read(@reader) else panic("a row belongs to the site that its key names")
+}
+
+pub fn row(state: State, viewer: Viewer, name: Str) -> Row {
+  stored = error.found(state.rows.get((viewer.site_id(), name)))
+  viewer.open(stored)
+}
