@@ -17,3 +17,11 @@
 5. The view that a technician is given shows the whole panel, and that survey has no sharper one that does.
 6. A picture that the service accepted is still there after a crash, byte for byte.
 7. Only a site's crew can see it. Only its managers can change the layout or the sharpness that's needed, and only they and its pilots can add or remove pictures.
+
+## Other rules
+
+- A site always keeps at least one manager.
+- Someone who isn't in a site's crew gets 404 for everything in it. Someone whose role doesn't allow a change gets 403.
+- A manager adds people without asking them, and only a manager can take them out again.
+- An account whose name is an email address can't be added to a crew, since nothing confirms that the address is theirs.
+- Accounts and sites can't be deleted.

@@ -5,7 +5,7 @@ import server/http
 import server/private_rows { Private, Reader }
 import server/saved_state { Tx }
 import ./layout { Row }
-import ./site { Role }
+import ./site { Role, Site }
 import ./state { State }
 
 // One of a site's crew, all of whom may see everything in it.
@@ -47,6 +47,8 @@ pub fn Viewer.site_id(self) -> Str { @reader.owner }
 pub fn Viewer.open<T>(self, stored: Private<T>) -> read T {
   stored.read(@reader) else panic("a row belongs to the site that its key names")
 }
+
+pub fn site(state: State, viewer: Viewer) -> Site { error.found(state.sites.get(viewer.site_id())) }
 
 pub fn row(state: State, viewer: Viewer, name: Str) -> Row {
   stored = error.found(state.rows.get((viewer.site_id(), name)))

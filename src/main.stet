@@ -11,6 +11,7 @@ import server/private_rows
 import server/saved_state
 import ./access
 import ./accounts
+import ./crew_routes
 import ./layout_routes
 import ./site_routes
 import ./state { database }
@@ -21,6 +22,7 @@ claim never uses private_rows.read_as except [access.viewer_for, access.writer_f
 fn add_routes(edit router: http.Router<Text>) {
   accounts.add_routes(edit router)
   site_routes.add_routes(edit router)
+  crew_routes.add_routes(edit router)
   layout_routes.add_routes(edit router)
   router.health("/healthz", () => true)
 }

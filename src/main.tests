@@ -1,5 +1,6 @@
 // These tests run the real server on a simulated network, disk and clock.
 import json
+import tasks
 import server/access_test { Customer }
 import server/request_search
 import server/scenarios { Reply, TestClient, anonymous, as_user, kill, start }
@@ -21,6 +22,17 @@ fn log_in(name: Str) -> TestClient {
 fn add_site(manager: TestClient, name: Str = "Hilltop") -> Text {
   id = manager.post("/sites", json.object().put("name", name).finish()).text_at("id")
   "/sites/{id}"
+}
+
+fn set_role(manager: TestClient, site: Str, name: Str, role: Str) -> Reply {
+  manager.put("{site}/crew/{name}", json.object().put("role", role).finish())
+}
+
+// Signs someone up, and adds them to the site's crew.
+fn hire(manager: TestClient, site: Str, name: Str, role: Str) -> TestClient {
+  person = sign_up(name)
+  expect set_role(manager, site, name, role).status() == 204
+  person
 }
 
 data SentPanel is json.Json { name: Text, corners: [Point; 4] }
@@ -48,11 +60,49 @@ test "a site survives a crash, and is listed only for its crew" with scenarios {
 
     kill()
     start([])
-    sites = ann.get("/sites")
+    sites = log_in("ann").get("/sites")
     expect sites.int_at("items.size") == 1
     expect sites.text_at("items.0.name") == "Hilltop" and sites.text_at("items.0.role") == "manager"
     expect bo.get("/sites").int_at("items.size") == 0
     expect anonymous().get("/sites").status() == 401
+  })
+}
+
+// ## The crew
+
+test "the crew can see the site until they're dismissed, and only managers change it"
+    with scenarios {
+  with_server(() => {
+    ann = sign_up("ann")
+    site = add_site(ann)
+    role = each("pilot", "technician")
+    bo = hire(ann, site, "bo", role)
+    expect bo.get("/sites").text_at("items.0.role") == role
+    crew = bo.get("{site}/crew")
+    expect crew.text_at("items.0.name") == "ann" and crew.text_at("items.1.role") == role
+    expect set_role(bo, site, "bo", "manager").status() == 403
+    expect bo.put("{site}/rows/A", row_body(1)).status() == 403
+    expect set_role(ann, site, "nobody", role).status() == 404
+
+    expect ann.delete("{site}/crew/bo").status() == 204
+    expect bo.get("{site}/rows").status() == 404 and bo.get("/sites").int_at("items.size") == 0
+  })
+}
+
+test "when two managers step down at once, one has to stay" with scenarios {
+  with_server(() => {
+    ann = sign_up("ann")
+    site = add_site(ann)
+    bo = hire(ann, site, "bo", "manager")
+    statuses = simulate(
+      only: [],
+      () => tasks.all(
+        () => ann.delete("{site}/crew/ann").status(),
+        () => set_role(bo, site, "bo", "pilot").status(),
+      ),
+    )
+
+    expect statuses == (204, 409) or statuses == (409, 204)
   })
 }
 
@@ -103,15 +153,29 @@ test "a bad row is refused, and the old one stays" with scenarios {
 // ## Every route
 
 fn set_up_customer(name: Str) -> Customer {
-  (manager, spare) = (sign_up(name), log_in(name))
+  manager = sign_up(name)
   site = add_site(manager, name)
-  _ = manager.put("{site}/rows/{name}", row_body(3).replace(`"1"`, json.quote(name)))
-  Customer { people: [manager], leavers: [(spare, spare.new_request("POST", "/logout", ""))] }
+  pilot = hire(manager, site, "{name}-pilot", "pilot")
+  technician = hire(manager, site, "{name}-technician", "technician")
+  spare = hire(manager, site, "{name}-spare", "manager")
+  _ = manager.put("{site}/rows/A", row_body(3).replace(`"1"`, json.quote(name)))
+  Customer {
+    people: [manager, pilot, technician],
+    refused: [
+      (pilot, "POST PUT DELETE /sites/:site/*"),
+      (technician, "POST PUT DELETE /sites/:site/*"),
+    ],
+    leavers: [(spare, manager.new_request("DELETE", "{site}/crew/{name}-spare", ""))],
+  }
 }
 
 test "each route keeps sites apart" with scenarios {
   set_time_limit(5m)
-  access_test.run(with_server, set_up_customer)
+
+  // Any account can be added to a crew, since one pilot may fly for several sites.
+  access_test.run(with_server, set_up_customer, [
+    :shared_input("PUT /sites/:site/crew/:name", "name"),
+  ])
 }
 
 // This fails if a generated request breaks a rule in state.stet, causes a panic or gets a 500.

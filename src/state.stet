@@ -6,6 +6,7 @@ import ./layout { Row }
 import ./site { Role, Site, SiteIndexes }
 
 const max_sites_per_founder = 100
+const max_crew = 500
 const max_panels_per_site = 500_000
 
 // `panels` counts each site's panels.
@@ -59,6 +60,18 @@ pub State is saved_state.Stored {
 
     true_owners = rows.all_changes(before.rows, ((site_id, _), _, row) => is_kept_for(site_id, row))
     tx.guard_rule("what's saved under a site belongs to it", true_owners)
+
+    tx.guard_rule(
+      "a site always has a manager",
+      sites.all_new_values(before.sites, site => site.crew.values(), roles => roles.has(:manager)),
+      message: "The site would have no manager.",
+    )
+
+    tx.guard_rule(
+      "a crew has at most 500 people",
+      sites.all_new_values(before.sites, site => site.crew.size, size => size <= max_crew),
+      message: "The crew is too large.",
+    )
 
     tx.guard_rule(
       "a member founds at most 100 sites",

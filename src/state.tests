@@ -35,6 +35,12 @@ test "a member founds at most 100 sites" {
   expect is_within == (count == 100)
 }
 
+test "a crew has at most 500 people" {
+  var site = Site("Farm", "ann")
+  for i in 1..each(500, 501) { site.crew["{i}"] = :pilot }
+  expect is_allowed("ann", state => state.sites.put("farm", site)) == (site.crew.size == 500)
+}
+
 fn short_row(owner: Str = "farm") -> Private<Row> { Private(owner, Row([panel("1", 0, 0)])) }
 
 test "only a site's managers can change its layout" {
