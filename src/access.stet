@@ -7,6 +7,7 @@ import server/saved_state { Tx }
 import ./layout { Row }
 import ./site { Role, Site }
 import ./state { State }
+import ./survey { Survey }
 
 // One of a site's crew, all of whom may see everything in it.
 pub check Viewer { reader: Reader }
@@ -52,5 +53,10 @@ pub fn site(state: State, viewer: Viewer) -> Site { error.found(state.sites.get(
 
 pub fn row(state: State, viewer: Viewer, name: Str) -> Row {
   stored = error.found(state.rows.get((viewer.site_id(), name)))
+  viewer.open(stored)
+}
+
+pub fn survey(state: State, viewer: Viewer, id: Str) -> Survey {
+  stored = error.found(state.surveys.get((viewer.site_id(), id)))
   viewer.open(stored)
 }

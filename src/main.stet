@@ -15,6 +15,7 @@ import ./crew_routes
 import ./layout_routes
 import ./site_routes
 import ./state { database }
+import ./survey_routes
 
 // What a site has saved can only be read for one of its crew.
 claim never uses private_rows.read_as except [access.viewer_for, access.writer_for]
@@ -24,6 +25,7 @@ fn add_routes(edit router: http.Router<Text>) {
   site_routes.add_routes(edit router)
   crew_routes.add_routes(edit router)
   layout_routes.add_routes(edit router)
+  survey_routes.add_routes(edit router)
   router.health("/healthz", () => true)
 }
 

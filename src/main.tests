@@ -50,6 +50,15 @@ fn put_row(manager: TestClient, site: Str, name: Str, count: Int, y: Int = 0) {
   expect manager.put("{site}/rows/{name}", row_body(count, y)).status() == 200
 }
 
+fn survey_body(name: Str, min_sharpness: Int) -> Text {
+  json.object().put("name", name).put("min_sharpness", min_sharpness).finish()
+}
+
+// Returns the new survey's path. A picture needs a score of 50 to cover a panel in it.
+fn add_survey(manager: TestClient, site: Str, name: Str = "May") -> Text {
+  "{site}/surveys/{manager.post("{site}/surveys", survey_body(name, 50)).text_at("id")}"
+}
+
 // ## Sites
 
 test "a site survives a crash, and is listed only for its crew" with scenarios {
@@ -150,6 +159,28 @@ test "a bad row is refused, and the old one stays" with scenarios {
   })
 }
 
+// ## Surveys
+
+test "surveys are listed newest first, and can be revised and removed" with scenarios {
+  with_server(() => {
+    ann = sign_up("ann")
+    site = add_site(ann)
+    (may, june) = (add_survey(ann, site, "May"), add_survey(ann, site, "June"))
+    expect ann.put(may, survey_body("Late May", 70)).status() == 200
+    expect ann.put(may, survey_body("May", -1)).status() == 400
+    expect ann.post("{site}/surveys", `{"name":"July"}`).status() == 400
+
+    surveys = ann.get("{site}/surveys")
+    expect surveys.text_at("items.0.name") == "June"
+      and surveys.text_at("items.1.name") == "Late May"
+    expect surveys.json_at("items.1.min_sharpness") == "70.000"
+
+    expect ann.delete(june).status() == 204
+    expect ann.put(june, survey_body("June", 1)).status() == 404
+    expect ann.get("{site}/surveys").int_at("items.size") == 1
+  })
+}
+
 // ## Every route
 
 fn set_up_customer(name: Str) -> Customer {
@@ -159,6 +190,7 @@ fn set_up_customer(name: Str) -> Customer {
   technician = hire(manager, site, "{name}-technician", "technician")
   spare = hire(manager, site, "{name}-spare", "manager")
   _ = manager.put("{site}/rows/A", row_body(3).replace(`"1"`, json.quote(name)))
+  _ = add_survey(manager, site, name)
   Customer {
     people: [manager, pilot, technician],
     refused: [

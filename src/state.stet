@@ -4,10 +4,12 @@ import server/saved_state { Tx }
 import server/store
 import ./layout { Row }
 import ./site { Role, Site, SiteIndexes }
+import ./survey { Survey }
 
 const max_sites_per_founder = 100
 const max_crew = 500
 const max_panels_per_site = 500_000
+const max_surveys_per_site = 1_000
 
 // `panels` counts each site's panels.
 pub data RowIndexes { panels: store.Index<Text> }
@@ -23,6 +25,8 @@ pub type State {
   pub sites: store.Table<Text, Site, store.InMemory, SiteIndexes> = store.Table(),
   // by site and the row's name
   pub rows: store.Table<(Text, Text), Private<Row>, store.InMemory, RowIndexes> = store.Table(),
+  // by site and id
+  pub surveys: store.Table<(Text, Text), Private<Survey>> = store.Table(),
 }
 
 pub State is store.Tables
@@ -40,7 +44,7 @@ pub State is saved_state.Stored {
 
   fn rules(before: State, after: State, edit tx: Tx) {
     // A new table won't compile until it's listed here.
-    State { sites, rows } = after
+    State { sites, rows, surveys } = after
 
     by_manager = sites.all_changes(before.sites, (id, old_site, new_site) => {
       if old_site is none {
@@ -58,7 +62,14 @@ pub State is saved_state.Stored {
 
     tx.guard_rule("only a site's managers can change its layout", layout_by_manager)
 
+    surveys_by_manager = surveys.all_changes(before.surveys, ((site_id, _), _, _) => {
+      before.role(site_id, tx.user_id) == :manager
+    })
+
+    tx.guard_rule("only a site's managers can change its surveys", surveys_by_manager)
+
     true_owners = rows.all_changes(before.rows, ((site_id, _), _, row) => is_kept_for(site_id, row))
+      and surveys.all_changes(before.surveys, ((site_id, _), _, row) => is_kept_for(site_id, row))
     tx.guard_rule("what's saved under a site belongs to it", true_owners)
 
     tx.guard_rule(
@@ -85,6 +96,14 @@ pub State is saved_state.Stored {
         rows.sum_by(it => it.panels, site_id) <= max_panels_per_site
       }),
       message: "The site has too many panels.",
+    )
+
+    tx.guard_rule(
+      "a site has at most 1,000 surveys",
+      surveys.all_changes(before.surveys, ((site_id, _), _, _) => {
+        surveys.count_under(site_id) <= max_surveys_per_site
+      }),
+      message: "The site has too many surveys.",
     )
   }
 }

@@ -52,6 +52,7 @@ test "only a site's managers can change its layout" {
 test "what's saved under a site belongs to it" {
   row = short_row("other")
   expect not is_allowed("ann", state => state.rows.put(("farm", "A"), row))
+  expect not is_allowed("ann", state => state.surveys.put(("farm", "1"), survey_of("other")))
 }
 
 test "a site has at most 500,000 panels" {
@@ -63,4 +64,25 @@ test "a site has at most 500,000 panels" {
   })
 
   expect is_within == not has_extra
+}
+
+fn survey_of(owner: Str) -> Private<Survey> {
+  Private(owner, Survey { name: "May", min_sharpness: 50 })
+}
+
+test "only a site's managers can change its surveys" {
+  user = each("ann", "pat", "tess", "stranger", "")
+  expect is_allowed(user, state => state.surveys.put(("farm", "1"), survey_of("farm")))
+    == (user == "ann")
+}
+
+test "a site has at most 1,000 surveys" {
+  count = each(1_000, 1_001)
+  is_within = is_allowed("ann", state => {
+    for i in state.surveys.size()..count {
+      state.surveys.insert(("farm", "{i}"), survey_of("farm"))
+    }
+  })
+
+  expect is_within == (count == 1_000)
 }
