@@ -25,3 +25,5 @@
 - A manager adds people without asking them, and only a manager can take them out again.
 - An account whose name is an email address can't be added to a crew, since nothing confirms that the address is theirs.
 - Accounts and sites can't be deleted.
+- A survey can be deleted only once it has no pictures.
+- The service trusts a pilot's corners and score, and doesn't look inside a picture. JPEG and PNG are recognized by their first bytes, and TIFF only by the request's content type.

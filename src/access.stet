@@ -7,7 +7,7 @@ import server/saved_state { Tx }
 import ./layout { Row }
 import ./site { Role, Site }
 import ./state { State }
-import ./survey { Survey }
+import ./survey { Picture, Survey }
 
 // One of a site's crew, all of whom may see everything in it.
 pub check Viewer { reader: Reader }
@@ -58,5 +58,10 @@ pub fn row(state: State, viewer: Viewer, name: Str) -> Row {
 
 pub fn survey(state: State, viewer: Viewer, id: Str) -> Survey {
   stored = error.found(state.surveys.get((viewer.site_id(), id)))
+  viewer.open(stored)
+}
+
+pub fn picture(state: State, viewer: Viewer, survey_id: Str, id: Str) -> Picture {
+  stored = error.found(state.pictures.get((viewer.site_id(), survey_id, id)))
   viewer.open(stored)
 }

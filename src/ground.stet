@@ -10,6 +10,16 @@ pub type Coordinate = Metres where -10_000_000 <= it <= 10_000_000
 // `x` grows to the east, and `y` to the north.
 pub data Point is Json { x: Coordinate, y: Coordinate }
 
+// Reads four points that are written as "x,y,x,y,x,y,x,y".
+pub fn read_corners(text: Str) -> [Point; 4]? {
+  [ax, ay, bx, by, cx, cy, dx, dy] = text.split(',').list() else return none
+  [try read_point(ax, ay), try read_point(bx, by), try read_point(cx, cy), try read_point(dx, dy)]
+}
+
+fn read_point(x: Str, y: Str) -> Point? {
+  Point { x: try Coordinate.of(try Metres.read(x)), y: try Coordinate.of(try Metres.read(y)) }
+}
+
 // Twice the area of the triangle, in square millimetres. It's positive if `point` is to the left of
 // the line from `start` to `end`, negative if it's to the right, and 0 if it's on the line.
 fn side(start: Point, end: Point, point: Point) -> i128 {

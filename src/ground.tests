@@ -35,3 +35,9 @@ test "the answer is exact at the ends of the grid" {
   expect picture.has(Point { x: 9_999_999.999, y: 9_999_999.999 })
   expect not picture.has(Point { x: 9_999_999.999, y: 9_999_999.998 })
 }
+
+test "corners are read as eight numbers, none of which is rounded" {
+  expect read_corners("0,1,2,3,-4,5,6,7.0") == [point(0, 1), point(2, 3), point(-4, 5), point(6, 7)]
+  last = each("", ",", ",7,8", ",north", ",7.0001", ",10000000.001", ",1e999")
+  expect read_corners("0,1,2,3,4,5,6{last}") is none
+}

@@ -13,6 +13,7 @@ import ./access
 import ./accounts
 import ./crew_routes
 import ./layout_routes
+import ./picture_routes
 import ./site_routes
 import ./state { database }
 import ./survey_routes
@@ -26,6 +27,7 @@ fn add_routes(edit router: http.Router<Text>) {
   crew_routes.add_routes(edit router)
   layout_routes.add_routes(edit router)
   survey_routes.add_routes(edit router)
+  picture_routes.add_routes(edit router)
   router.health("/healthz", () => true)
 }
 
@@ -42,7 +44,7 @@ fn main() {
 
   // Check the settings first, since opening the data may upgrade it, and that can't be undone.
   http_config.validate(host)
-  with saved_state.Store = database.open() {
+  with saved_state.Store = database.open(state.store_options) {
     cores.each(config.core_count(port), _ => {
       http.serve(
         host,

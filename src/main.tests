@@ -59,6 +59,21 @@ fn add_survey(manager: TestClient, site: Str, name: Str = "May") -> Text {
   "{site}/surveys/{manager.post("{site}/surveys", survey_body(name, 50)).text_at("id")}"
 }
 
+fn jpeg(contents: Str) -> List<u8> {
+  start: List<u8> = [0xff, 0xd8, 0xff, 0xe0]
+  concat([start, "JFIF, a picture of {contents}"])
+}
+
+// The corners of a rectangle, as an upload gives them.
+fn area(west: Int, south: Int, east: Int, north: Int) -> Text {
+  "{west},{south},{east},{south},{east},{north},{west},{north}"
+}
+
+fn upload(pilot: TestClient, survey: Str, corners: Str, sharpness: Int, name: Str = "a") -> Reply {
+  path = "{survey}/pictures?corners={corners}&sharpness={sharpness}&name={name}"
+  pilot.call_with_bytes("POST", path, jpeg(name))
+}
+
 // ## Sites
 
 test "a site survives a crash, and is listed only for its crew" with scenarios {
@@ -181,6 +196,90 @@ test "surveys are listed newest first, and can be revised and removed" with scen
   })
 }
 
+// ## Pictures
+
+test "a pilot's picture comes back byte for byte, until it's removed" with scenarios {
+  with_server(() => {
+    ann = sign_up("ann")
+    site = add_site(ann)
+    (pat, tess) = (hire(ann, site, "pat", "pilot"), hire(ann, site, "tess", "technician"))
+    survey = add_survey(ann, site)
+    expect upload(tess, survey, area(0, 0, 9, 9), 80).status() == 403
+    saved = upload(pat, survey, area(0, 0, 9, 9), 80, "DJI_0001.JPG")
+    expect saved.status() == 201 and saved.text_at("name") == "DJI_0001.JPG"
+    expect tess.get("{survey}/pictures").json_at("items.0") == saved.body
+
+    image = tess.get(saved.text_at("image"))
+    expect image.bytes() == jpeg("DJI_0001.JPG") and image.header("content-type") == "image/jpeg"
+
+    expect ann.delete(survey).status() == 409
+    expect pat.delete("{survey}/pictures/{saved.text_at("id")}").status() == 204
+    expect tess.get(saved.text_at("image")).status() == 404
+    expect ann.delete(survey).status() == 204
+    expect upload(pat, survey, area(0, 0, 9, 9), 80).status() == 404
+  })
+}
+
+test "an upload needs a picture, a convex footprint and a score" with scenarios {
+  with_server(() => {
+    ann = sign_up("ann")
+    survey = add_survey(ann, add_site(ann))
+    expect upload(ann, survey, "0,0,9,0,0,9,9,9", 80).text_at("field") == "corners"
+    expect upload(ann, survey, "0,0,9,0,9,9", 80).text_at("field") == "corners"
+    expect upload(ann, survey, area(0, 0, 9, 9), -1).text_at("field") == "sharpness"
+
+    path = "{survey}/pictures?corners={area(0, 0, 9, 9)}&sharpness=80"
+    sends_tiff = ann.with_header("content-type", "image/tiff")
+    expect ann.call_with_bytes("POST", path, "<html>not a picture</html>").status() == 415
+    expect sends_tiff.call_with_bytes("POST", path, "").status() == 400
+    expect ann.get("{survey}/pictures").int_at("items.size") == 0
+
+    image = sends_tiff.call_with_bytes("POST", path, "II*").text_at("image")
+    expect ann.get(image).header("content-type") == "image/tiff"
+  })
+}
+
+fn upload_once(pilot: TestClient, survey: Str, i: Int) -> Reply {
+  upload(pilot.with_header("idempotency-key", "key-{i}"), survey, area(0, 0, 9, 9), 80, "{i}")
+}
+
+// Each run has a different fault, such as a crash, a power loss, a full disk or a failed sync.
+test "whatever fails, an accepted picture is kept, and a retry doesn't save it twice"
+    with scenarios {
+  with_server(() => {
+    ann = sign_up("ann")
+    survey = add_survey(ann, add_site(ann))
+    replies = simulate(() => tasks.map_index(2, i => upload_once(ann, survey, i)))
+    for i, reply in replies {
+      if reply.end is :status(201) {
+        expect ann.get(reply.text_at("image")).bytes() == jpeg("{i}")
+      }
+    }
+
+    for i in 0..2 {
+      expect ann.get(upload_once(ann, survey, i).text_at("image")).bytes() == jpeg("{i}")
+    }
+
+    expect ann.get("{survey}/pictures").int_at("items.size") == 2
+  })
+}
+
+test "a survey is never removed from under an upload" with scenarios {
+  with_server(() => {
+    ann = sign_up("ann")
+    survey = add_survey(ann, add_site(ann))
+    statuses = simulate(
+      only: [],
+      () => tasks.all(
+        () => upload(ann, survey, area(0, 0, 9, 9), 80).status(),
+        () => ann.delete(survey).status(),
+      ),
+    )
+
+    expect statuses == (201, 409) or statuses == (404, 204)
+  })
+}
+
 // ## Every route
 
 fn set_up_customer(name: Str) -> Customer {
@@ -190,11 +289,19 @@ fn set_up_customer(name: Str) -> Customer {
   technician = hire(manager, site, "{name}-technician", "technician")
   spare = hire(manager, site, "{name}-spare", "manager")
   _ = manager.put("{site}/rows/A", row_body(3).replace(`"1"`, json.quote(name)))
-  _ = add_survey(manager, site, name)
+  survey = add_survey(manager, site, name)
+
+  // The picture is text, so that the test can put another name in it when it copies this upload.
+  _ = pilot.with_header("content-type", "image/tiff").call_with_bytes(
+    "POST",
+    "{survey}/pictures?corners={area(0, 0, 2, 2)}&sharpness=80&name={name}",
+    "II* a picture of {name}",
+  )
+  _ = add_survey(manager, site, "{name}, with no pictures")
   Customer {
     people: [manager, pilot, technician],
     refused: [
-      (pilot, "POST PUT DELETE /sites/:site/*"),
+      (pilot, "POST PUT DELETE /sites/:site/* except /sites/:site/surveys/:survey/pictures/*"),
       (technician, "POST PUT DELETE /sites/:site/*"),
     ],
     leavers: [(spare, manager.new_request("DELETE", "{site}/crew/{name}-spare", ""))],

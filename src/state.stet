@@ -1,15 +1,17 @@
 // The stored data, and the rules that every change to it has to follow.
+import server/attachments
 import server/private_rows { Private }
 import server/saved_state { Tx }
 import server/store
 import ./layout { Row }
 import ./site { Role, Site, SiteIndexes }
-import ./survey { Survey }
+import ./survey { Picture, Survey }
 
 const max_sites_per_founder = 100
 const max_crew = 500
 const max_panels_per_site = 500_000
 const max_surveys_per_site = 1_000
+const max_pictures_per_survey = 50_000
 
 // `panels` counts each site's panels.
 pub data RowIndexes { panels: store.Index<Text> }
@@ -27,11 +29,18 @@ pub type State {
   pub rows: store.Table<(Text, Text), Private<Row>, store.InMemory, RowIndexes> = store.Table(),
   // by site and id
   pub surveys: store.Table<(Text, Text), Private<Survey>> = store.Table(),
+  // by site, survey and id
+  pub pictures: store.Table<(Text, Text, Text), Private<Picture>> = store.Table(),
 }
 
 pub State is store.Tables
 
 pub const database = saved_state.Database<State>.new()
+
+// A file's owner is its site.
+pub const store_options: saved_state.Options = saved_state.Options {
+  files: attachments.Options { max_bytes_per_owner: 1 << 40, max_files_per_owner: 1_000_000 },
+}
 
 // Returns none if there's no such site, or the member isn't in its crew.
 pub fn State.role(self, site_id: Str, member_id: Str) -> Role? {
@@ -41,10 +50,11 @@ pub fn State.role(self, site_id: Str, member_id: Str) -> Role? {
 
 pub State is saved_state.Stored {
   keeps_members = true
+  keeps_files = true
 
   fn rules(before: State, after: State, edit tx: Tx) {
     // A new table won't compile until it's listed here.
-    State { sites, rows, surveys } = after
+    State { sites, rows, surveys, pictures } = after
 
     by_manager = sites.all_changes(before.sites, (id, old_site, new_site) => {
       if old_site is none {
@@ -68,8 +78,27 @@ pub State is saved_state.Stored {
 
     tx.guard_rule("only a site's managers can change its surveys", surveys_by_manager)
 
+    pictures_by_pilot = pictures.all_changes(before.pictures, ((site_id, _, _), _, _) => {
+      before.role(site_id, tx.user_id) is some(:manager | :pilot)
+    })
+
+    tx.guard_rule("only a site's pilots and managers can change its pictures", pictures_by_pilot)
+
+    in_a_survey = pictures.all_changes(before.pictures, ((site_id, survey_id, _), _, picture) => {
+      picture is none or surveys.has((site_id, survey_id))
+    })
+      and surveys.all_changes(before.surveys, (key, _, survey) => {
+        survey is not none or pictures.count_under(key) == 0
+      })
+
+    tx.guard_rule("every picture is in a survey", in_a_survey)
+
     true_owners = rows.all_changes(before.rows, ((site_id, _), _, row) => is_kept_for(site_id, row))
       and surveys.all_changes(before.surveys, ((site_id, _), _, row) => is_kept_for(site_id, row))
+      and pictures.all_changes(
+        before.pictures,
+        ((site_id, _, _), _, row) => is_kept_for(site_id, row),
+      )
     tx.guard_rule("what's saved under a site belongs to it", true_owners)
 
     tx.guard_rule(
@@ -104,6 +133,14 @@ pub State is saved_state.Stored {
         surveys.count_under(site_id) <= max_surveys_per_site
       }),
       message: "The site has too many surveys.",
+    )
+
+    tx.guard_rule(
+      "a survey has at most 50,000 pictures",
+      pictures.all_changes(before.pictures, ((site_id, survey_id, _), _, _) => {
+        pictures.count_under((site_id, survey_id)) <= max_pictures_per_survey
+      }),
+      message: "The survey has too many pictures.",
     )
   }
 }

@@ -1,13 +1,17 @@
 // These tests break each rule in `State.rules` on purpose. The routes never do, so nothing else
 // would notice if a rule were weakened or removed.
-import ./shapes { panel }
+import ./coverage { Shot }
+import ./shapes { panel, rectangle }
 
-// Ann manages the site "farm", where Pat is a pilot and Tess a technician.
+// Ann manages the site "farm", where Pat is a pilot and Tess a technician. Its survey "0" has
+// one picture.
 fn farm() -> State {
   var state = State {}, site = Site("Farm", "ann")
   site.crew["pat"] = :pilot
   site.crew["tess"] = :technician
   state.sites.insert("farm", site)
+  state.surveys.insert(("farm", "0"), survey_of("farm"))
+  state.pictures.insert(("farm", "0", "0"), picture_of("farm"))
   state
 }
 
@@ -53,6 +57,8 @@ test "what's saved under a site belongs to it" {
   row = short_row("other")
   expect not is_allowed("ann", state => state.rows.put(("farm", "A"), row))
   expect not is_allowed("ann", state => state.surveys.put(("farm", "1"), survey_of("other")))
+  picture = picture_of("other")
+  expect not is_allowed("ann", state => state.pictures.put(("farm", "0", "1"), picture))
 }
 
 test "a site has at most 500,000 panels" {
@@ -85,4 +91,37 @@ test "a site has at most 1,000 surveys" {
   })
 
   expect is_within == (count == 1_000)
+}
+
+fn picture_of(owner: Str) -> Private<Picture> {
+  shot = Shot { footprint: rectangle(0, 0, 9, 9), sharpness: 50 }
+  Private(owner, Picture {
+    name: none,
+    shot,
+    file: attachments.fake_file(),
+    media_type: "image/png",
+  })
+}
+
+test "only a site's pilots and managers can change its pictures" {
+  user = each("ann", "pat", "tess", "stranger", "")
+  may = user == "ann" or user == "pat"
+  picture = picture_of("farm")
+  expect is_allowed(user, state => state.pictures.put(("farm", "0", "1"), picture)) == may
+  expect is_allowed(user, state => state.pictures.remove(("farm", "0", "0"))) == may
+}
+
+test "every picture is in a survey" {
+  picture = picture_of("farm")
+  expect not is_allowed("ann", state => state.pictures.put(("farm", "1", "0"), picture))
+  expect not is_allowed("ann", state => state.surveys.remove(("farm", "0")))
+}
+
+test "a survey has at most 50,000 pictures" {
+  (picture, count) = (picture_of("farm"), each(50_000, 50_001))
+  is_within = is_allowed("pat", state => {
+    for i in 1..count { state.pictures.insert(("farm", "0", "{i}"), picture) }
+  })
+
+  expect is_within == (count == 50_000)
 }

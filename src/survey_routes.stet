@@ -1,4 +1,5 @@
 // The routes for a site's surveys.
+import error
 import json { Json }
 import server/http { Created, Reply, Request, Response, SignedIn }
 import server/private_rows { Private }
@@ -69,6 +70,10 @@ fn revise(
 fn delete(caller: SignedIn<Text>, request: Request, site: Str, survey: Str) -> Response {
   database.write(request, caller, (state, tx) => {
     _ = access.survey(state, access.writer_for(state, tx, site, :manage), survey)
+    if state.pictures.count_under((site, survey)) > 0 {
+      fail error.conflict("Remove the survey's pictures first.", code: "has_pictures")
+    }
+
     state.surveys.remove((site, survey))
     http.empty(204)
   })

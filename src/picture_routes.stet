@@ -1,0 +1,165 @@
+// The routes for a survey's pictures.
+import error
+import json { Json }
+import server/attachments
+import server/http { Created, Reply, Request, Response, SignedIn }
+import server/private_rows { Private }
+import server/rules
+import server/saved_state { Tx }
+import server/verbs { Verbs }
+import ./access
+import ./coverage { Sharpness, Shot }
+import ./ground { Point, Quad }
+import ./paging { Listing, Wanted }
+import ./site { Title }
+import ./state { database, State }
+import ./survey { Picture }
+
+const max_picture_bytes = 100 << 20
+
+pub fn add_routes(edit router: http.Router<Text>) {
+  router.with(http.Options { max_body: max_picture_bytes, stream_body: true }, group => {
+    group.write_stream("POST /sites/:site/surveys/:survey/pictures", upload)
+  })
+
+  router.read("GET /sites/:site/surveys/:survey/pictures", list)
+  router.stream("GET /sites/:site/surveys/:survey/pictures/:picture/image", download)
+  router.write("DELETE /sites/:site/surveys/:survey/pictures/:picture", delete)
+}
+
+pub data PictureResponse is Json {
+  id: Text,
+  name: Text?,
+  corners: [Point; 4],
+  sharpness: Sharpness,
+  image: Text,  // the path to download it from
+}
+
+pub fn describe(site: Str, survey: Str, id: Str, picture: Picture) -> PictureResponse {
+  PictureResponse {
+    id,
+    name: picture.name,
+    corners: picture.shot.footprint.corners(),
+    sharpness: picture.shot.sharpness,
+    image: "/sites/{site}/surveys/{survey}/pictures/{id}/image",
+  }
+}
+
+// An upload's body is the picture itself, so what's known about it goes in the query.
+data Details is http.Query { corners: Text, sharpness: Sharpness, name: Title? }
+
+fn Details.shot(self) -> Shot {
+  [a, b, c, d] = error.check_field(
+    "corners",
+    ground.read_corners(@corners),
+    "must be x,y,x,y,x,y,x,y in metres, with at most three decimals, and within 10,000 km of 0",
+  )
+  footprint =
+    error.check_field("corners", Quad.through(a, b, c, d), "must go in order around a convex shape")
+  Shot { footprint, sharpness: @sharpness }
+}
+
+fn upload(
+  caller: SignedIn<Text>,
+  edit out: http.Stream,
+  request: Request,
+  site: Str,
+  survey: Str,
+  details: Details,
+) {
+  shot = details.shot()
+  (by, folder) = (rules.caller(caller), database.upload_folder())
+
+  // Heat cameras often write TIFF. The library can't recognize it, so we take the pilot's word.
+  if request.header("content-type") == "image/tiff" {
+    attachments.receive(
+      request,
+      by,
+      folder,
+      max_picture_bytes,
+      edit out,
+      database,
+      (state, tx) => authorize_upload(state, tx, site, survey),
+      (state, tx, file) => {
+        picture = Picture { name: details.name, shot, file, media_type: "image/tiff" }
+        save(edit state, edit tx, site, survey, picture)
+      },
+    )
+  } else {
+    attachments.receive_only(
+      [:jpeg, :png],
+      request,
+      by,
+      folder,
+      max_picture_bytes,
+      edit out,
+      database,
+      (state, tx) => authorize_upload(state, tx, site, survey),
+      (state, tx, file, file_type) => {
+        picture = Picture { name: details.name, shot, file, media_type: file_type.media_type }
+        save(edit state, edit tx, site, survey, picture)
+      },
+    )
+  }
+}
+
+// Returns whose quota the file counts against, which is the site's.
+fn authorize_upload(state: State, tx: Tx, site: Str, survey: Str) -> Text {
+  _ = access.survey(state, access.writer_for(state, tx, site, :handle_pictures), survey)
+  site
+}
+
+fn save(edit state: State, edit tx: Tx, site: Str, survey: Str, picture: Picture) -> Response {
+  _ = authorize_upload(state, tx, site, survey)
+  error.check(picture.file.blob.size > 0, "The picture is empty.", code: "empty_picture")
+  id = tx.new_id()
+  state.pictures.insert((site, survey, id), Private(site, picture))
+  Created(describe(site, survey, id, picture)).respond()
+}
+
+// They're in the order that they were uploaded.
+fn list(
+  caller: SignedIn<Text>,
+  request: Request,
+  site: Str,
+  survey: Str,
+  wanted: Wanted,
+) -> Listing<PictureResponse> {
+  database.read(request, state => {
+    viewer = access.viewer_for(state, caller, site)
+    _ = access.survey(state, viewer, survey)
+    pictures = state.pictures.all().under((site, survey))
+    paging.listing(pictures.page(wanted.from, wanted.limit, ((_, _, id), stored) => {
+      describe(site, survey, id, viewer.open(stored))
+    }))
+  })
+}
+
+fn download(
+  caller: SignedIn<Text>,
+  edit out: http.Stream,
+  request: Request,
+  site: Str,
+  survey: Str,
+  picture: Str,
+) {
+  found = database.read(request, state => {
+    access.picture(state, access.viewer_for(state, caller, site), survey, picture)
+  })
+
+  attachments.show(request, database.upload_folder(), found.file, found.media_type, edit out)
+}
+
+fn delete(
+  caller: SignedIn<Text>,
+  request: Request,
+  site: Str,
+  survey: Str,
+  picture: Str,
+) -> Response {
+  database.write(request, caller, (state, tx) => {
+    _ = access.picture(state, access.writer_for(state, tx, site, :handle_pictures), survey, picture)
+    state.pictures.remove((site, survey, picture))
+    http.empty(204)
+  })
+}
