@@ -27,3 +27,4 @@
 - Accounts and sites can't be deleted.
 - A survey can be deleted only once it has no pictures.
 - The service trusts a pilot's corners and score, and doesn't look inside a picture. JPEG and PNG are recognized by their first bytes, and TIFF only by the request's content type.
+- A row's panels are put in order by their centres, whatever order they were sent in: from west to east, or from south to north if the row is longer that way. Runs go in that direction, and rows are in the order of their names as text, so "10" comes before "2".

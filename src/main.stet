@@ -12,6 +12,7 @@ import server/saved_state
 import ./access
 import ./accounts
 import ./crew_routes
+import ./finding_routes
 import ./layout_routes
 import ./picture_routes
 import ./site_routes
@@ -28,6 +29,7 @@ fn add_routes(edit router: http.Router<Text>) {
   layout_routes.add_routes(edit router)
   survey_routes.add_routes(edit router)
   picture_routes.add_routes(edit router)
+  finding_routes.add_routes(edit router)
   router.health("/healthz", () => true)
 }
 

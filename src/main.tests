@@ -4,6 +4,7 @@ import tasks
 import server/access_test { Customer }
 import server/request_search
 import server/scenarios { Reply, TestClient, anonymous, as_user, kill, start }
+import ./findings { RepeatPlan }
 import ./ground { Point }
 import ./shapes { panel }
 
@@ -277,6 +278,52 @@ test "a survey is never removed from under an upload" with scenarios {
     )
 
     expect statuses == (201, 409) or statuses == (404, 204)
+  })
+}
+
+// ## Repeat plans
+
+// The survey's runs, as in "A:1,2 B:4".
+fn runs_of(client: TestClient, survey: Str) -> Text {
+  plan = json.decode<RepeatPlan>(client.get("{survey}/repeat-plan").body)
+  plan.runs.map(run => "{run.row}:{run.panels.join(",")}").join(" ")
+}
+
+test "missed panels are grouped into runs along their rows" with scenarios {
+  with_server(() => {
+    ann = sign_up("ann")
+    site = add_site(ann)
+    survey = add_survey(ann, site)
+    expect ann.get("{survey}/repeat-plan").body == `{"covered_count":0,"missed_count":0,"runs":[]}`
+    put_row(ann, site, "A", 6)
+    put_row(ann, site, "B", 3, y: 5)
+    expect runs_of(ann, survey) == "A:1,2,3,4,5,6 B:1,2,3"
+
+    _ = upload(ann, survey, area(2, 0, 4, 6), 50)  // It cuts through row B.
+    _ = upload(ann, survey, area(0, 0, 9, 9), 49)  // It's blurred.
+    expect runs_of(ann, survey) == "A:1,2 A:5,6 B:1,2,3"
+    plan = ann.get("{survey}/repeat-plan")
+    expect plan.int_at("covered_count") == 2 and plan.int_at("missed_count") == 7
+    expect plan.json_at("runs.1.from") == `{"x":4.500,"y":1.000}`
+    expect plan.json_at("runs.1.to") == `{"x":5.500,"y":1.000}`
+
+    _ = upload(ann, survey, area(0, 0, 9, 9), 50)
+    expect runs_of(ann, survey) == ""
+  })
+}
+
+test "pictures from another survey, or another site, never fill a gap" with scenarios {
+  with_server(() => {
+    ann = sign_up("ann")
+    (site, other_site) = (add_site(ann), add_site(ann))
+    put_row(ann, site, "A", 2)
+    (april, may, june) = (add_survey(ann, site), add_survey(ann, site), add_survey(ann, site))
+    for other in [april, june, add_survey(ann, other_site)] {
+      expect upload(ann, other, area(0, 0, 9, 9), 99).status() == 201
+    }
+
+    expect runs_of(ann, may) == "A:1,2" and runs_of(ann, june) == ""
+    expect ann.get("{may.replace(site, other_site)}/repeat-plan").status() == 404
   })
 }
 

@@ -1,0 +1,74 @@
+// What a site's surveys show. It's worked out from the layout and the pictures as they are now, so
+// nothing here can be out of date.
+import json { Json }
+import ./access { Viewer }
+import ./coverage { Coverage, Shot }
+import ./ground { Point, Quad }
+import ./layout { Label, Panel }
+import ./runs
+import ./state { State }
+
+// `from` and `to` are the centres of the first and last panels.
+pub data RepeatRun is Json { row: Text, panels: List<Label>, from: Point, to: Point }
+
+pub data RepeatPlan is Json {
+  covered_count: Int = 0,
+  missed_count: Int = 0,
+  runs: List<RepeatRun> = [],
+}
+
+pub fn repeat_plan(state: State, viewer: Viewer, survey_id: Str) -> RepeatPlan {
+  covered = coverage_of(state, viewer, survey_id)
+  var plan = RepeatPlan {}, panel_count = 0
+  for entry in state.rows.all().under(viewer.site_id()) {
+    (_, row_name) = entry.key()
+    row = viewer.open(entry.value())
+    panel_count += row.panels.size
+    for run in runs.along(row, covered) {
+      plan.runs.push(repeat_run(row_name, row.panels[run.start..run.end]))
+    }
+  }
+
+  plan.missed_count = plan.runs.sum(run => run.panels.size)
+  plan.covered_count = panel_count - plan.missed_count
+  plan
+}
+
+fn repeat_run(row: Str, panels: [Panel]) -> RepeatRun {
+  require not panels.is_empty()
+
+  RepeatRun {
+    row,
+    panels: panels.map(panel => panel.name),
+    from: panels[0].outline.centre(),
+    to: panels[panels.size - 1].outline.centre(),
+  }
+}
+
+fn coverage_of(state: State, viewer: Viewer, survey_id: Str) -> Coverage {
+  claim if access.survey(state, viewer, survey_id) returns survey {
+    succeeds and every panel: Quad {
+      result.covers(panel)
+        == coverage.is_covered(panel, shots_in(state, viewer, survey_id), survey.min_sharpness)
+    }
+  }
+
+  min_sharpness = access.survey(state, viewer, survey_id).min_sharpness
+  Coverage(shots_in(state, viewer, survey_id), min_sharpness)
+}
+
+fn shots_in(state: State, viewer: Viewer, survey_id: Str) -> List<Shot> {
+  // Pictures from another survey never fill a gap, and none of this one's is overlooked.
+  claim every shot in result {
+    any key, stored in state.pictures.contents() {
+      key.0 == viewer.site_id() and key.1 == survey_id and viewer.open(stored).shot == shot
+    }
+  }
+
+  claim every key, stored in state.pictures.contents() {
+    if key.0 == viewer.site_id() and key.1 == survey_id { result.has(viewer.open(stored).shot) }
+  }
+
+  pictures = state.pictures.all().under((viewer.site_id(), survey_id)).to_list()
+  pictures.map(((_, stored)) => viewer.open(stored).shot)
+}
