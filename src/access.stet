@@ -44,9 +44,12 @@ pub fn writer_for(state: State, tx: Tx, site_id: Str, action: Action) -> Viewer 
 
 pub fn Viewer.site_id(self) -> Str { @reader.owner }
 
+// Returns none if the row is another site's.
+pub fn Viewer.read<T>(self, stored: Private<T>) -> read T? { stored.read(@reader) }
+
 // Looks inside a row that was found under the viewer's site.
 pub fn Viewer.open<T>(self, stored: Private<T>) -> read T {
-  stored.read(@reader) else panic("a row belongs to the site that its key names")
+  @read(stored) else panic("a row belongs to the site that its key names")
 }
 
 pub fn site(state: State, viewer: Viewer) -> Site { error.found(state.sites.get(viewer.site_id())) }

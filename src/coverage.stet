@@ -9,6 +9,8 @@ pub type Sharpness = Score where it >= 0
 // What coverage needs to know of a picture.
 pub data Shot { footprint: Quad, sharpness: Sharpness }
 
+pub fn Shot.is_sharp_enough(self, min_sharpness: Sharpness) -> Bool { @sharpness >= min_sharpness }
+
 // The spec's rule: one sufficiently sharp picture contains all four of the panel's corners.
 pub spec fn is_covered(panel: Quad, shots: [Shot], min_sharpness: Sharpness) -> Bool {
   any shot in shots {
@@ -44,7 +46,7 @@ pub fn Coverage.new(shots: [Shot], min_sharpness: Sharpness) -> Coverage {
   for at, shot in shots {
     invariant coverage.indexes(shots[..at], min_sharpness)
 
-    if shot.sharpness >= min_sharpness { coverage.add(shot.footprint) }
+    if shot.is_sharp_enough(min_sharpness) { coverage.add(shot.footprint) }
   }
 
   prove every panel: Quad {

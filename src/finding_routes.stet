@@ -1,17 +1,57 @@
 // The routes that say what a survey shows.
+import error
+import json { Json }
 import server/http { Request, SignedIn }
 import server/verbs { Verbs }
 import ./access
 import ./findings { RepeatPlan }
+import ./paging { Listing, Wanted }
+import ./picture_routes { PictureResponse }
 import ./state { database }
+import ./views
 
 pub fn add_routes(edit router: http.Router<Text>) {
   router.read("GET /sites/:site/surveys/:survey/repeat-plan", show_plan)
+  router.read("GET /sites/:site/rows/:row/panels/:panel/views", list_views)
 }
 
 // The plan isn't sent in pages, so that all of it describes the survey at one moment.
 fn show_plan(caller: SignedIn<Text>, request: Request, site: Str, survey: Str) -> RepeatPlan {
   database.read(request, state => {
     findings.repeat_plan(state, access.viewer_for(state, caller, site), survey)
+  })
+}
+
+// `picture` is null if none shows the whole panel. If it's too blurred, `is_covered` is false.
+data ViewResponse { survey: Text, survey_name: Text, is_covered: Bool, picture: PictureResponse? }
+ViewResponse is Json { writes_null = true }
+
+// The best view from each survey, newest first.
+fn list_views(
+  caller: SignedIn<Text>,
+  request: Request,
+  site: Str,
+  row: Str,
+  panel: Str,
+  wanted: Wanted,
+) -> Listing<ViewResponse> {
+  database.read(request, state => {
+    viewer = access.viewer_for(state, caller, site)
+    panels = access.row(state, viewer, row).panels
+    outline = error.found(panels.first_where(it => it.name == panel)).outline
+    surveys = state.surveys.all().under(site).reversed()
+    paging.listing(surveys.page(wanted.from, wanted.limit, ((_, survey_id), stored) => {
+      survey = viewer.open(stored)
+      best = views.best(state, viewer, survey_id, outline)
+      ViewResponse {
+        survey: survey_id,
+        survey_name: survey.name,
+        is_covered: best is some(view) and view.shot.is_sharp_enough(survey.min_sharpness),
+        picture: best.map(view => {
+          picture = access.picture(state, viewer, survey_id, view.picture_id)
+          picture_routes.describe(site, survey_id, view.picture_id, picture)
+        }),
+      }
+    }))
   })
 }

@@ -6,6 +6,7 @@ import server/store
 import ./layout { Row }
 import ./site { Role, Site, SiteIndexes }
 import ./survey { Picture, Survey }
+import ./tiles { Tile }
 
 const max_sites_per_founder = 100
 const max_crew = 500
@@ -22,6 +23,20 @@ pub RowIndexes is store.Indexes<(Text, Text), Private<Row>> {
   }
 }
 
+// `tile` finds a survey's pictures by the ground that they show.
+pub data PictureIndexes { tile: store.Index<(Text, Text, Tile)> }
+
+pub PictureIndexes is store.Indexes<(Text, Text, Text), Private<Picture>> {
+  fn add_keys(edit self, key: (Text, Text, Text), stored: Private<Picture>) {
+    claim every tile in tiles.under(stored.read_for_index(@tile).shot.footprint) {
+      @tile.has((key.0, key.1, tile))
+    }
+
+    under = tiles.under(stored.read_for_index(@tile).shot.footprint)
+    for tile in under { @tile.add((key.0, key.1, tile)) }
+  }
+}
+
 // Every key begins with a site's id, and that site owns the `Private` row.
 pub type State {
   pub sites: store.Table<Text, Site, store.InMemory, SiteIndexes> = store.Table(),
@@ -30,7 +45,8 @@ pub type State {
   // by site and id
   pub surveys: store.Table<(Text, Text), Private<Survey>> = store.Table(),
   // by site, survey and id
-  pub pictures: store.Table<(Text, Text, Text), Private<Picture>> = store.Table(),
+  pub pictures: store.Table<(Text, Text, Text), Private<Picture>, store.InMemory, PictureIndexes> =
+    store.Table(),
 }
 
 pub State is store.Tables
