@@ -1,18 +1,45 @@
 // The routes that say what a survey shows.
 import error
+import format { Flat }
 import json { Json }
 import server/http { Request, SignedIn }
 import server/verbs { Verbs }
 import ./access
-import ./findings { RepeatPlan }
+import ./findings { PanelsInRow, RepeatPlan }
 import ./paging { Listing, Wanted }
 import ./picture_routes { PictureResponse }
 import ./state { database }
 import ./views
 
 pub fn add_routes(edit router: http.Router<Text>) {
+  router.read("GET /sites/:site/surveys/:survey/pictures/:picture", show_picture)
   router.read("GET /sites/:site/surveys/:survey/repeat-plan", show_plan)
   router.read("GET /sites/:site/rows/:row/panels/:panel/views", list_views)
+}
+
+data PictureFindings is Json {
+  picture: Flat<PictureResponse>,
+  is_sharp_enough: Bool,
+  shows: List<PanelsInRow>,
+}
+
+fn show_picture(
+  caller: SignedIn<Text>,
+  request: Request,
+  site: Str,
+  survey: Str,
+  picture: Str,
+) -> PictureFindings {
+  database.read(request, state => {
+    viewer = access.viewer_for(state, caller, site)
+    found = access.picture(state, viewer, survey, picture)
+    min_sharpness = access.survey(state, viewer, survey).min_sharpness
+    PictureFindings {
+      picture: Flat(picture_routes.describe(site, survey, picture, found)),
+      is_sharp_enough: found.shot.is_sharp_enough(min_sharpness),
+      shows: findings.panels_within(state, viewer, found.shot.footprint),
+    }
+  })
 }
 
 // The plan isn't sent in pages, so that all of it describes the survey at one moment.

@@ -8,6 +8,19 @@ import ./layout { Label, Panel }
 import ./runs
 import ./state { State }
 
+pub data PanelsInRow is Json { row: Text, panels: List<Label> }
+
+// The panels that a picture fully shows, however sharp it is.
+pub fn panels_within(state: State, viewer: Viewer, footprint: Quad) -> List<PanelsInRow> {
+  var shown = List<PanelsInRow>()
+  for entry in state.rows.all().under(viewer.site_id()) {
+    panels = viewer.open(entry.value()).names_within(footprint)
+    if not panels.is_empty() { shown.push(PanelsInRow { row: entry.key().1, panels }) }
+  }
+
+  shown
+}
+
 // `from` and `to` are the centres of the first and last panels.
 pub data RepeatRun is Json { row: Text, panels: List<Label>, from: Point, to: Point }
 

@@ -42,3 +42,16 @@ fn spread(values: [Int]) -> Int {
 fn position(point: Point, runs_east: Bool) -> (Int, Int) {
   if runs_east { (point.x.units, point.y.units) } else { (point.y.units, point.x.units) }
 }
+
+// The names of the panels that lie wholly within a picture's footprint.
+pub fn Row.names_within(self, footprint: Quad) -> List<Label> {
+  claim every name in result {
+    any panel in @panels { panel.name == name and footprint.contains(panel.outline) }
+  }
+
+  claim every panel in @panels {
+    if footprint.contains(panel.outline) { result.has(panel.name) }
+  }
+
+  @panels.filter(panel => footprint.contains(panel.outline)).map(panel => panel.name)
+}

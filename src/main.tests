@@ -281,6 +281,25 @@ test "a survey is never removed from under an upload" with scenarios {
   })
 }
 
+test "a picture lists the panels that it fully shows" with scenarios {
+  with_server(() => {
+    ann = sign_up("ann")
+    site = add_site(ann)
+    survey = add_survey(ann, site)
+    id = upload(ann, survey, "0,0,4,0,3,8,2,8", 49).text_at("id")
+    expect ann.get("{survey}/pictures/{id}").json_at("shows") == "[]"
+
+    // The layout may come after the pictures.
+    put_row(ann, site, "A", 5)
+    put_row(ann, site, "B", 5, y: 5)
+    put_row(ann, site, "C", 5, y: 7)
+    picture = ann.get("{survey}/pictures/{id}")
+    expect picture.text_at("id") == id and picture.json_at("is_sharp_enough") == "false"
+    expect picture.json_at("shows") == `[{"row":"A","panels":["2","3"]},{"row":"B","panels":["3"]}]`
+    expect ann.get("{add_survey(ann, site)}/pictures/{id}").status() == 404
+  })
+}
+
 // ## Repeat plans
 
 // The survey's runs, as in "A:1,2 B:4".
