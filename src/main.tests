@@ -5,74 +5,9 @@ import server/access_test { Customer }
 import server/request_search
 import server/scenarios { Reply, TestClient, anonymous, as_user, kill, start }
 import ./findings { RepeatPlan }
-import ./ground { Point }
-import ./shapes { panel }
-
-fn with_server(scenario: fn()) { scenarios.run(main, scenario) }
-
-fn sign_up(name: Str) -> TestClient {
-  as_user(name).with_login(anonymous().post("/join", "name={name}&password={name}+password", :form))
-}
-
-fn log_in(name: Str) -> TestClient {
-  as_user(name)
-    .with_login(anonymous().post("/login", "name={name}&password={name}+password", :form))
-}
-
-// Returns the new site's path.
-fn add_site(manager: TestClient, name: Str = "Hilltop") -> Text {
-  id = manager.post("/sites", json.object().put("name", name).finish()).text_at("id")
-  "/sites/{id}"
-}
-
-fn set_role(manager: TestClient, site: Str, name: Str, role: Str) -> Reply {
-  manager.put("{site}/crew/{name}", json.object().put("role", role).finish())
-}
-
-// Signs someone up, and adds them to the site's crew.
-fn hire(manager: TestClient, site: Str, name: Str, role: Str) -> TestClient {
-  person = sign_up(name)
-  expect set_role(manager, site, name, role).status() == 204
-  person
-}
-
-data SentPanel is json.Json { name: Text, corners: [Point; 4] }
-
-// The panels are named from 1. They're 1 m by 2 m, and side by side from x = 0.
-fn row_body(count: Int, y: Int = 0) -> Text {
-  panels = List.filled_by(count, i => {
-    SentPanel { name: "{i + 1}", corners: panel("any", i, y).outline.corners() }
-  })
-
-  json.object().put("panels", panels).finish()
-}
-
-fn put_row(manager: TestClient, site: Str, name: Str, count: Int, y: Int = 0) {
-  expect manager.put("{site}/rows/{name}", row_body(count, y)).status() == 200
-}
-
-fn survey_body(name: Str, min_sharpness: Int) -> Text {
-  json.object().put("name", name).put("min_sharpness", min_sharpness).finish()
-}
-
-// Returns the new survey's path. A picture needs a score of 50 to cover a panel in it.
-fn add_survey(manager: TestClient, site: Str, name: Str = "May") -> Text {
-  "{site}/surveys/{manager.post("{site}/surveys", survey_body(name, 50)).text_at("id")}"
-}
-
-fn jpeg(contents: Str) -> List<u8> {
-  start: List<u8> = [0xff, 0xd8, 0xff, 0xe0]
-  concat([start, "JFIF, a picture of {contents}"])
-}
-
-// The corners of a rectangle, as an upload gives them.
-fn area(west: Int, south: Int, east: Int, north: Int) -> Text {
-  "{west},{south},{east},{south},{east},{north},{west},{north}"
-}
-
-fn upload(pilot: TestClient, survey: Str, corners: Str, sharpness: Int, name: Str = "a") -> Reply {
-  path = "{survey}/pictures?corners={corners}&sharpness={sharpness}&name={name}"
-  pilot.call_with_bytes("POST", path, jpeg(name))
+import ./steps {
+  add_site, add_survey, area, hire, jpeg, log_in, put_row, row_body, set_role, sign_up, survey_body,
+  upload, with_server,
 }
 
 // ## Sites
