@@ -281,6 +281,29 @@ test "pictures from another survey, or another site, never fill a gap" with scen
   })
 }
 
+test "a plan that's read while two pilots upload shows each picture wholly or not at all"
+    with scenarios {
+  with_server(() => {
+    ann = sign_up("ann")
+    site = add_site(ann)
+    pat = hire(ann, site, "pat", "pilot")
+    put_row(ann, site, "A", 5)
+    survey = add_survey(ann, site)
+    (west, east, runs) = simulate(
+      only: [],
+      () => tasks.all(
+        () => upload(ann, survey, area(0, 0, 2, 2), 80).status(),
+        () => upload(pat, survey, area(3, 0, 5, 2), 80).status(),
+        () => runs_of(pat, survey),
+      ),
+    )
+
+    expect west == 201 and east == 201
+    expect runs is "A:1,2,3,4,5" | "A:3,4,5" | "A:1,2,3" | "A:3"
+    expect runs_of(ann, survey) == "A:3"
+  })
+}
+
 // ## Views
 
 test "a technician gets the sharpest whole view from each survey" with scenarios {
