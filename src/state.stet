@@ -80,25 +80,32 @@ pub State is saved_state.Stored {
       }
     })
 
-    tx.guard_rule("only a site's managers can change it", by_manager)
+    kept_by_manager = tx.keeps_rule("only a site's managers can change it", by_manager)
+    proved require kept_by_manager
 
     layout_by_manager = rows.all_changes(before.rows, ((site_id, _), _, _) => {
       before.role(site_id, tx.user_id) == :manager
     })
 
-    tx.guard_rule("only a site's managers can change its layout", layout_by_manager)
+    kept_layout_by_manager =
+      tx.keeps_rule("only a site's managers can change its layout", layout_by_manager)
+    proved require kept_layout_by_manager
 
     surveys_by_manager = surveys.all_changes(before.surveys, ((site_id, _), _, _) => {
       before.role(site_id, tx.user_id) == :manager
     })
 
-    tx.guard_rule("only a site's managers can change its surveys", surveys_by_manager)
+    kept_surveys_by_manager =
+      tx.keeps_rule("only a site's managers can change its surveys", surveys_by_manager)
+    proved require kept_surveys_by_manager
 
     pictures_by_pilot = pictures.all_changes(before.pictures, ((site_id, _, _), _, _) => {
       before.role(site_id, tx.user_id) is some(:manager | :pilot)
     })
 
-    tx.guard_rule("only a site's pilots and managers can change its pictures", pictures_by_pilot)
+    kept_pictures_by_pilot =
+      tx.keeps_rule("only a site's pilots and managers can change its pictures", pictures_by_pilot)
+    proved require kept_pictures_by_pilot
 
     in_a_survey = pictures.all_changes(before.pictures, ((site_id, survey_id, _), _, picture) => {
       picture is none or surveys.has((site_id, survey_id))
@@ -107,7 +114,8 @@ pub State is saved_state.Stored {
         survey is not none or pictures.count_under(key) == 0
       })
 
-    tx.guard_rule("every picture is in a survey", in_a_survey)
+    kept_in_a_survey = tx.keeps_rule("every picture is in a survey", in_a_survey)
+    proved require kept_in_a_survey
 
     true_owners = rows.all_changes(before.rows, ((site_id, _), _, row) => is_kept_for(site_id, row))
       and surveys.all_changes(before.surveys, ((site_id, _), _, row) => is_kept_for(site_id, row))
@@ -115,7 +123,8 @@ pub State is saved_state.Stored {
         before.pictures,
         ((site_id, _, _), _, row) => is_kept_for(site_id, row),
       )
-    tx.guard_rule("what's saved under a site belongs to it", true_owners)
+    kept_true_owners = tx.keeps_rule("what's saved under a site belongs to it", true_owners)
+    proved require kept_true_owners
 
     tx.guard_rule(
       "a site always has a manager",
