@@ -1,32 +1,21 @@
-// Checks the built server, for what a simulation can't show: real sockets, files and sizes.
-// It runs in an empty folder, with the program's path in PROGRAM and its address in URL.
+// Checks that the built server keeps the largest picture on a real disk, through a kill.
 import exec
-import json { Json }
-import settings
 import web
+import ./support/server
 
-data Joined is Json { token: Text }
-data Made is Json { id: Text }
-data Sites is Json { items: List<Made> }
-
-// Starts the server, and waits until it says that it's ready.
-fn start() -> exec.Child {
-  program = settings.program("PROGRAM") else panic("PROGRAM isn't set")
-  options = exec.Start { output: :pipe, error: :inherit, overrides: exec.any_environment() }
-  :started(server) = exec.start(program, options) else panic("the server didn't start")
-  if Exec.stream(server, :output)?.next() is none { panic("the server didn't start") }
-  server
-}
+const largest_picture = 100 << 20
 
 fn main() {
-  url = settings.url("URL") else panic("URL isn't set")
-  var api = web.Client { site: web.site(url) }, server = start()
-  token = api.post_json<Joined>("/join", `{"name":"ann","password":"a long password"}`).token
-  api.auth = web.bearer_from_secret(copy token, url)
-  site = api.post_json<Made>("/sites", `{"name":"Hilltop"}`)
+  var running = server.start()
+  api = server.sign_up()
+  (site, survey) = server.add_survey(api)
+  image = List.filled_by(largest_picture, i => u8(i % 251))
+  id = server.upload(api, site, survey, "0,0,9,0,9,9,0,9", image)
 
-  _ = exec.stop(server, :kill, 0s)
-  server = start()
-  if api.get_json<Sites>("/sites").items != [site] { panic("the site is lost") }
-  if exec.stop(server, :term, 10s) is not :exited(0) { panic("the server didn't stop cleanly") }
+  _ = exec.stop(running, :kill, 0s)
+  running = server.start()
+  download = web.Request { max_body: largest_picture }
+  reply = api.request("/sites/{site}/surveys/{survey}/pictures/{id}/image", download)
+  if reply.body != image { panic("the picture changed") }
+  if exec.stop(running, :term, 10s) is not :exited(0) { panic("the server didn't stop cleanly") }
 }

@@ -1,0 +1,39 @@
+// Runs the built server, and calls it. The program's path is in PROGRAM, and its address in URL.
+import exec
+import json { Json }
+import settings
+import web
+
+// Starts the server, and waits until it says that it's ready.
+pub fn start() -> exec.Child {
+  program = settings.program("PROGRAM") else panic("PROGRAM isn't set")
+  options = exec.Start { output: :pipe, overrides: exec.any_environment() }
+  :started(server) = exec.start(program, options) else panic("the server didn't start")
+  if Exec.stream(server, :output)?.next() is none { panic("the server didn't start") }
+  server
+}
+
+data Joined is Json { token: Text }
+data Made is Json { id: Text }
+
+pub fn sign_up() -> web.Client {
+  url = settings.url("URL") else panic("URL isn't set")
+  var api = web.Client { site: web.site(url), timeout: 60s }
+  token = api.post_json<Joined>("/join", `{"name":"ann","password":"a long password"}`).token
+  api.auth = web.bearer_from_secret(copy token, url)
+  api
+}
+
+// Returns the ids of a new site, and of a survey of it that needs a sharpness of 50.
+pub fn add_survey(api: web.Client) -> (Text, Text) {
+  site = api.post_json<Made>("/sites", `{"name":"Hilltop"}`).id
+  (site, api.post_json<Made>("/sites/{site}/surveys", `{"name":"May","min_sharpness":50}`).id)
+}
+
+// Uploads a picture that's sharp enough, and returns its id.
+pub fn upload(api: web.Client, site: Str, survey: Str, corners: Str, image: [u8]) -> Text {
+  request = web.Request { method: "POST", body: :bytes("image/tiff", image) }
+  reply =
+    api.request("/sites/{site}/surveys/{survey}/pictures?corners={corners}&sharpness=80", request)
+  json.decode<Made>(reply.body).id
+}
