@@ -2,18 +2,22 @@
 import error
 import format { Flat }
 import json { Json }
-import server/http { Request, SignedIn }
+import server/http { Request, Response, SignedIn }
 import server/verbs { Verbs }
 import ./access
-import ./findings { PanelsInRow, RepeatPlan }
+import ./findings { PanelsInRow }
 import ./paging { Listing, Wanted }
 import ./picture_routes { PictureResponse }
 import ./state { database }
 import ./views
 
 pub fn add_routes(edit router: http.Router<Text>) {
-  router.read("GET /sites/:site/surveys/:survey/pictures/:picture", show_picture)
-  router.read("GET /sites/:site/surveys/:survey/repeat-plan", show_plan)
+  // On the largest sites these take about a second, which is past a request's usual CPU limit.
+  router.with(http.Options { slow: :finish }, group => {
+    group.read("GET /sites/:site/surveys/:survey/pictures/:picture", show_picture)
+    group.read("GET /sites/:site/surveys/:survey/repeat-plan", show_plan)
+  })
+
   router.read("GET /sites/:site/rows/:row/panels/:panel/views", list_views)
 }
 
@@ -43,9 +47,10 @@ fn show_picture(
 }
 
 // The plan isn't sent in pages, so that all of it describes the survey at one moment.
-fn show_plan(caller: SignedIn<Text>, request: Request, site: Str, survey: Str) -> RepeatPlan {
+fn show_plan(caller: SignedIn<Text>, request: Request, site: Str, survey: Str) -> Response {
   database.read(request, state => {
-    findings.repeat_plan(state, access.viewer_for(state, caller, site), survey)
+    // It's encoded in here, where a large one doesn't hold up other requests.
+    http.json_of(200, findings.repeat_plan(state, access.viewer_for(state, caller, site), survey))
   })
 }
 
