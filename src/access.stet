@@ -60,6 +60,12 @@ pub fn row(state: State, viewer: Viewer, name: Str) -> Row {
 }
 
 pub fn survey(state: State, viewer: Viewer, id: Str) -> Survey {
+  // The claims about coverage get the survey's sharpness from here, so they can't see a slip in it.
+  claim succeeds == (state.surveys.row((viewer.site_id(), id)) is not none)
+  claim if succeeds {
+    state.surveys.row((viewer.site_id(), id)) is some(stored) and viewer.read(stored) == result
+  }
+
   stored = error.found(state.surveys.get((viewer.site_id(), id)))
   viewer.open(stored)
 }

@@ -60,6 +60,13 @@ pub const store_options: saved_state.Options = saved_state.Options {
 
 // Returns none if there's no such site, or the member isn't in its crew.
 pub fn State.role(self, site_id: Str, member_id: Str) -> Role? {
+  // The rules and the routes both call this, so only this claim would notice a slip in it.
+  claim if @sites.row(site_id) is some(site) {
+    result == site.crew.get(member_id)
+  } else {
+    result is none
+  }
+
   site = try @sites.get(site_id)
   site.crew.get(member_id)
 }
