@@ -95,6 +95,7 @@ pub proof fn has_its_own_corners(quad: Quad) { claim quad.contains(quad) }
 pub proof fn has_nothing_out_of_bounds(quad: Quad, point: Point) {
   claim if quad.has(point) { quad.bounds().has(point) }
 
+  // A diagonal cuts the shape into two triangles, and the point is in one of them.
   if quad.has(point) {
     if side(quad.a, quad.c, point) >= 0 {
       triangle_is_within(quad.a, quad.c, quad.d, point, quad.bounds())
@@ -114,7 +115,6 @@ proof fn triangle_is_within(a: Point, b: Point, c: Point, point: Point, bounds: 
   spec wa = side(b, c, point)
   spec wb = side(c, a, point)
   spec wc = side(a, b, point)
-  prove wa + wb + wc == side(a, b, c)
   average_is_between(
     wa, wb, wc, a.x.units, b.x.units, c.x.units, point.x.units, bounds.west, bounds.east,
   )

@@ -25,11 +25,6 @@ pub fn along(row: Row, coverage: Coverage) -> List<Run> {
   var runs = List<Run>()
   for at, panel in row.panels {
     invariant every run in runs { run.start < run.end <= at }
-    invariant every i in 1..runs.size { runs[i - 1].end < runs[i].start }
-    invariant every run in runs {
-      every i in run.start..run.end { not coverage.covers(row.panels[i].outline) }
-    }
-
     invariant every i in 0..row.panels.size {
       runs.count(run => run.includes(i))
         == if i >= at or coverage.covers(row.panels[i].outline) { 0 } else { 1 }

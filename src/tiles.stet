@@ -49,6 +49,7 @@ pub proof fn no_picture_is_missed(footprint: Quad, point: Point) {
   require footprint.has(point)
   claim any tile in around(point) { under(footprint).has(tile) }
 
+  // The point is within the picture's bounds, which are no more than one tile wide or high.
   ground.has_nothing_out_of_bounds(footprint, point)
   spec bounds = footprint.bounds()
   spec size = under(footprint)[0].size

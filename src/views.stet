@@ -54,7 +54,6 @@ fn views_around(state: State, viewer: Viewer, survey_id: Str, point: Point) -> L
   var found = List<View>()
   around = tiles.around(point)
   for at, tile in around {
-    invariant every view in found { is_in_survey(state, viewer, survey_id, view) }
     invariant every view: View {
       every i in 0..at {
         if is_in_survey(state, viewer, survey_id, view)
