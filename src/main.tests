@@ -351,6 +351,15 @@ fn set_up_customer(name: Str) -> Customer {
     "{survey}/pictures?corners={area(0, 0, 2, 2)}&sharpness=80&name={name}",
     "II* a picture of {name}",
   )
+
+  // When the test tries `name`, it sends a copied body as application/octet-stream, so a TIFF gets
+  // 415. A JPEG is known by its bytes. Those are copied as they are, for either customer to send,
+  // so they mustn't have the name in them.
+  _ = pilot.call_with_bytes(
+    "POST",
+    "{survey}/pictures?corners={area(1, 0, 3, 2)}&sharpness=70&name={name}",
+    jpeg("panels"),
+  )
   _ = add_survey(manager, site, "{name}, with no pictures")
   Customer {
     people: [manager, pilot, technician],
