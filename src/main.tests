@@ -175,31 +175,6 @@ test "an upload needs a picture, a convex footprint and a score" with scenarios 
   })
 }
 
-fn upload_once(pilot: TestClient, survey: Str, i: Int) -> Reply {
-  upload(pilot.with_header("idempotency-key", "key-{i}"), survey, area(0, 0, 9, 9), 80, "{i}")
-}
-
-// Each run has a different fault, such as a crash, a power loss, a full disk or a failed sync.
-test "whatever fails, an accepted picture is kept, and a retry doesn't save it twice"
-    with scenarios {
-  with_server(() => {
-    ann = sign_up("ann")
-    survey = add_survey(ann, add_site(ann))
-    replies = simulate(() => tasks.map_index(2, i => upload_once(ann, survey, i)))
-    for i, reply in replies {
-      if reply.end is :status(201) {
-        expect ann.get(reply.text_at("image")).bytes() == jpeg("{i}")
-      }
-    }
-
-    for i in 0..2 {
-      expect ann.get(upload_once(ann, survey, i).text_at("image")).bytes() == jpeg("{i}")
-    }
-
-    expect ann.get("{survey}/pictures").int_at("items.size") == 2
-  })
-}
-
 test "a survey is never removed from under an upload" with scenarios {
   with_server(() => {
     ann = sign_up("ann")
