@@ -2,6 +2,8 @@
 // picture.
 import json { Json }
 
+part proofs/ground
+
 pub type Metres = Decimal(3)
 
 // The range is wide enough for UTM.
@@ -42,15 +44,27 @@ pub fn Quad.through(a: Point, b: Point, c: Point, d: Point) -> Quad? {
     quad.corners() == [a, b, c, d] or quad.corners() == [a, d, c, b]
   }
 
+  // No convex shape is refused. Those are the ones whose diagonals cross.
+  claim (result is not none) == (separates(a, c, b, d) and separates(b, d, a, c))
+
   if turns_left(a, b, c, d) { return Quad { a, b, c, d } }
   if turns_left(a, d, c, b) { return Quad { a, b: d, c, d: b } }
   none
+}
+
+// The line from `start` to `end` has `one` on one side of it, and `other` on the other.
+spec fn separates(start: Point, end: Point, one: Point, other: Point) -> Bool {
+  (side(start, end, one) < 0 < side(start, end, other))
+    or (side(start, end, other) < 0 < side(start, end, one))
 }
 
 pub fn Quad.corners(self) -> [Point; 4] { [@a, @b, @c, @d] }
 
 // The average of the corners, to within a millimetre.
 pub fn Quad.centre(self) -> Point {
+  claim -4 < 4 * result.x.units - @corners().sum(corner => corner.x.units) < 4
+  claim -4 < 4 * result.y.units - @corners().sum(corner => corner.y.units) < 4
+
   Point {
     x: Metres.units((@a.x.units + @b.x.units + @c.x.units + @d.x.units) / 4),
     y: Metres.units((@a.y.units + @b.y.units + @c.y.units + @d.y.units) / 4),
@@ -89,53 +103,61 @@ pub fn Bounds.has(self, point: Point) -> Bool {
 
 // ## What `has` means, said without its formula
 
+spec data Weights { a: Int, b: Int, c: Int, d: Int }
+
+// The point is the average of the shape's corners, when they're given these weights.
+spec fn is_average(point: Point, quad: Quad, weights: Weights) -> Bool {
+  Weights { a, b, c, d } = weights
+  a >= 0
+    and b >= 0
+    and c >= 0
+    and d >= 0
+    and a + b + c + d > 0
+    and (a + b + c + d) * point.x.units
+      == a * quad.a.x.units + b * quad.b.x.units + c * quad.c.x.units + d * quad.d.x.units
+    and (a + b + c + d) * point.y.units
+      == a * quad.a.y.units + b * quad.b.y.units + c * quad.c.y.units + d * quad.d.y.units
+}
+
+// A convex shape is made of the weighted averages of its corners. So this leaves `has` no choice
+// about any point, however the shape is turned or skewed.
+pub proof fn has_just_the_averages_of_its_corners(quad: Quad, point: Point) {
+  claim quad.has(point) == any weights: Weights { is_average(point, quad, weights) }
+
+  if quad.has(point) { weights_fit(quad, point) }
+  prove every weights: Weights {
+    if is_average(point, quad, weights) { quad.has(point) }
+  } by {
+    has_average(quad, point, quad, weights)
+  }
+}
+
+// A picture that has a panel's four corners has all the rest of it too.
+pub proof fn contains_every_point(outer: Quad, inner: Quad, point: Point) {
+  require outer.contains(inner), inner.has(point)
+  claim outer.has(point)
+
+  weights_fit(inner, point)
+  has_average(outer, point, inner, weights_for(inner, point))
+}
+
 pub proof fn has_its_own_corners(quad: Quad) { claim quad.contains(quad) }
 
 // Nothing that lies beyond all of a shape's corners is counted as inside it.
 pub proof fn has_nothing_out_of_bounds(quad: Quad, point: Point) {
   claim if quad.has(point) { quad.bounds().has(point) }
 
-  // A diagonal cuts the shape into two triangles, and the point is in one of them.
   if quad.has(point) {
-    if side(quad.a, quad.c, point) >= 0 {
-      triangle_is_within(quad.a, quad.c, quad.d, point, quad.bounds())
-    } else {
-      triangle_is_within(quad.a, quad.b, quad.c, point, quad.bounds())
-    }
+    weights_fit(quad, point)
+    spec weights = weights_for(quad, point)
+    spec bounds = quad.bounds()
+    average_is_between(
+      weights, quad.a.x.units, quad.b.x.units, quad.c.x.units, quad.d.x.units, point.x.units,
+      bounds.west, bounds.east,
+    )
+    average_is_between(
+      weights, quad.a.y.units, quad.b.y.units, quad.c.y.units, quad.d.y.units, point.y.units,
+      bounds.south, bounds.north,
+    )
   }
-}
-
-proof fn triangle_is_within(a: Point, b: Point, c: Point, point: Point, bounds: Bounds) {
-  require side(a, b, c) > 0
-  require side(a, b, point) >= 0, side(b, c, point) >= 0, side(c, a, point) >= 0
-  require bounds.has(a), bounds.has(b), bounds.has(c)
-  claim bounds.has(point)
-
-  // The point is an average of the corners, each weighted by the area that's opposite to it.
-  spec wa = side(b, c, point)
-  spec wb = side(c, a, point)
-  spec wc = side(a, b, point)
-  average_is_between(
-    wa, wb, wc, a.x.units, b.x.units, c.x.units, point.x.units, bounds.west, bounds.east,
-  )
-  average_is_between(
-    wa, wb, wc, a.y.units, b.y.units, c.y.units, point.y.units, bounds.south, bounds.north,
-  )
-}
-
-proof fn average_is_between(
-  wa: Int,
-  wb: Int,
-  wc: Int,
-  a: Int,
-  b: Int,
-  c: Int,
-  average: Int,
-  low: Int,
-  high: Int,
-) {
-  require wa >= 0, wb >= 0, wc >= 0, wa + wb + wc > 0
-  require (wa + wb + wc) * average == wa * a + wb * b + wc * c
-  require low <= a <= high, low <= b <= high, low <= c <= high
-  claim low <= average <= high
 }
