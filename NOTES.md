@@ -17,6 +17,7 @@
 5. The view that a technician is given shows the whole panel, and that survey has no sharper one that does.
 6. A picture that the service accepted is still there after a crash, byte for byte.
 7. Only a site's crew can see it. Only its managers can change the layout or the sharpness that's needed, and only they and its pilots can add or remove pictures.
+8. A saved picture is never altered or moved. A change that adds or removes one does nothing else to a site's data, so no picture is dropped as a side effect.
 
 ## Other rules
 

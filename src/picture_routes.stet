@@ -49,6 +49,12 @@ pub fn describe(site: Str, survey: Str, id: Str, picture: Picture) -> PictureRes
 data Details is http.Query { corners: Text, sharpness: Sharpness, name: Title? }
 
 fn Details.shot(self) -> Shot {
+  claim if succeeds {
+    ground.read_corners(@corners) is some([a, b, c, d])
+      and Quad.through(a, b, c, d) == result.footprint
+      and result.sharpness == @sharpness
+  }
+
   [a, b, c, d] = error.check_field(
     "corners",
     ground.read_corners(@corners),
@@ -110,6 +116,18 @@ fn authorize_upload(state: State, tx: Tx, site: Str, survey: Str) -> Text {
 }
 
 fn save(edit state: State, edit tx: Tx, site: Str, survey: Str, picture: Picture) -> Response {
+  // An upload that's allowed is accepted, and is saved as it was sent, in the survey that it names.
+  claim succeeds
+    == ((old state).role(site, old tx.user_id) is some(:manager | :pilot)
+      and (old state).surveys.row((site, survey)) is not none
+      and picture.file.blob.size > 0)
+  claim if succeeds {
+    any id: Text {
+      (old state).pictures.row((site, survey, id)) is none
+        and state.pictures.row((site, survey, id)) == Private(site, picture)
+    }
+  }
+
   _ = authorize_upload(state, tx, site, survey)
   error.check(picture.file.blob.size > 0, "The picture is empty.", code: "empty_picture")
   id = tx.new_id()
@@ -158,8 +176,18 @@ fn delete(
   picture: Str,
 ) -> Response {
   database.write(request, caller, (state, tx) => {
-    _ = access.picture(state, access.writer_for(state, tx, site, :handle_pictures), survey, picture)
-    state.pictures.remove((site, survey, picture))
+    remove(edit state, tx, site, survey, picture)
     http.empty(204)
   })
+}
+
+fn remove(edit state: State, tx: Tx, site: Str, survey: Str, id: Str) {
+  claim succeeds
+    == ((old state).role(site, tx.user_id) is some(:manager | :pilot)
+      and (old state).pictures.row((site, survey, id)) is not none)
+  claim if succeeds { state.pictures.row((site, survey, id)) is none }
+  claim state.pictures.differs_only_at(old state.pictures, (site, survey, id))
+
+  _ = access.picture(state, access.writer_for(state, tx, site, :handle_pictures), survey, id)
+  state.pictures.remove((site, survey, id))
 }

@@ -114,6 +114,25 @@ pub State is saved_state.Stored {
       tx.keeps_rule("only a site's pilots and managers can change its pictures", pictures_by_pilot)
     proved require kept_pictures_by_pilot
 
+    // To correct a picture's corners or its score, a pilot removes it and uploads it again.
+    as_uploaded = pictures.all_changes(before.pictures, (_, old_picture, new_picture) => {
+      old_picture is none or new_picture is none
+    })
+
+    kept_as_uploaded = tx.keeps_rule("a saved picture is never altered", as_uploaded)
+    proved require kept_as_uploaded
+
+    // So no picture is moved to another survey, or dropped as a side effect of something else.
+    alone = pictures.all_changes(before.pictures, (key, _, _) => {
+      pictures.all_changes(before.pictures, (other, _, _) => other == key)
+        and sites.all_changes(before.sites, (_, _, _) => false)
+        and rows.all_changes(before.rows, (_, _, _) => false)
+        and surveys.all_changes(before.surveys, (_, _, _) => false)
+    })
+
+    kept_alone = tx.keeps_rule("a change that adds or removes a picture does nothing else", alone)
+    proved require kept_alone
+
     in_a_survey = pictures.all_changes(before.pictures, ((site_id, survey_id, _), _, picture) => {
       picture is none or surveys.has((site_id, survey_id))
     })

@@ -1,6 +1,6 @@
 // These tests break each rule in `State.rules` on purpose. The routes never do, so nothing else
 // would notice if a rule were weakened or removed.
-import ./coverage { Shot }
+import ./coverage { Sharpness, Shot }
 import ./shapes { panel, rectangle }
 
 // Ann manages the site "farm", where Pat is a pilot and Tess a technician. Its survey "0" has
@@ -17,11 +17,15 @@ fn farm() -> State {
 
 // Returns whether the rules let `user_id` make this edit to the farm.
 fn is_allowed(user_id: Str, make_edit: fn(edit State)) -> Bool {
-  before = farm()
+  broken_rule(farm(), user_id, make_edit) is none
+}
+
+// Returns the name of the rule that stops this edit, or its message if it has one.
+fn broken_rule(before: State, user_id: Str, make_edit: fn(edit State)) -> Text? {
   var after = copy before, tx = saved_state.fake_tx(user_id, Moment.epoch())
   make_edit(edit after)
   saved_state.run_rules(before, after, edit tx)
-  tx.broken_rule is none
+  tx.broken_rule.map(rule => copy Str(rule.text()))
 }
 
 test "only a site's managers can change it" {
@@ -93,8 +97,8 @@ test "a site has at most 1,000 surveys" {
   expect is_within == (count == 1_000)
 }
 
-fn picture_of(owner: Str) -> Private<Picture> {
-  shot = Shot { footprint: rectangle(0, 0, 9, 9), sharpness: 50 }
+fn picture_of(owner: Str, width: Int = 9, sharpness: Sharpness = 50) -> Private<Picture> {
+  shot = Shot { footprint: rectangle(0, 0, width, 9), sharpness }
   Private(owner, Picture {
     name: none,
     shot,
@@ -111,6 +115,34 @@ test "only a site's pilots and managers can change its pictures" {
   expect is_allowed(user, state => state.pictures.remove(("farm", "0", "0"))) == may
 }
 
+test "a saved picture is never altered" {
+  altered = each(picture_of("farm", width: 10), picture_of("farm", sharpness: 51))
+  expect broken_rule(farm(), "ann", state => state.pictures.put(("farm", "0", "0"), altered))
+    == "a saved picture is never altered"
+}
+
+test "a change that adds or removes a picture does nothing else" {
+  (rule, picture) =
+    ("a change that adds or removes a picture does nothing else", picture_of("farm"))
+  var before = farm()
+  before.surveys.insert(("farm", "1"), survey_of("farm"))
+  before.pictures.insert(("farm", "0", "1"), picture)
+
+  (row, something_else) = (short_row(), each(0..5))
+  broken = broken_rule(before, "ann", state => {
+    state.pictures.remove(("farm", "0", "0"))
+    match something_else {
+      0 => state.pictures.insert(("farm", "1", "0"), picture)  // It moves to another survey.
+      1 => state.pictures.remove(("farm", "0", "1"))
+      2 => state.rows.insert(("farm", "A"), row)
+      3 => state.surveys.remove(("farm", "1"))
+      else => state.sites.put("farm", Site("Farm", "ann"))
+    }
+  })
+
+  expect broken == rule
+}
+
 test "every picture is in a survey" {
   picture = picture_of("farm")
   expect not is_allowed("ann", state => state.pictures.put(("farm", "1", "0"), picture))
@@ -119,9 +151,9 @@ test "every picture is in a survey" {
 
 test "a survey has at most 50,000 pictures" {
   (picture, count) = (picture_of("farm"), each(50_000, 50_001))
-  is_within = is_allowed("pat", state => {
-    for i in 1..count { state.pictures.insert(("farm", "0", "{i}"), picture) }
-  })
-
-  expect is_within == (count == 50_000)
+  var before = farm()
+  for i in 1..count - 1 { before.pictures.insert(("farm", "0", "{i}"), picture) }
+  broken =
+    broken_rule(before, "pat", state => state.pictures.insert(("farm", "0", "last"), picture))
+  expect broken == if count == 50_000 { none } else { "The survey has too many pictures." }
 }
