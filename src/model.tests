@@ -1,10 +1,7 @@
 // Compares the server's replies with a plain model of the spec, which shares no code with it.
 import json { Json }
-import server/scenarios { TestClient }
+import server/scenarios { TestClient, kill, start }
 import ./steps { add_site, add_survey, sign_up, survey_body, upload, with_server }
-
-// The model's ground is in squares of 5 m, so that shapes cross the edges of tiles and both axes.
-const unit = 5
 
 type Place = Int where -4 <= it <= 4
 type Reach = Int where 1 <= it <= 8
@@ -12,46 +9,162 @@ type Level = Int where 0 <= it <= 3
 type Which = Int where 0 <= it <= 1
 type Length = Int where 1 <= it <= 8
 
-// A footprint is a square, which may stand on its corner. Either has a simple test of its own.
-data Shape { x: Place, y: Place, reach: Reach, is_turned: Bool }
+// ## The ground
+
+type Metres = Decimal(3)
+data Spot is Json { x: Metres, y: Metres }
+
+// In millimetres. Around the first, shapes cross both axes.
+table Origin | x: Int         | y: Int {
+  zero       | 0              | 0
+  utm        | 500_123_457    | 4_649_776_221
+  far_corner | -9_999_500_001 | 9_999_500_001
+}
+
+type Degrees = Int where 0 <= it < 360
+type Skew = Int where -45 <= it <= 45
+
+// The model works on a small grid of whole numbers, and this lays that grid on the ground. Moving,
+// turning or skewing it doesn't change what's inside what.
+data Ground { origin: Origin = :zero, turn: Degrees = 0, skew: Skew = 0 }
+
+// A side of one of the grid's squares, in centimetres. At 5 m, shapes cross the edges of tiles.
+fn side_at(degrees: Int) -> (Int, Int) {
+  angle = F64(degrees).to_radians()
+  (
+    (500 * angle.cos()).round().to_int_clamped(-500, 500),
+    (500 * angle.sin()).round().to_int_clamped(-500, 500),
+  )
+}
+
+// The place that's midway between two points of the grid.
+fn Ground.between(self, one: (Int, Int), other: (Int, Int)) -> Spot {
+  (x, y) = (one.0 + other.0, one.1 + other.1)
+  (along, across) = (side_at(@turn), side_at(@turn + 90 + @skew))
+  Spot {
+    x: Metres.units(@origin.x + 5 * (x * along.0 + y * across.0)),
+    y: Metres.units(@origin.y + 5 * (x * along.1 + y * across.1)),
+  }
+}
+
+fn Ground.spot(self, point: (Int, Int)) -> Spot { @between(point, point) }
+
+// ## Rows
+
+table Heading | dx: Int | dy: Int {
+  right       | 1       | 0
+  up_right    | 1       | 1
+  up          | 0       | 1
+  up_left     | -1      | 1
+}
+
+// A line of square panels. One with a length of 0 isn't in the layout.
+data ModelRow { number: Int, length: Int = 0, heading: Heading = :right }
+
+fn ModelRow.corners(self, at: Int) -> [(Int, Int); 4] {
+  (dx, dy, offset) = (@heading.dx, @heading.dy, @number * 3 - 2)
+  (x, y) = ((at - 4) * dx - offset * dy, (at - 4) * dy + offset * dx)
+  [(x, y), (x + dx, y + dy), (x + dx - dy, y + dy + dx), (x - dy, y + dx)]
+}
+
+fn ModelRow.centre(self, ground: Ground, at: Int) -> Spot {
+  ground.between(@corners(at)[0], @corners(at)[2])
+}
+
+// The panels from west to east, or from south to north if the row is longer that way.
+fn ModelRow.in_order(self, ground: Ground) -> List<Int> {
+  (first, second) = (@centre(ground, 0), @centre(ground, 1))
+  (east, north) = (second.x - first.x, second.y - first.y)
+  is_forward = if east.abs() >= north.abs() { east > 0 } else { north > 0 }
+  List.filled_by(@length, i => if is_forward { i } else { @length - 1 - i })
+}
+
+data SentPanel is Json { name: Text, corners: List<Spot> }
+
+// The panels are sent out of order, so the server has to put them in order.
+fn ModelRow.body(self, ground: Ground) -> Text {
+  order = List.filled_by(@length, at => at).sorted_by(at => (at % 2, -at))
+  panels = order.map(at => {
+    SentPanel { name: "{at}", corners: @corners(at).map(corner => ground.spot(corner)) }
+  })
+
+  json.object().put("panels", panels).finish()
+}
+
+// ## Footprints
+
+const directions: [(Int, Int); 8] = [
+  (1, 0),
+  (2, 1),
+  (1, 1),
+  (1, 2),
+  (0, 1),
+  (-1, 2),
+  (-1, 1),
+  (-2, 1),
+]
+
+type Direction = Int where 0 <= it <= 7
+
+// Any convex shape with four sides is two diagonals that cross. `reaches` says how far they go from
+// there: along the first, along the second, and then back along each.
+data Diagonals { first: Direction, second: Direction, reaches: [Reach; 4] } where first != second
+
+// Each kind has a test of its own, and none is the server's test of the sides.
+type Outline = square(Reach) | diamond(Reach) | skewed(Diagonals)
+data Shape { x: Place, y: Place, outline: Outline }
 
 fn Shape.has(self, x: Int, y: Int) -> Bool {
-  (dx, dy) = ((x - @x).abs(), (y - @y).abs())
-  if @is_turned { dx + dy <= @reach } else { max(dx, dy) <= @reach }
+  (dx, dy) = (x - @x, y - @y)
+  match @outline {
+    :square(reach) => max(dx.abs(), dy.abs()) <= reach
+    :diamond(reach) => dx.abs() + dy.abs() <= reach
+    :skewed(Diagonals { first, second, reaches }) => {
+      // The point is `p / scale` along the first diagonal, and `q / scale` along the second. As
+      // shares of the reaches on those sides, they mustn't add up to more than 1.
+      ((ux, uy), (vx, vy)) = (directions[first], directions[second])
+      (scale, p, q) = (ux * vy - uy * vx, dx * vy - dy * vx, ux * dy - uy * dx)
+      p_reach = reaches[if p * scale >= 0 { 0 } else { 2 }]
+      q_reach = reaches[if q * scale >= 0 { 1 } else { 3 }]
+      p.abs() * q_reach + q.abs() * p_reach <= scale.abs() * p_reach * q_reach
+    }
+  }
 }
 
-// Panel `at` of a row is the square whose south-west corner is (at - 4, row * 3 - 2).
-fn panel_corners(row: Int, at: Int) -> [(Int, Int); 4] {
-  (x, y) = (at - 4, row * 3 - 2)
-  [(x, y), (x + 1, y), (x + 1, y + 1), (x, y + 1)]
-}
+fn Shape.shows(self, row: ModelRow, at: Int) -> Bool { row.corners(at).all(((x, y)) => @has(x, y)) }
 
-fn Shape.shows(self, row: Int, at: Int) -> Bool {
-  panel_corners(row, at).all(((x, y)) => @has(x, y))
-}
-
-// The turned ones go clockwise, and the others anticlockwise.
-fn Shape.corners(self) -> Text {
-  offsets = if @is_turned {
-    [(0, 1), (1, 0), (0, -1), (-1, 0)]
-  } else {
-    [(1, 1), (-1, 1), (-1, -1), (1, -1)]
+// Squares go anticlockwise, diamonds go clockwise, and the others go either way.
+fn Shape.corners(self, ground: Ground) -> Text {
+  offsets: [(Int, Int); 4] = match @outline {
+    :square(r) => [(r, r), (-r, r), (-r, -r), (r, -r)]
+    :diamond(r) => [(0, r), (r, 0), (0, -r), (-r, 0)]
+    :skewed(Diagonals { first, second, reaches: [a, b, c, d] }) => {
+      ((ux, uy), (vx, vy)) = (directions[first], directions[second])
+      [(a * ux, a * uy), (b * vx, b * vy), (-c * ux, -c * uy), (-d * vx, -d * vy)]
+    }
   }
 
-  offsets.map(((dx, dy)) => "{(@x + dx * @reach) * unit},{(@y + dy * @reach) * unit}").join(",")
+  spots = offsets.map(((dx, dy)) => ground.spot((@x + dx, @y + dy)))
+  spots.map(spot => "{spot.x},{spot.y}").join(",")
 }
+
+// ## The site
 
 data Photo { id: Text, shape: Shape, sharpness: Int }
 data ModelSurvey { path: Text, min_sharpness: Int = 50, photos: List<Photo> = [] }
 
-// A row with a length of 0 isn't in the layout.
-data Model { site: Text, row_lengths: [Int; 2] = [0, 0], surveys: List<ModelSurvey> }
+data Model {
+  site: Text,
+  ground: Ground,
+  rows: [ModelRow; 2] = [ModelRow { number: 0 }, ModelRow { number: 1 }],
+  surveys: List<ModelSurvey>,
+}
 
-fn ModelSurvey.covers(self, row: Int, at: Int) -> Bool {
+fn ModelSurvey.covers(self, row: ModelRow, at: Int) -> Bool {
   @photos.any(photo => photo.sharpness >= @min_sharpness and photo.shape.shows(row, at))
 }
 
-fn ModelSurvey.best_id(self, row: Int, at: Int) -> Text? {
+fn ModelSurvey.best_id(self, row: ModelRow, at: Int) -> Text? {
   var best: Photo? = none
   for photo in @photos {
     if photo.shape.shows(row, at) and photo.sharpness > (best?.sharpness else -1) { best = photo }
@@ -63,32 +176,23 @@ fn ModelSurvey.best_id(self, row: Int, at: Int) -> Text? {
 // ## Steps
 
 type Step =
-  | put_row(Which, Length)
+  | put_row(Which, Length, Heading)
   | remove_row(Which)
   | set_minimum(Which, Level)
   | add_photo(Which, Shape, Level)
   | remove_oldest_photo(Which)
-
-// The panels are sent from east to west, so the server has to put them in order.
-fn row_json(row: Int, length: Int) -> Text {
-  panels = List.filled_by(length, at => {
-    corners = panel_corners(row, at).map(((x, y)) => "\{\"x\":{x * unit},\"y\":{y * unit}}")
-    "\{\"name\":\"{at}\",\"corners\":[{corners.join(",")}]}"
-  })
-
-  "\{\"panels\":[{panels.reversed().join(",")}]}"
-}
+  | crash
 
 fn Model.apply(edit self, client: TestClient, step: Step) {
   match step {
-    :put_row(row, length) => {
-      expect client.put("{@site}/rows/{row}", row_json(row, length)).status() == 200
-      @row_lengths[row] = length
+    :put_row(number, length, heading) => {
+      @rows[number] = ModelRow { number, length, heading }
+      expect client.put("{@site}/rows/{number}", @rows[number].body(@ground)).status() == 200
     }
-    :remove_row(row) => {
-      expect client.delete("{@site}/rows/{row}").status()
-        == if @row_lengths[row] > 0 { 204 } else { 404 }
-      @row_lengths[row] = 0
+    :remove_row(number) => {
+      expect client.delete("{@site}/rows/{number}").status()
+        == if @rows[number].length > 0 { 204 } else { 404 }
+      @rows[number].length = 0
     }
     :set_minimum(which, level) => {
       edit survey = @surveys[which]
@@ -97,7 +201,7 @@ fn Model.apply(edit self, client: TestClient, step: Step) {
     }
     :add_photo(which, shape, level) => {
       edit survey = @surveys[which]
-      id = upload(client, survey.path, shape.corners(), level * 25).text_at("id")
+      id = upload(client, survey.path, shape.corners(@ground), level * 25).text_at("id")
       survey.photos.push(Photo { id, shape, sharpness: level * 25 })
     }
     :remove_oldest_photo(which) => {
@@ -105,32 +209,41 @@ fn Model.apply(edit self, client: TestClient, step: Step) {
       if survey.photos.is_empty() { return }
       expect client.delete("{survey.path}/pictures/{survey.photos.remove(0).id}").status() == 204
     }
+    :crash => {
+      kill()
+      start([])
+    }
   }
 }
 
 // ## Comparing
 
+data Run is Json { row: Text, panels: List<Text>, from: Spot, to: Spot }
+data Plan is Json { covered_count: Int, missed_count: Int, runs: List<Run> }
 data Group is Json { row: Text, panels: List<Text> }
-data Plan is Json { covered_count: Int, missed_count: Int, runs: List<Group> }
-data Shown is Json { shows: List<Group> }
+data Shown is Json { is_sharp_enough: Bool, shows: List<Group> }
 data Identified is Json { id: Text }
 data View is Json { is_covered: Bool, picture: Identified? }
 data Views is Json { items: List<View> }
 
 fn Model.plan(self, survey: ModelSurvey) -> Plan {
   var plan = Plan { covered_count: 0, missed_count: 0, runs: [] }
-  for row, length in @row_lengths {
-    for at in 0..length {
+  for row in @rows {
+    order = row.in_order(@ground)
+    for i, at in order {
       if survey.covers(row, at) {
         plan.covered_count += 1
         continue
       }
 
-      if at == 0 or survey.covers(row, at - 1) {
-        plan.runs.push(Group { row: "{row}", panels: [] })
+      centre = row.centre(@ground, at)
+      if i == 0 or survey.covers(row, order[i - 1]) {
+        plan.runs.push(Run { row: "{row.number}", panels: [], from: centre, to: centre })
       }
 
-      plan.runs[plan.runs.size - 1].panels.push("{at}")
+      edit run = plan.runs[plan.runs.size - 1]
+      run.panels.push("{at}")
+      run.to = centre
       plan.missed_count += 1
     }
   }
@@ -138,19 +251,19 @@ fn Model.plan(self, survey: ModelSurvey) -> Plan {
   plan
 }
 
-fn Model.shown_in(self, shape: Shape) -> Shown {
+fn Model.shown_in(self, survey: ModelSurvey, photo: Photo) -> Shown {
   var shows = List<Group>()
-  for row, length in @row_lengths {
-    inside = List.filled_by(length, at => at).filter(at => shape.shows(row, at))
+  for row in @rows {
+    inside = row.in_order(@ground).filter(at => photo.shape.shows(row, at))
     if not inside.is_empty() {
-      shows.push(Group { row: "{row}", panels: inside.map(at => "{at}") })
+      shows.push(Group { row: "{row.number}", panels: inside.map(at => "{at}") })
     }
   }
 
-  Shown { shows }
+  Shown { is_sharp_enough: photo.sharpness >= survey.min_sharpness, shows }
 }
 
-fn Model.views(self, row: Int, at: Int) -> Views {
+fn Model.views(self, row: ModelRow, at: Int) -> Views {
   Views {
     items: @surveys.reversed().map(survey => View {
       is_covered: survey.covers(row, at),
@@ -164,36 +277,60 @@ fn Model.compare(self, client: TestClient) {
     expect json.decode<Plan>(client.get("{survey.path}/repeat-plan").body) == @plan(survey)
     for photo in survey.photos {
       reply = client.get("{survey.path}/pictures/{photo.id}")
-      expect json.decode<Shown>(reply.body) == @shown_in(photo.shape)
+      expect json.decode<Shown>(reply.body) == @shown_in(survey, photo)
     }
   }
 
-  for row, length in @row_lengths {
-    for at in 0..length {
-      reply = client.get("{@site}/rows/{row}/panels/{at}/views")
+  for row in @rows {
+    for at in 0..row.length {
+      reply = client.get("{@site}/rows/{row.number}/panels/{at}/views")
       expect json.decode<Views>(reply.body) == @views(row, at)
     }
   }
 }
 
 // Every run begins with both rows and a few pictures, so that even a short one has much to compare.
-test "plans, views and pictures agree with the model" (
-  first: [(Which, Shape, Level); 6],
-  steps: List<Step>,
-) with scenarios {
+fn expect_agreement(ground: Ground, first: [(Which, Shape, Level)], steps: [Step]) {
   with_server(() => {
     ann = sign_up("ann")
     site = add_site(ann)
     var model = Model {
       site,
+      ground,
       surveys: List.filled_by(2, _ => ModelSurvey { path: add_survey(ann, site) }),
     }
 
-    for row in 0..2 { model.apply(ann, :put_row(row, 8)) }
+    for row in 0..2 { model.apply(ann, :put_row(row, 8, :right)) }
     for (which, shape, level) in first { model.apply(ann, :add_photo(which, shape, level)) }
     model.compare(ann)
 
     for step in steps { model.apply(ann, step) }
     model.compare(ann)
   })
+}
+
+test "plans, views and pictures agree with the model, on an upright grid" (
+  first: [(Which, Shape, Level); 6],
+  steps: List<Step>,
+) with scenarios {
+  expect_agreement(Ground {}, first, steps)
+}
+
+test "plans, views and pictures agree with the model, wherever its grid lies" (
+  ground: Ground,
+  first: [(Which, Shape, Level); 6],
+  steps: List<Step>,
+) with scenarios {
+  expect_agreement(ground, first, steps)
+}
+
+// Generated angles seldom tie. At 45 degrees, a row is as long one way as the other.
+test "a skewed picture agrees with the model all around the compass, in UTM" with scenarios {
+  turn = 15 * each(0..24)
+  outline = Outline.skewed(Diagonals { first: 0, second: 3, reaches: [7, 3, 4, 2] })
+  expect_agreement(
+    Ground { origin: :utm, turn },
+    [(0, Shape { x: 0, y: 0, outline }, 2), (1, Shape { x: -1, y: 1, outline }, 1)],
+    [:put_row(1, 8, :up_left)],
+  )
 }
