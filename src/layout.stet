@@ -1,6 +1,6 @@
 // The panels of a site, in their rows.
 import server/store
-import ./ground { Point, Quad }
+import ./ground { Metres, Point, Quad }
 
 const max_panels_per_row = 2_000
 
@@ -22,7 +22,15 @@ pub type RowError = no_panels | too_many_panels | repeated_name
 // The panels may come in any order. They're put from west to east, or from south to north if the
 // row is longer that way.
 pub fn Row.new(panels: [Panel]) -> Row {
-  claim if succeeds { is_permutation(result.panels, panels) }
+  claim succeeds == (1 <= panels.size <= 2_000 and panels.all_distinct(panel => panel.name))
+  claim if succeeds {
+    is_permutation(result.panels, panels) and result.has_unique_names()
+  }
+
+  // A pilot who follows the row never has to turn back.
+  claim if succeeds {
+    result.rises(centre => centre.x) or result.rises(centre => centre.y)
+  }
 
   if panels.is_empty() { fail RowError.no_panels }
   if panels.size > max_panels_per_row { fail RowError.too_many_panels }
@@ -31,6 +39,16 @@ pub fn Row.new(panels: [Panel]) -> Row {
   centres = panels.map(panel => panel.outline.centre())
   runs_east = spread(centres.map(it => it.x.units)) >= spread(centres.map(it => it.y.units))
   Row { panels: panels.sorted_by(panel => position(panel.outline.centre(), runs_east)) }
+}
+
+// Replies give a panel by its name. Every row comes from `Row.new`, so this is true of them all,
+// but it isn't a claim on the type, since the prover then can't follow a walk over the stored rows.
+pub spec fn Row.has_unique_names(self) -> Bool { @panels.all_distinct(panel => panel.name) }
+
+spec fn Row.rises(self, measure: fn(Point) -> Metres) -> Bool {
+  every i in 1..@panels.size {
+    measure(@panels[i - 1].outline.centre()) <= measure(@panels[i].outline.centre())
+  }
 }
 
 fn spread(values: [Int]) -> Int {
