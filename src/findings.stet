@@ -4,7 +4,7 @@ import json { Json }
 import ./access { Viewer }
 import ./coverage { Coverage, Shot }
 import ./ground { Point, Quad }
-import ./layout { Label, Panel }
+import ./layout { Label, Panel, Row }
 import ./runs
 import ./state { State }
 
@@ -12,13 +12,48 @@ pub data PanelsInRow is Json { row: Text, panels: List<Label> }
 
 // The panels that a picture fully shows, however sharp it is.
 pub fn panels_within(state: State, viewer: Viewer, footprint: Quad) -> List<PanelsInRow> {
+  // Each row that's listed has just the panels that the picture shows, and has at least one.
+  claim every group in result {
+    row_named(state, viewer, group.row) is some(row)
+      and row.has_within(footprint, group.panels)
+      and not group.panels.is_empty()
+  }
+
+  // No row is listed twice, and one is only left out if the picture shows none of its panels.
+  claim result.all_distinct(group => group.row)
+  claim every name: Text {
+    if row_named(state, viewer, name) is some(row) {
+      row.has_within(footprint, []) or any group in result { group.row == name }
+    }
+  }
+
   var shown = List<PanelsInRow>()
   for entry in state.rows.all().under(viewer.site_id()) {
+    invariant every group in shown {
+      row_named(state, viewer, group.row) is some(row)
+        and row.has_within(footprint, group.panels)
+        and not group.panels.is_empty()
+    }
+
+    invariant every group in shown { not _rest.rows_left().has((viewer.site_id(), group.row)) }
+    invariant shown.all_distinct(group => group.row)
+    invariant every name: Text {
+      if row_named(state, viewer, name) is some(row) {
+        _rest.rows_left().has((viewer.site_id(), name))
+          or row.has_within(footprint, [])
+          or any group in shown { group.row == name }
+      }
+    }
+
     panels = viewer.open(entry.value()).names_within(footprint)
     if not panels.is_empty() { shown.push(PanelsInRow { row: entry.key().1, panels }) }
   }
 
   shown
+}
+
+spec fn row_named(state: State, viewer: Viewer, name: Str) -> Row? {
+  viewer.read(try state.rows.row((viewer.site_id(), name)))
 }
 
 // `from` and `to` are the centres of the first and last panels.

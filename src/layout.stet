@@ -61,15 +61,19 @@ fn position(point: Point, runs_east: Bool) -> (Int, Int) {
   if runs_east { (point.x.units, point.y.units) } else { (point.y.units, point.x.units) }
 }
 
+// These are the names of all the panels that lie wholly within the footprint, and of no others.
+pub spec fn Row.has_within(self, footprint: Quad, names: [Label]) -> Bool {
+  (every name in names {
+    any panel in @panels { panel.name == name and footprint.contains(panel.outline) }
+  })
+    and every panel in @panels {
+      if footprint.contains(panel.outline) { names.has(panel.name) }
+    }
+}
+
 // The names of the panels that lie wholly within a picture's footprint.
 pub fn Row.names_within(self, footprint: Quad) -> List<Label> {
-  claim every name in result {
-    any panel in @panels { panel.name == name and footprint.contains(panel.outline) }
-  }
-
-  claim every panel in @panels {
-    if footprint.contains(panel.outline) { result.has(panel.name) }
-  }
+  claim @has_within(footprint, result)
 
   @panels.filter(panel => footprint.contains(panel.outline)).map(panel => panel.name)
 }
