@@ -8,6 +8,7 @@ import ./access
 import ./findings { PanelsInRow }
 import ./paging { Listing, Wanted }
 import ./picture_routes { PictureResponse }
+import ./plans
 import ./state { database }
 import ./views
 
@@ -50,7 +51,7 @@ fn show_picture(
 fn show_plan(caller: SignedIn<Text>, request: Request, site: Str, survey: Str) -> Response {
   database.read(request, state => {
     // It's encoded in here, where a large one doesn't hold up other requests.
-    http.json_of(200, findings.repeat_plan(state, access.viewer_for(state, caller, site), survey))
+    http.json_of(200, plans.for_survey(state, access.viewer_for(state, caller, site), survey))
   })
 }
 

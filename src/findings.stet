@@ -3,9 +3,8 @@
 import json { Json }
 import ./access { Viewer }
 import ./coverage { Coverage, Shot }
-import ./ground { Point, Quad }
-import ./layout { Label, Panel, Row }
-import ./runs
+import ./ground { Quad }
+import ./layout { Label, Row }
 import ./state { State }
 
 pub data PanelsInRow is Json { row: Text, panels: List<Label> }
@@ -52,52 +51,29 @@ pub fn panels_within(state: State, viewer: Viewer, footprint: Quad) -> List<Pane
   shown
 }
 
-spec fn row_named(state: State, viewer: Viewer, name: Str) -> Row? {
+pub spec fn row_named(state: State, viewer: Viewer, name: Str) -> Row? {
   viewer.read(try state.rows.row((viewer.site_id(), name)))
 }
 
-// `from` and `to` are the centres of the first and last panels.
-pub data RepeatRun is Json { row: Text, panels: List<Label>, from: Point, to: Point }
-
-pub data RepeatPlan is Json {
-  covered_count: Int = 0,
-  missed_count: Int = 0,
-  runs: List<RepeatRun> = [],
-}
-
-pub fn repeat_plan(state: State, viewer: Viewer, survey_id: Str) -> RepeatPlan {
-  covered = coverage_of(state, viewer, survey_id)
-  var plan = RepeatPlan {}, panel_count = 0
-  for entry in state.rows.all().under(viewer.site_id()) {
-    (_, row_name) = entry.key()
-    row = viewer.open(entry.value())
-    panel_count += row.panels.size
-    for run in runs.along(row, covered) {
-      plan.runs.push(repeat_run(row_name, row.panels[run.start..run.end]))
+// The spec's rule, said of what's stored: one picture in this very survey is as sharp as the survey
+// needs, and contains the panel's four corners.
+pub spec fn is_covered(state: State, viewer: Viewer, survey_id: Str, panel: Quad) -> Bool {
+  state.surveys.row((viewer.site_id(), survey_id)) is some(stored_survey)
+    and viewer.read(stored_survey) is some(survey)
+    and any key, stored in state.pictures.contents() {
+      key.0 == viewer.site_id()
+        and key.1 == survey_id
+        and viewer.read(stored) is some(picture)
+        and picture.shot.sharpness >= survey.min_sharpness
+        and picture.shot.footprint.contains(panel)
     }
-  }
-
-  plan.missed_count = plan.runs.sum(run => run.panels.size)
-  plan.covered_count = panel_count - plan.missed_count
-  plan
 }
 
-fn repeat_run(row: Str, panels: [Panel]) -> RepeatRun {
-  require not panels.is_empty()
-
-  RepeatRun {
-    row,
-    panels: panels.map(panel => panel.name),
-    from: panels[0].outline.centre(),
-    to: panels[panels.size - 1].outline.centre(),
-  }
-}
-
-fn coverage_of(state: State, viewer: Viewer, survey_id: Str) -> Coverage {
-  claim if access.survey(state, viewer, survey_id) returns survey {
-    succeeds and every panel: Quad {
-      result.covers(panel)
-        == coverage.is_covered(panel, shots_in(state, viewer, survey_id), survey.min_sharpness)
+pub fn coverage_of(state: State, viewer: Viewer, survey_id: Str) -> Coverage {
+  claim succeeds == (state.surveys.row((viewer.site_id(), survey_id)) is not none)
+  claim if succeeds {
+    every panel: Quad {
+      result.covers(panel) == is_covered(state, viewer, survey_id, panel)
     }
   }
 
@@ -109,12 +85,14 @@ fn shots_in(state: State, viewer: Viewer, survey_id: Str) -> List<Shot> {
   // Pictures from another survey never fill a gap, and none of this one's is overlooked.
   claim every shot in result {
     any key, stored in state.pictures.contents() {
-      key.0 == viewer.site_id() and key.1 == survey_id and viewer.open(stored).shot == shot
+      key.0 == viewer.site_id() and key.1 == survey_id and viewer.read(stored)?.shot == shot
     }
   }
 
   claim every key, stored in state.pictures.contents() {
-    if key.0 == viewer.site_id() and key.1 == survey_id { result.has(viewer.open(stored).shot) }
+    if key.0 == viewer.site_id() and key.1 == survey_id {
+      viewer.read(stored) is some(picture) and result.has(picture.shot)
+    }
   }
 
   pictures = state.pictures.all().under((viewer.site_id(), survey_id)).to_list()

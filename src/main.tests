@@ -4,7 +4,7 @@ import tasks
 import server/access_test { Customer }
 import server/request_search
 import server/scenarios { Reply, TestClient, anonymous, as_user, kill, start }
-import ./findings { RepeatPlan }
+import ./plans { RepeatPlan }
 import ./steps {
   add_site, add_survey, area, hire, jpeg, log_in, put_row, row_body, set_role, sign_up, survey_body,
   upload, with_server,

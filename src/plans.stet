@@ -1,0 +1,170 @@
+// A survey's repeat plan, which says where the pilot has to fly again.
+import json { Json }
+import server/private_rows { Private }
+import ./access { Viewer }
+import ./coverage { Coverage }
+import ./findings { coverage_of, is_covered, row_named }
+import ./ground { Point }
+import ./layout { Label, Row }
+import ./runs { Run }
+import ./state { State }
+
+part proofs/plans
+
+// `from` and `to` are the centres of the first and last panels.
+pub data RepeatRun is Json { row: Text, panels: List<Label>, from: Point, to: Point }
+
+pub data RepeatPlan is Json {
+  covered_count: Int = 0,
+  missed_count: Int = 0,
+  runs: List<RepeatRun> = [],
+}
+
+pub fn for_survey(state: State, viewer: Viewer, survey_id: Str) -> RepeatPlan {
+  claim succeeds == (state.surveys.row((viewer.site_id(), survey_id)) is not none)
+
+  // Every panel of the site is either covered or named in exactly one run, and never both.
+  claim if succeeds {
+    every name: Text {
+      if row_named(state, viewer, name) is some(row) and row.has_unique_names() {
+        every panel in row.panels {
+          times_named(result.runs, name, panel.name)
+            == if is_covered(state, viewer, survey_id, panel.outline) { 0 } else { 1 }
+        }
+      }
+    }
+  }
+
+  // Every run is a whole gap in one of the site's rows.
+  claim if coverage_of(state, viewer, survey_id) returns covered {
+    succeeds and every run in result.runs {
+      row_named(state, viewer, run.row) is some(row) and run.is_gap_in(row, covered)
+    }
+  }
+
+  // The counts are of all the site's panels that are covered, and of all that aren't.
+  claim if coverage_of(state, viewer, survey_id) returns covered {
+    succeeds
+      and result.covered_count == count_panels(rows_of(state, viewer), viewer, covered, true)
+      and result.missed_count == count_panels(rows_of(state, viewer), viewer, covered, false)
+  }
+
+  covered = coverage_of(state, viewer, survey_id)
+  var plan = RepeatPlan {}
+  spec var left = rows_of(state, viewer)
+  for entry in state.rows.all().under(viewer.site_id()) {
+    invariant every key: (Text, Text) { identical(left.get(key), _rest.rows_left().get(key)) }
+    invariant every run in plan.runs {
+      row_named(state, viewer, run.row) is some(row) and run.is_gap_in(row, covered)
+    }
+
+    invariant every run in plan.runs { not left.has((viewer.site_id(), run.row)) }
+    invariant every name: Text {
+      if row_named(state, viewer, name) is some(row) and not left.has((viewer.site_id(), name)) {
+        names_each_missed_panel(plan.runs, name, row, covered)
+      }
+    }
+
+    invariant plan.covered_count + count_panels(left, viewer, covered, true)
+      == count_panels(rows_of(state, viewer), viewer, covered, true)
+    invariant plan.missed_count + count_panels(left, viewer, covered, false)
+      == count_panels(rows_of(state, viewer), viewer, covered, false)
+
+    (_, row_name) = entry.key()
+    row = viewer.open(entry.value())
+    in_row = runs_in(row_name, row, covered)
+    missed_count = in_row.sum(run => run.panels.size)
+    prove identical(left.get((viewer.site_id(), row_name)), some(entry.value()))
+    proof rows_are_counted_apart(left, viewer, covered, (viewer.site_id(), row_name), row)
+    spec left = left.without((viewer.site_id(), row_name))
+    proof rows_are_named_apart(plan.runs, in_row, row_name, covered)
+    plan.missed_count += missed_count
+    plan.covered_count += row.panels.size - missed_count
+    plan.runs.append(in_row)
+  }
+
+  plan
+}
+
+fn runs_in(name: Str, row: Row, covered: Coverage) -> List<RepeatRun> {
+  claim every run in result { run.row == name and run.is_gap_in(row, covered) }
+  claim names_each_missed_panel(result, name, row, covered)
+  claim result.sum(run => run.panels.size) == count_in(row, covered, false)
+
+  gaps = runs.along(row, covered)
+  repeats = gaps.map(gap => repeat_run(name, row, gap))
+  prove every i in 0..gaps.size { repeats[i].row == name and repeats[i].follows(gaps[i], row) }
+  prove every at, panel in row.panels {
+    if row.has_unique_names() {
+      times_named(repeats, name, panel.name) == gaps.count(gap => gap.includes(at))
+    }
+  } by {
+    names_stand_for_positions(repeats, gaps, name, row, at)
+  }
+
+  repeats
+}
+
+fn repeat_run(name: Str, row: Row, gap: Run) -> RepeatRun {
+  require gap.start < gap.end <= row.panels.size
+  claim result.row == name and result.follows(gap, row)
+
+  panels = row.panels[gap.start..gap.end]
+  RepeatRun {
+    row: name,
+    panels: panels.map(panel => panel.name),
+    from: panels[0].outline.centre(),
+    to: panels[panels.size - 1].outline.centre(),
+  }
+}
+
+// ## The terms that the claims use
+
+spec fn times_named(repeats: [RepeatRun], row_name: Str, panel_name: Label) -> Int {
+  repeats.count(run => run.row == row_name and run.panels.has(panel_name))
+}
+
+spec fn names_each_missed_panel(
+  repeats: [RepeatRun],
+  name: Str,
+  row: Row,
+  covered: Coverage,
+) -> Bool {
+  opaque
+  not row.has_unique_names() or every panel in row.panels {
+    times_named(repeats, name, panel.name) == if covered.covers(panel.outline) { 0 } else { 1 }
+  }
+}
+
+spec fn RepeatRun.is_gap_in(self, row: Row, covered: Coverage) -> Bool {
+  any gap: Run { gap.is_gap_in(row, covered) and @follows(gap, row) }
+}
+
+// It names the gap's panels in order, and goes from the centre of the first to that of the last.
+spec fn RepeatRun.follows(self, gap: Run, row: Row) -> Bool {
+  gap.start < gap.end <= row.panels.size
+    and @panels.size == gap.end - gap.start
+    and (every i in 0..@panels.size { @panels[i] == row.panels[gap.start + i].name })
+    and @from == row.panels[gap.start].outline.centre()
+    and @to == row.panels[gap.end - 1].outline.centre()
+}
+
+spec fn rows_of(state: State, viewer: Viewer) -> SpecMap<(Text, Text), Private<Row>> {
+  state.rows.all().under(viewer.site_id()).rows_left()
+}
+
+// Counts the panels that are covered if `wanted` is true, and otherwise those that aren't.
+spec fn count_panels(
+  rows: SpecMap<(Text, Text), Private<Row>>,
+  viewer: Viewer,
+  covered: Coverage,
+  wanted: Bool,
+) -> Int {
+  rows.entry_list().sum(entry => {
+    if viewer.read(entry.value) is some(row) { count_in(row, covered, wanted) } else { 0 }
+  })
+}
+
+spec fn count_in(row: Row, covered: Coverage, wanted: Bool) -> Int {
+  row.panels.count(panel => covered.covers(panel.outline) == wanted)
+}
