@@ -71,6 +71,12 @@ pub fn survey(state: State, viewer: Viewer, id: Str) -> Survey {
 }
 
 pub fn picture(state: State, viewer: Viewer, survey_id: Str, id: Str) -> Picture {
+  claim succeeds == (state.pictures.row((viewer.site_id(), survey_id, id)) is not none)
+  claim if succeeds {
+    state.pictures.row((viewer.site_id(), survey_id, id)) is some(stored)
+      and viewer.read(stored) == result
+  }
+
   stored = error.found(state.pictures.get((viewer.site_id(), survey_id, id)))
   viewer.open(stored)
 }

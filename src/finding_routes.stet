@@ -4,12 +4,13 @@ import format { Flat }
 import json { Json }
 import server/http { Request, Response, SignedIn }
 import server/verbs { Verbs }
-import ./access
+import ./access { Viewer }
 import ./findings { PanelsInRow }
+import ./ground { Quad }
 import ./paging { Listing, Wanted }
 import ./picture_routes { PictureResponse }
 import ./plans
-import ./state { database }
+import ./state { database, State }
 import ./views
 
 pub fn add_routes(edit router: http.Router<Text>) {
@@ -36,15 +37,25 @@ fn show_picture(
   picture: Str,
 ) -> PictureFindings {
   database.read(request, state => {
-    viewer = access.viewer_for(state, caller, site)
-    found = access.picture(state, viewer, survey, picture)
-    min_sharpness = access.survey(state, viewer, survey).min_sharpness
-    PictureFindings {
-      picture: Flat(picture_routes.describe(site, survey, picture, found)),
-      is_sharp_enough: found.shot.is_sharp_enough(min_sharpness),
-      shows: findings.panels_within(state, viewer, found.shot.footprint),
-    }
+    findings_for(state, access.viewer_for(state, caller, site), survey, picture)
   })
+}
+
+fn findings_for(state: State, viewer: Viewer, survey_id: Str, id: Str) -> PictureFindings {
+  claim if access.picture(state, viewer, survey_id, id) returns picture
+      and access.survey(state, viewer, survey_id) returns survey {
+    succeeds
+      and result.is_sharp_enough == (picture.shot.sharpness >= survey.min_sharpness)
+      and result.shows == findings.panels_within(state, viewer, picture.shot.footprint)
+  }
+
+  found = access.picture(state, viewer, survey_id, id)
+  min_sharpness = access.survey(state, viewer, survey_id).min_sharpness
+  PictureFindings {
+    picture: Flat(picture_routes.describe(viewer.site_id(), survey_id, id, found)),
+    is_sharp_enough: found.shot.is_sharp_enough(min_sharpness),
+    shows: findings.panels_within(state, viewer, found.shot.footprint),
+  }
 }
 
 // The plan isn't sent in pages, so that all of it describes the survey at one moment.
@@ -70,21 +81,48 @@ fn list_views(
 ) -> Listing<ViewResponse> {
   database.read(request, state => {
     viewer = access.viewer_for(state, caller, site)
-    panels = access.row(state, viewer, row).panels
-    outline = error.found(panels.first_where(it => it.name == panel)).outline
+    outline = outline_of(state, viewer, row, panel)
     surveys = state.surveys.all().under(site).reversed()
-    paging.listing(surveys.page(wanted.from, wanted.limit, ((_, survey_id), stored) => {
-      survey = viewer.open(stored)
-      best = views.best(state, viewer, survey_id, outline)
-      ViewResponse {
-        survey: survey_id,
-        survey_name: survey.name,
-        is_covered: best is some(view) and view.shot.is_sharp_enough(survey.min_sharpness),
-        picture: best.map(view => {
-          picture = access.picture(state, viewer, survey_id, view.picture_id)
-          picture_routes.describe(site, survey_id, view.picture_id, picture)
-        }),
-      }
+    paging.listing(surveys.page(wanted.from, wanted.limit, ((_, survey_id), _) => {
+      view_from(state, viewer, survey_id, outline)
     }))
   })
+}
+
+fn outline_of(state: State, viewer: Viewer, row_name: Str, name: Str) -> Quad {
+  claim if findings.row_named(state, viewer, row_name) is some(row)
+      and any panel in row.panels { panel.name == name } {
+    succeeds and any panel in row.panels { panel.name == name and panel.outline == result }
+  } else {
+    fails
+  }
+
+  error.found(access.row(state, viewer, row_name).panels.first_where(it => it.name == name)).outline
+}
+
+fn view_from(state: State, viewer: Viewer, survey_id: Str, panel: Quad) -> ViewResponse {
+  claim succeeds == (state.surveys.row((viewer.site_id(), survey_id)) is not none)
+
+  // The plan is proved against the same rule, so the two always agree.
+  claim if succeeds {
+    result.survey == survey_id
+      and result.is_covered == findings.is_covered(state, viewer, survey_id, panel)
+  }
+
+  claim if succeeds {
+    result.picture?.id == views.best(state, viewer, survey_id, panel)?.picture_id
+  }
+
+  survey = access.survey(state, viewer, survey_id)
+  best = views.best(state, viewer, survey_id, panel)
+  proof views.best_settles_coverage(state, viewer, survey_id, panel, survey)
+  ViewResponse {
+    survey: survey_id,
+    survey_name: survey.name,
+    is_covered: best is some(view) and view.shot.is_sharp_enough(survey.min_sharpness),
+    picture: best.map(view => {
+      picture = access.picture(state, viewer, survey_id, view.picture_id)
+      picture_routes.describe(viewer.site_id(), survey_id, view.picture_id, picture)
+    }),
+  }
 }

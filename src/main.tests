@@ -156,6 +156,25 @@ test "a pilot's picture comes back byte for byte, until it's removed" with scena
   })
 }
 
+test "a picture's corners and score come back to the last decimal, after a crash" with scenarios {
+  with_server(() => {
+    ann = sign_up("ann")
+    survey = add_survey(ann, add_site(ann))
+    corners = "500000.001,4649776.5,500031,4649781.25,500027.75,4649803,499996,4649794.999"
+    path = "{survey}/pictures?corners={corners}&sharpness=49.999"
+    id = ann.call_with_bytes("POST", path, jpeg("panels")).text_at("id")
+
+    kill()
+    start([])
+    picture = ann.get("{survey}/pictures/{id}")
+    expect picture.json_at("corners")
+      == `[{"x":500000.001,"y":4649776.500},{"x":500031.000,"y":4649781.250},`
+        + `{"x":500027.750,"y":4649803.000},{"x":499996.000,"y":4649794.999}]`
+    expect picture.json_at("sharpness") == "49.999"
+      and picture.json_at("is_sharp_enough") == "false"
+  })
+}
+
 test "an upload needs a picture, a convex footprint and a score" with scenarios {
   with_server(() => {
     ann = sign_up("ann")

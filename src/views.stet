@@ -1,8 +1,10 @@
 // The best view of a panel in a survey.
 import ./access { Viewer }
 import ./coverage { Shot }
+import ./findings
 import ./ground { Point, Quad }
 import ./state { State }
+import ./survey { Survey }
 import ./tiles
 
 pub data View { picture_id: Text, shot: Shot }
@@ -11,6 +13,12 @@ spec fn is_in_survey(state: State, viewer: Viewer, survey_id: Str, view: View) -
   state.pictures.row((viewer.site_id(), survey_id, view.picture_id)) is some(stored)
     and viewer.read(stored) is some(picture)
     and picture.shot == view.shot
+}
+
+// Ids are in the order of the uploads.
+spec fn View.is_as_good_as(self, other: View) -> Bool {
+  @shot.sharpness > other.shot.sharpness
+    or (@shot.sharpness == other.shot.sharpness and @picture_id <= other.picture_id)
 }
 
 // The sharpest picture that shows the whole panel, even if it isn't sharp enough to cover it. Of
@@ -23,19 +31,39 @@ pub fn best(state: State, viewer: Viewer, survey_id: Str, panel: Quad) -> View? 
   // No picture in the survey would have been better.
   claim every other: View {
     if is_in_survey(state, viewer, survey_id, other) and other.shot.footprint.contains(panel) {
-      result is some(view) and view.shot.sharpness >= other.shot.sharpness
+      result is some(view) and view.is_as_good_as(other)
     }
   }
 
   sharpest(views_around(state, viewer, survey_id, panel.a), panel)
 }
 
+// A panel is covered just when its best view is sharp enough.
+pub proof fn best_settles_coverage(
+  state: State,
+  viewer: Viewer,
+  survey_id: Str,
+  panel: Quad,
+  survey: Survey,
+) {
+  require state.surveys.row((viewer.site_id(), survey_id)) is some(stored)
+    and viewer.read(stored) == survey
+  claim if best(state, viewer, survey_id, panel) returns found {
+    findings.is_covered(state, viewer, survey_id, panel)
+      == (found is some(view) and view.shot.sharpness >= survey.min_sharpness)
+  }
+
+  prove every key, stored in state.pictures.contents() {
+    if key.0 == viewer.site_id() and key.1 == survey_id and viewer.read(stored) is some(picture) {
+      is_in_survey(state, viewer, survey_id, View { picture_id: key.2, shot: picture.shot })
+    }
+  }
+}
+
 fn sharpest(views: [View], panel: Quad) -> View? {
   claim if result is some(view) { views.has(view) and view.shot.footprint.contains(panel) }
   claim every other in views {
-    if other.shot.footprint.contains(panel) {
-      result is some(view) and view.shot.sharpness >= other.shot.sharpness
-    }
+    if other.shot.footprint.contains(panel) { result is some(view) and view.is_as_good_as(other) }
   }
 
   whole = views.filter(view => view.shot.footprint.contains(panel))
