@@ -80,3 +80,32 @@ pub fn picture(state: State, viewer: Viewer, survey_id: Str, id: Str) -> Picture
   stored = error.found(state.pictures.get((viewer.site_id(), survey_id, id)))
   viewer.open(stored)
 }
+
+// An outsider is refused in the same words whatever is stored, so they can't tell if a site exists.
+pub fn refusal_hides_the_site(
+  one: State,
+  other: State,
+  caller: http.SignedIn<Text>,
+  tx: Tx,
+  site_id: Str,
+  action: Action,
+) -> ProofOnly<Bool> fails nothing {
+  require one.role(site_id, caller.id) is none, other.role(site_id, caller.id) is none
+  require one.role(site_id, tx.user_id) is none, other.role(site_id, tx.user_id) is none
+  claim result
+
+  reads = (
+    refusal(() => viewer_for(one, caller, site_id)),
+    refusal(() => viewer_for(other, caller, site_id)),
+  )
+  writes = (
+    refusal(() => writer_for(one, tx, site_id, action)),
+    refusal(() => writer_for(other, tx, site_id, action)),
+  )
+  proof_only(identical(reads.0, reads.1) and identical(writes.0, writes.1))
+}
+
+fn refusal(admit: fn() -> Viewer fails error.Error) -> error.Error? {
+  _ = admit() catch failure { return failure }
+  none
+}

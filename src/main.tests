@@ -4,6 +4,7 @@ import tasks
 import server/access_test { Customer }
 import server/request_search
 import server/scenarios { Reply, TestClient, anonymous, as_user, kill, start }
+import server/two_worlds
 import ./plans { RepeatPlan }
 import ./steps {
   add_site, add_survey, area, hire, jpeg, log_in, put_row, row_body, set_role, sign_up, survey_body,
@@ -372,6 +373,32 @@ test "each route keeps sites apart" with scenarios {
   access_test.run(with_server, set_up_customer, [
     :shared_input("PUT /sites/:site/crew/:name", "name"),
   ])
+}
+
+// The access test knows a leak by a name or an id. This also notices one in a status or a message,
+// such as a 403 where there would have been a 404. It tries each word of the scene in each input,
+// so the scene is small, and everything in it is called "1".
+test "an outsider can't tell that a site, a row, a survey or a picture exists" with scenarios {
+  set_time_limit(5m)
+  two_worlds.run(with_server, worlds => {
+    (ann, bo) = (sign_up("ann"), sign_up("bo"))
+    saved = worlds.secretly(owner: ann, outsiders: [bo], () => {
+      site = add_site(ann, "1")
+      put_row(ann, site, "1", 1)
+      upload(ann, add_survey(ann, site, "1"), area(0, 0, 2, 2), 80, "1")
+    })
+
+    // Bo has learned the picture's path, which has all three ids in it.
+    picture = saved.text_at("image").trim_suffix("/image")
+    survey = picture.cut_text("/pictures").0
+    site = survey.cut_text("/surveys").0
+    for path in [picture, survey, "{site}/rows/1", "{site}/crew/ann"] {
+      expect bo.delete(path).status() == 404
+    }
+
+    expect bo.put("{site}/rows/1", row_body(1)).status() == 404
+    expect upload(bo, survey, area(0, 0, 2, 2), 80, "1").status() == 404
+  })
 }
 
 // This fails if a generated request breaks a rule in state.stet, causes a panic or gets a 500.
