@@ -64,14 +64,29 @@ SITE stands for /sites/:site, and SURVEY for SITE/surveys/:survey. All of a site
 
 Proved, for every input, taking the library's store on trust:
 
-- A panel is treated as covered exactly when one picture in that survey meets the survey's sharpness and contains all four of its corners. No other survey's pictures count.
-- Within each row, every panel is either covered or in exactly one run. No run is empty or has a covered panel, and no two could be joined.
-- The best view is from that survey and shows the whole panel, and no sharper picture there does. There's a view whenever any picture there shows the whole panel.
-- A picture's list for a row has just the panels that it contains.
-- No route lets anyone but a manager change a site's crew, layout or surveys, or anyone but a pilot or a manager change its pictures. Only its crew can read its panels' outlines, its surveys and its pictures' details.
+- **What a picture has.** A point is in a picture exactly when it's a weighted average of the picture's corners, at any angle or skew. A picture that has a panel's four corners has the whole panel. An outline is accepted exactly when it's convex.
+- **Covered.** A panel is covered exactly when one picture that's stored in that survey meets the survey's sharpness and contains all four of its corners. No other survey's pictures count.
+- **The repeat plan.** Every panel of every row is either covered or named in exactly one run. A run names neighbouring missed panels of one row in order, and stops only at a covered panel or the row's end. `from` and `to` are the centres of its first and last panels, to within a millimetre. The two counts are right, and every survey has a plan.
+- **Views.** The best view is from that survey and shows the whole panel, and no sharper picture there does. Of two that tie, it's the one with the lower id. There's a view whenever any picture there shows the whole panel, and its `is_covered` follows the same rule as the plan.
+- **A picture's findings.** Its list has just the panels that it contains, from all the rows, and `is_sharp_enough` is right.
+- **Rows.** A row is accepted exactly when it has 1 to 2,000 panels with different names. It keeps them all, in order from west to east or from south to north.
+- **Who may change what.** No route lets anyone but a manager change a site's crew, layout or surveys, or anyone but a pilot or a manager change its pictures.
+- **How pictures change.** No route alters or moves a saved picture, or leaves one without its survey. A change that adds or removes a picture does nothing else to any site. Once an allowed upload has arrived, it's stored in the survey that it names, and an allowed removal takes just the picture that it names.
+- **Who may see what.** Only its crew can read a site's panels' outlines, its surveys and its pictures' details. The refusal that an outsider gets is the same whether or not the site exists.
 
-All of those rest on one test of whether a point is inside a shape. It's proved to accept the shape's own corners, and nothing outside the rectangle around them. The rest of it is tested.
+Where the proofs stop:
 
-Only tested: reading requests, and putting the rows' results together as replies, including their counts, waypoints and `is_covered`; the order of a row's panels; and which of two equally sharp views is chosen. Generated surveys compare most of that with a plain model. Tests also try crashes and disk faults during uploads, callers acting at once, every route as an outsider, and the largest picture, layout and survey.
+- The claims on replies are about the functions that build them. Reading a request, passing its ids to those functions, paging, copying a picture's details into a reply and writing the JSON are only tested.
+- "Named in exactly one run" takes a row's names to be different. That's proved of the only function that makes a row, and isn't checked again when one is loaded.
+- They say nothing of a request that panics or runs into a limit, or of the library's own refusals, such as for a full disk.
 
-Checked on every change: a site keeps a manager, and the quotas hold.
+Only tested:
+
+- That an accepted picture's bytes survive a crash, a power loss or a disk fault. Each single fault that the simulator knows is tried on one upload, on two at once and on a removal.
+- Which of its two directions a row is ordered in, the order of the runs, and that ids follow the order of uploads.
+- That each route turns an outsider away before it gives away anything else, such as a name or whether a survey exists. How long a reply takes isn't tested.
+- Callers who act at once, and the largest picture, layout and survey.
+
+Generated surveys also compare the server's plans, views and pictures' findings with a plain model, using skewed pictures over rows at any angle, at UTM coordinates.
+
+Checked on every change, and not proved: a site keeps a manager, and the quotas hold.
