@@ -137,6 +137,7 @@ pub proof fn contains_every_point(outer: Quad, inner: Quad, point: Point) {
   require outer.contains(inner), inner.has(point)
   claim outer.has(point)
 
+  // The point is an average of the panel's corners, and the picture has every such average.
   weights_fit(inner, point)
   has_average(outer, point, inner, weights_for(inner, point))
 }
@@ -147,6 +148,7 @@ pub proof fn has_its_own_corners(quad: Quad) { claim quad.contains(quad) }
 pub proof fn has_nothing_out_of_bounds(quad: Quad, point: Point) {
   claim if quad.has(point) { quad.bounds().has(point) }
 
+  // The point is an average of the corners, so it's between them in both x and y.
   if quad.has(point) {
     weights_fit(quad, point)
     spec weights = weights_for(quad, point)

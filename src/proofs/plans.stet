@@ -16,9 +16,6 @@ proof fn names_stand_for_positions(
   if not gaps.is_empty() {
     spec last = gaps.size - 1
     names_stand_for_positions(repeats[..last], gaps[..last], name, row, at)
-    prove if gaps[last].includes(at) {
-      repeats[last].panels[at - gaps[last].start] == row.panels[at].name
-    }
 
     prove repeats[last].panels.has(row.panels[at].name) == gaps[last].includes(at)
   }
