@@ -50,6 +50,20 @@ test "the crew can see the site until they're dismissed, and only managers chang
   })
 }
 
+test "a founder whose name is an email address can be dismissed" with scenarios {
+  with_server(() => {
+    eve = sign_up("eve@example.com")
+    site = add_site(eve)
+    ann = hire(eve, site, "ann", "manager")
+    expect ann.delete("{site}/crew/eve@example.com").status() == 204
+    expect eve.get("{site}/rows").status() == 404
+
+    // Nothing confirms that the address is hers, so nobody can add her by it.
+    expect set_role(ann, site, "eve@example.com", "pilot").status() == 404
+    expect eve.get("{site}/rows").status() == 404
+  })
+}
+
 test "when two managers step down at once, one has to stay" with scenarios {
   with_server(() => {
     ann = sign_up("ann")
