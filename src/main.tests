@@ -64,6 +64,31 @@ test "a founder whose name is an email address can be dismissed" with scenarios 
   })
 }
 
+// What a lookup or a path might treat specially.
+const name_parts: [Str] = ["eve", "@", "Example.com", "É", " ", ".", "/", "%2F", "?", "#", "+"]
+type NamePart = Int where 0 <= it < name_parts.size
+type NameParts = List<NamePart> where 1 <= it.size <= 4
+
+test "whatever a person is called, a manager can demote and dismiss them by their listed name" (
+  parts: NameParts,
+) with scenarios {
+  with_server(() => {
+    name = parts.map(part => name_parts[part]).join("")
+    login = json.object().put("name", name).put("password", "a long password").finish()
+    joined = anonymous().post("/join", login)
+    if joined.status() == 400 and joined.text_at("error") == "bad_name" { return }
+
+    founder = as_user("founder").with_login(joined)
+    site = add_site(founder)
+    ann = hire(founder, site, "ann", "manager")
+    listed = ann.get("{site}/crew").text_at("items.0.name").percent_encode()
+    expect set_role(ann, site, listed, "technician").status() == 204
+    expect founder.get("/sites").text_at("items.0.role") == "technician"
+    expect ann.delete("{site}/crew/{listed}").status() == 204
+    expect founder.get("{site}/rows").status() == 404
+  })
+}
+
 test "when two managers step down at once, one has to stay" with scenarios {
   with_server(() => {
     ann = sign_up("ann")
