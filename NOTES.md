@@ -24,7 +24,7 @@
 - A site always keeps at least one manager.
 - Someone who isn't in a site's crew gets 404 for everything in it. Someone whose role doesn't allow a change gets 403.
 - A manager adds people without asking them, and only a manager can take them out again.
-- An account whose name is an email address can't be added to a crew, since nothing confirms that the address is theirs.
+- An account whose name is an email address can't be added to a crew, since nothing confirms that the address is theirs. It can still make a site, and that site's managers can change its role or take it out.
 - Accounts and sites can't be deleted.
 - A survey can be deleted only once it has no pictures.
 - The service trusts a pilot's corners and score, and doesn't look inside a picture. JPEG and PNG are recognized by their first bytes, and TIFF only by the request's content type.

@@ -2,11 +2,12 @@
 import error
 import json { Json }
 import server/http { Request, Response, SignedIn }
+import server/members { Member, Members }
 import server/saved_state { Tx }
 import server/verbs { Verbs }
 import ./access
 import ./paging { Listing }
-import ./site { Role }
+import ./site { Role, Site }
 import ./state { database, State }
 
 pub fn add_routes(edit router: http.Router<Text>) {
@@ -55,7 +56,7 @@ fn dismiss(caller: SignedIn<Text>, request: Request, site: Str, name: Str) -> Re
 // With no role, it takes the person out of the crew.
 fn change_role(edit state: State, edit tx: Tx, site_id: Str, name: Str, role: Role?) {
   var changed = access.site(state, access.writer_for(state, tx, site_id, :manage))
-  account = tx.members.by_name(name) else fail error.new(
+  account = account_named(tx.members, changed, name) else fail error.new(
     404,
     "No account has that name, or the name is an email address.",
     code: "no_such_account",
@@ -71,4 +72,11 @@ fn change_role(edit state: State, edit tx: Tx, site_id: Str, name: Str, role: Ro
   }
 
   state.sites.put(site_id, changed)
+}
+
+// Anyone can sign up under an email address, so that isn't enough to be added to a crew. But a
+// founder may have such a name, and everyone who's already in the crew has to be found.
+fn account_named(accounts: Members, site: Site, name: Str) -> Member? {
+  if accounts.any_by_name(name) is some(account) and site.crew.has(account.id) { return account }
+  accounts.by_name(name)
 }
