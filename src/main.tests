@@ -234,6 +234,25 @@ test "an upload needs a picture, a convex footprint and a score" with scenarios 
   })
 }
 
+test "a TIFF is accepted however its content type is written" with scenarios {
+  with_server(() => {
+    ann = sign_up("ann")
+    path = "{add_survey(ann, add_site(ann))}/pictures?corners={area(0, 0, 9, 9)}&sharpness=80"
+    for media_type in ["image/tiff; application=geotiff", "Image/TIFF", "image/tiff ;a=b"] {
+      saved = ann.with_header("content-type", media_type).call_with_bytes("POST", path, "II*")
+      expect saved.status() == 201
+      expect ann.get(saved.text_at("image")).header("content-type") == "image/tiff"
+    }
+
+    // Any other type leaves it to the picture's first bytes.
+    for media_type in ["image/tiffany", "text/plain; a=image/tiff", "not a type", ""] {
+      sender = ann.with_header("content-type", media_type)
+      expect sender.call_with_bytes("POST", path, "II*").status() == 415
+      expect sender.call_with_bytes("POST", path, jpeg("panels")).status() == 201
+    }
+  })
+}
+
 test "a survey is never removed from under an upload" with scenarios {
   with_server(() => {
     ann = sign_up("ann")
