@@ -77,7 +77,7 @@ fn upload(
   (by, folder) = (rules.caller(caller), database.upload_folder())
 
   // Heat cameras often write TIFF. The library can't recognize it, so we take the pilot's word.
-  if request.header("content-type") == "image/tiff" {
+  if request.media_type() == "image/tiff" {
     attachments.receive(
       request,
       by,
