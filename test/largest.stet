@@ -1,5 +1,5 @@
 // Runs the largest layout and survey that the limits allow through the built server: 250 rows of
-// 2,000 panels, and 50,000 pictures.
+// 2,000 panels, and 50,000 pictures. The survey is flown twice, once low and once high.
 import exec
 import json { Json }
 import tasks
@@ -42,6 +42,15 @@ fn fly_row(api: web.Client, site: Str, survey: Str, row: Int) {
   }
 }
 
+// Each picture is 260 m by 200 m, so up to 2,000 of them overlap. They reach as far as x = 1,255.
+fn fly_row_high(api: web.Client, site: Str, survey: Str, row: Int) {
+  for i in 0..pictures_per_row {
+    (west, east, south, north) = (i * 5, i * 5 + 260, row * 5 - 100, row * 5 + 100)
+    corners = "{west},{south},{east},{south},{east},{north},{west},{north}"
+    _ = server.upload(api, site, survey, corners, "II*")
+  }
+}
+
 fn timed_get<T: Json + Owned>(api: web.Client, what: Str, path: Url) -> T {
   started = Clock.monotonic()
   reply = api.request(path, web.Request { max_body: 100 << 20 })
@@ -52,7 +61,8 @@ fn timed_get<T: Json + Owned>(api: web.Client, what: Str, path: Url) -> T {
 fn main() {
   running = server.start()
   api = server.sign_up()
-  (site, survey) = server.add_survey(api)
+  site = server.add_site(api)
+  survey = server.add_survey(api, site)
   for row in 0..row_count { put_row(api, site, row) }
 
   unflown =
@@ -84,5 +94,18 @@ fn main() {
 
   views = timed_get<Views>(api, "a view", "/sites/{site}/rows/100/panels/1000/views")
   if views.items != [View { is_covered: true }] { panic("the view is wrong") }
+
+  high = server.add_survey(api, site)
+  _ = tasks.map_index(25, pilot => {
+    for row in pilot..row_count by 25 { fly_row_high(api, site, high, row) }
+  })
+
+  high_plan =
+    timed_get<Plan>(api, "a plan from high up", "/sites/{site}/surveys/{high}/repeat-plan")
+  is_high_right = high_plan.covered_count == 1_255 * row_count
+    and high_plan.runs.size == row_count
+    and high_plan.runs.all(run => run.panels.size == 745 and run.panels[0] == "1255")
+  if not is_high_right { panic("the plan from high up is wrong") }
+
   if exec.stop(running, :term, 30s) is not :exited(0) { panic("the server didn't stop cleanly") }
 }

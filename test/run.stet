@@ -8,7 +8,8 @@ const largest_picture = 100 << 20
 fn main() {
   var running = server.start()
   api = server.sign_up()
-  (site, survey) = server.add_survey(api)
+  site = server.add_site(api)
+  survey = server.add_survey(api, site)
   image = List.filled_by(largest_picture, i => u8(i % 251))
   id = server.upload(api, site, survey, "0,0,9,0,9,9,0,9", image)
 

@@ -24,10 +24,12 @@ pub fn sign_up() -> web.Client {
   api
 }
 
-// Returns the ids of a new site, and of a survey of it that needs a sharpness of 50.
-pub fn add_survey(api: web.Client) -> (Text, Text) {
-  site = api.post_json<Made>("/sites", `{"name":"Hilltop"}`).id
-  (site, api.post_json<Made>("/sites/{site}/surveys", `{"name":"May","min_sharpness":50}`).id)
+// Returns the new site's id.
+pub fn add_site(api: web.Client) -> Text { api.post_json<Made>("/sites", `{"name":"Hilltop"}`).id }
+
+// Returns the id of a new survey that needs a sharpness of 50.
+pub fn add_survey(api: web.Client, site: Str) -> Text {
+  api.post_json<Made>("/sites/{site}/surveys", `{"name":"May","min_sharpness":50}`).id
 }
 
 // Uploads a picture that's sharp enough, and returns its id.
