@@ -1,4 +1,7 @@
-import ./shapes { quad, rectangle }
+import arrays
+import tasks
+import ./ground { Coordinate, Metres, Point }
+import ./shapes { panel, quad, rectangle }
 
 const target = rectangle(10, 10, 12, 14)
 
@@ -27,4 +30,52 @@ test "a picture of any size is found, on either side of a tile's edge" {
   (west, south) = (each(x - reach, x + reach - 1), each(y - reach, y + reach - 1))
   expect coverage.covers(rectangle(west, south, west + 1, south + 1))
   expect not coverage.covers(rectangle(x + reach - 1, y, x + reach + 1, y + 1))
+}
+
+// ## The work that a plan takes
+
+type Side = Int where 1 <= it <= 2_000  // in metres
+type Degrees = Int where 0 <= it < 360
+type Spacing = Int where 1 <= it <= 5_000  // in millimetres
+
+// A grid of pictures that's flown to and fro, with the camera turned by `turn`.
+data Flight { width: Side, height: Side, turn: Degrees, spacing: Spacing }
+
+fn Flight.shot(self, column: Int, line: Int) -> Shot {
+  angle = F64(@turn + 180 * (line % 2)).to_radians()
+  [a, b, c, d] = arrays.map([(-1, -1), (1, -1), (1, 1), (-1, 1)], ((right, up)) => {
+    (x, y) = (F64(500 * right * @width), F64(500 * up * @height))
+    Point {
+      x: metres(F64(column * @spacing) + x * angle.cos() - y * angle.sin()),
+      y: metres(F64(line * @spacing) + x * angle.sin() + y * angle.cos()),
+    }
+  })
+
+  Shot { footprint: Quad.through(a, b, c, d) else panic("it's a rectangle"), sharpness: 1 }
+}
+
+fn metres(millimetres: F64) -> Coordinate {
+  Metres.units(millimetres.round().to_int() else panic("it's a few kilometres at most"))
+}
+
+// A test measures CPU time in steps, so the limit means the same on any machine.
+test "a panel is tried against few pictures, whatever their size, angle and overlap" (
+  flight: Flight,
+) {
+  shots = List.filled_by(128 * 128, i => flight.shot(i % 128, i / 128))
+
+  // The panels reach past the flight, so many are near a picture but not in one.
+  reach = max(flight.width, flight.height) + 128 * flight.spacing / 1_000
+  panels = List.filled_by(200 * 200, i => {
+    panel("any", (i % 200 - 100) * reach / 100, (i / 200 - 100) * reach / 100).outline
+  })
+
+  answers = tasks.isolated(limits: tasks.Limits { cpu: :total(5s) }, () => {
+    coverage = Coverage(shots, 1)
+    panels.map(outline => coverage.covers(outline))
+  })
+
+  for i in 0..panels.size by 997 {
+    expect answers[i] == shots.any(shot => shot.footprint.contains(panels[i]))
+  }
 }
