@@ -1,6 +1,6 @@
 // Which panels a survey's pictures cover.
+import ./enclosure { Enclosure }
 import ./ground { Quad }
-import ./tiles { Tile }
 
 // Higher is sharper. The scale is whichever one the pilots use.
 pub type Score = Decimal(3)
@@ -19,82 +19,78 @@ pub spec fn is_covered(panel: Quad, shots: [Shot], min_sharpness: Sharpness) -> 
   }
 }
 
-// The footprints of the pictures that are sharp enough, indexed by tile.
-pub type Coverage { by_tile: Map<Tile, List<Quad>> }
+// The footprints of the pictures that are sharp enough. They're in nested groups of similar ones,
+// so that a panel is tried against few of them, even where thousands overlap.
+pub type Coverage { root: Group }
 
-spec fn Coverage.lists(self, tile: Tile, footprint: Quad) -> Bool {
-  @by_tile.get(tile) is some(footprints) and footprints.has(footprint)
-}
+type Group = few(List<Quad>) | halves(Enclosure, Group, Group)
 
-// It lists each sharp footprint under its tiles, and nothing else.
-spec fn Coverage.indexes(self, shots: [Shot], min_sharpness: Sharpness) -> Bool {
-  every tile: Tile, footprint: Quad {
-    @lists(tile, footprint) == any shot in shots {
-      shot.footprint == footprint
-        and shot.sharpness >= min_sharpness
-        and tiles.under(footprint).has(tile)
-    }
-  }
-}
+const max_ungrouped = 8
 
 pub fn Coverage.new(shots: [Shot], min_sharpness: Sharpness) -> Coverage {
   claim every panel: Quad {
     result.covers(panel) == is_covered(panel, shots, min_sharpness)
   }
 
-  var coverage = Coverage { by_tile: Map() }
-  for at, shot in shots {
-    invariant coverage.indexes(shots[..at], min_sharpness)
-
-    if shot.is_sharp_enough(min_sharpness) { coverage.add(shot.footprint) }
-  }
-
-  prove every panel: Quad {
-    coverage.covers(panel) == is_covered(panel, shots, min_sharpness)
-  } by {
-    index_agrees(coverage, shots, min_sharpness, panel)
-  }
-
-  coverage
-}
-
-fn Coverage.add(edit self, footprint: Quad) {
-  claim every tile: Tile, quad: Quad {
-    @lists(tile, quad)
-      == ((old self).lists(tile, quad) or (quad == footprint and tiles.under(footprint).has(tile)))
-  }
-
-  under = tiles.under(footprint)
-  for at, tile in under {
-    invariant every other: Tile, quad: Quad {
-      @lists(other, quad)
-        == ((old self).lists(other, quad) or (quad == footprint and under[..at].has(other)))
-    }
-
-    edit listed = @by_tile.get_or_insert(tile, [])
-    if listed.last() != footprint { listed.push(footprint) }
-  }
-}
-
-pub fn Coverage.covers(self, panel: Quad) -> Bool {
-  tiles.around(panel.a).any(tile => @covers_from(tile, panel))
-}
-
-fn Coverage.covers_from(self, tile: Tile, panel: Quad) -> Bool {
-  claim result == any footprint: Quad { @lists(tile, footprint) and footprint.contains(panel) }
-
-  footprints = @by_tile.get(tile) else return false
-  footprints.any(footprint => footprint.contains(panel))
-}
-
-proof fn index_agrees(coverage: Coverage, shots: [Shot], min_sharpness: Sharpness, panel: Quad) {
-  require coverage.indexes(shots, min_sharpness)
-  claim coverage.covers(panel) == is_covered(panel, shots, min_sharpness)
-
-  prove if coverage.covers(panel) { is_covered(panel, shots, min_sharpness) }
+  sharp = shots.filter(shot => shot.is_sharp_enough(min_sharpness))
+  footprints = sharp.map(shot => shot.footprint)
   prove every shot in shots {
-    if shot.sharpness >= min_sharpness and shot.footprint.contains(panel) { coverage.covers(panel) }
-  } by {
-    if shot.footprint.contains(panel) { tiles.no_picture_is_missed(shot.footprint, panel.a) }
+    if shot.sharpness >= min_sharpness { footprints.has(shot.footprint) }
   }
+
+  Coverage { root: group(footprints) }
+}
+
+pub fn Coverage.covers(self, panel: Quad) -> Bool { @root.covers(panel) }
+
+fn group(footprints: [Quad]) -> Group {
+  claim every panel: Quad {
+    result.covers(panel) == any footprint in footprints { footprint.contains(panel) }
+  }
+
+  claim terminates
+
+  if footprints.size <= max_ungrouped { return :few(copy footprints) }
+
+  axis = widest_axis(footprints)
+  in_order = footprints.sorted_by(footprint => position(footprint, axis))
+  middle = in_order.size / 2
+  (first, second) = (in_order[..middle], in_order[middle..])
+  around = Enclosure(footprints)
+  prove every footprint in footprints { first.has(footprint) or second.has(footprint) }
+  prove every footprint in footprints {
+    every panel: Quad {
+      if footprint.contains(panel) { around.contains(panel) }
+    }
+  } by {
+    enclosure.contains_what_a_picture_does(around, footprint)
+  }
+
+  // allow(deep-input): each level halves the footprints, so 50,000 need 13 levels
+  :halves(around, group(first), group(second))
+}
+
+fn Group.covers(self, panel: Quad) -> Bool {
+  match self {
+    :few(footprints) => footprints.any(footprint => footprint.contains(panel))
+    :halves(around, first, second) => {
+      around.contains(panel) and (first.covers(panel) or second.covers(panel))
+    }
+  }
+}
+
+// The x or the y of one of the four corners. A split on one separates pictures that differ in size
+// or angle, as well as those that are far apart. Only the speed depends on the choice.
+type Axis = Int where 0 <= it < 8
+
+fn position(footprint: Quad, axis: Axis) -> Int {
+  corner = footprint.corners()[axis / 2]
+  if axis % 2 == 0 { corner.x.units } else { corner.y.units }
+}
+
+fn widest_axis(footprints: [Quad]) -> Axis {
+  require not footprints.is_empty()
+
+  spreads = List.filled_by(8, axis => ground.spread(footprints.map(it => position(it, axis))))
+  spreads.find_max_by(spread => spread) else panic("there are axes")
 }

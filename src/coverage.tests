@@ -22,7 +22,7 @@ test "two halves don't make a whole" {
   expect not covers_target([south, Shot { footprint: target, sharpness: 10 }])
 }
 
-test "a picture of any size is found, on either side of a tile's edge" {
+test "a picture of any size covers the panels in its corners, and none that crosses its edge" {
   reach = each(1, 7, 8, 9, 31, 32, 33, 5_000, 9_999_000)
   (x, y) = (each(-64, -1, 0, 15, 16), each(-17, 0, 64))
   footprint = rectangle(x - reach, y - reach, x + reach, y + reach)

@@ -85,6 +85,15 @@ pub fn Quad.contains(self, inner: Quad) -> Bool {
   @has(inner.a) and @has(inner.b) and @has(inner.c) and @has(inner.d)
 }
 
+// How far the shape is to the left of the line from `start` to `end`, times the distance between
+// those. It's negative if any of the shape is to the right.
+pub fn Quad.clearance(self, start: Point, end: Point) -> i128 {
+  min(
+    min(side(start, end, @a), side(start, end, @b)),
+    min(side(start, end, @c), side(start, end, @d)),
+  )
+}
+
 // The smallest rectangle along the axes that holds a shape, in millimetres.
 pub data Bounds { west: Int, east: Int, south: Int, north: Int }
 
@@ -99,6 +108,13 @@ pub fn Quad.bounds(self) -> Bounds {
 
 pub fn Bounds.has(self, point: Point) -> Bool {
   @west <= point.x.units <= @east and @south <= point.y.units <= @north
+}
+
+// The distance between the least and the greatest.
+pub fn spread(values: [Int]) -> Int {
+  require not values.is_empty()
+
+  (values.max() else panic("there are values")) - (values.min() else panic("there are values"))
 }
 
 // ## What `has` means, said without its formula
@@ -140,6 +156,20 @@ pub proof fn contains_every_point(outer: Quad, inner: Quad, point: Point) {
   // The point is an average of the panel's corners, and the picture has every such average.
   weights_fit(inner, point)
   has_average(outer, point, inner, weights_for(inner, point))
+}
+
+// Nothing in a picture reaches further in any direction than the picture does.
+pub proof fn nothing_inside_reaches_further(outer: Quad, start: Point, end: Point) {
+  claim every inner: Quad {
+    if outer.contains(inner) { inner.clearance(start, end) >= outer.clearance(start, end) }
+  }
+
+  prove every point: Point {
+    if outer.has(point) { side(start, end, point) >= outer.clearance(start, end) }
+  } by {
+    weights_fit(outer, point)
+    average_is_as_far_left(start, end, point, outer, weights_for(outer, point))
+  }
 }
 
 pub proof fn has_its_own_corners(quad: Quad) { claim quad.contains(quad) }

@@ -1,6 +1,6 @@
 // The panels of a site, in their rows.
 import server/store
-import ./ground { Metres, Point, Quad }
+import ./ground { Metres, Point, Quad, spread }
 
 const max_panels_per_row = 2_000
 
@@ -49,12 +49,6 @@ spec fn Row.rises(self, measure: fn(Point) -> Metres) -> Bool {
   every i in 1..@panels.size {
     measure(@panels[i - 1].outline.centre()) <= measure(@panels[i].outline.centre())
   }
-}
-
-fn spread(values: [Int]) -> Int {
-  require not values.is_empty()
-
-  (values.max() else panic("there are values")) - (values.min() else panic("there are values"))
 }
 
 fn position(point: Point, runs_east: Bool) -> (Int, Int) {

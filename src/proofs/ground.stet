@@ -22,17 +22,22 @@ proof fn has_average(outer: Quad, point: Point, inner: Quad, weights: Weights) {
   require outer.contains(inner), is_average(point, inner, weights)
   claim outer.has(point)
 
-  average_is_on_left(outer.a, outer.b, point, inner, weights)
-  average_is_on_left(outer.b, outer.c, point, inner, weights)
-  average_is_on_left(outer.c, outer.d, point, inner, weights)
-  average_is_on_left(outer.d, outer.a, point, inner, weights)
+  average_is_as_far_left(outer.a, outer.b, point, inner, weights)
+  average_is_as_far_left(outer.b, outer.c, point, inner, weights)
+  average_is_as_far_left(outer.c, outer.d, point, inner, weights)
+  average_is_as_far_left(outer.d, outer.a, point, inner, weights)
 }
 
-proof fn average_is_on_left(start: Point, end: Point, point: Point, quad: Quad, weights: Weights) {
+// An average of a shape's corners is at least as far to the left of any line as the shape is.
+proof fn average_is_as_far_left(
+  start: Point,
+  end: Point,
+  point: Point,
+  quad: Quad,
+  weights: Weights,
+) {
   require is_average(point, quad, weights)
-  require side(start, end, quad.a) >= 0, side(start, end, quad.b) >= 0
-  require side(start, end, quad.c) >= 0, side(start, end, quad.d) >= 0
-  claim side(start, end, point) >= 0
+  claim side(start, end, point) >= quad.clearance(start, end)
 
   // The point's distance from the line is the same average of the corners' distances.
   prove (weights.a + weights.b + weights.c + weights.d) * side(start, end, point)
@@ -41,23 +46,32 @@ proof fn average_is_on_left(start: Point, end: Point, point: Point, quad: Quad, 
       + weights.c * side(start, end, quad.c)
       + weights.d * side(start, end, quad.d)
 
-  average_is_not_negative(
+  average_is_at_least(
     weights,
     side(start, end, quad.a),
     side(start, end, quad.b),
     side(start, end, quad.c),
     side(start, end, quad.d),
     side(start, end, point),
+    quad.clearance(start, end),
   )
 }
 
-proof fn average_is_not_negative(weights: Weights, a: Int, b: Int, c: Int, d: Int, average: Int) {
+proof fn average_is_at_least(
+  weights: Weights,
+  a: Int,
+  b: Int,
+  c: Int,
+  d: Int,
+  average: Int,
+  low: Int,
+) {
   require weights.a >= 0, weights.b >= 0, weights.c >= 0, weights.d >= 0
   require weights.a + weights.b + weights.c + weights.d > 0
   require (weights.a + weights.b + weights.c + weights.d) * average
     == weights.a * a + weights.b * b + weights.c * c + weights.d * d
-  require a >= 0, b >= 0, c >= 0, d >= 0
-  claim average >= 0
+  require a >= low, b >= low, c >= low, d >= low
+  claim average >= low
 }
 
 proof fn average_is_between(
