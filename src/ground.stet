@@ -113,6 +113,8 @@ pub fn Bounds.has(self, point: Point) -> Bool {
 // The distance between the least and the greatest.
 pub fn spread(values: [Int]) -> Int {
   require not values.is_empty()
+  claim any low in values, high in values { high - low == result }
+  claim every low in values, high in values { high - low <= result }
 
   (values.max() else panic("there are values")) - (values.min() else panic("there are values"))
 }

@@ -27,17 +27,24 @@ pub fn Row.new(panels: [Panel]) -> Row {
     is_permutation(result.panels, panels) and result.has_unique_names()
   }
 
-  // A pilot who follows the row never has to turn back.
   claim if succeeds {
     result.rises(centre => centre.x) or result.rises(centre => centre.y)
+  }
+
+  // They're in order along the row, and not across it, so a pilot never has to turn back.
+  claim if succeeds and is_longer(panels, centre => centre.x, centre => centre.y) {
+    result.rises(centre => centre.x)
+  }
+
+  claim if succeeds and is_longer(panels, centre => centre.y, centre => centre.x) {
+    result.rises(centre => centre.y)
   }
 
   if panels.is_empty() { fail RowError.no_panels }
   if panels.size > max_panels_per_row { fail RowError.too_many_panels }
   if Set.of(panels.map(panel => panel.name)).size < panels.size { fail RowError.repeated_name }
 
-  centres = panels.map(panel => panel.outline.centre())
-  runs_east = spread(centres.map(it => it.x.units)) >= spread(centres.map(it => it.y.units))
+  runs_east = is_east_to_west(panels)
   Row { panels: panels.sorted_by(panel => position(panel.outline.centre(), runs_east)) }
 }
 
@@ -45,10 +52,33 @@ pub fn Row.new(panels: [Panel]) -> Row {
 // but it isn't a claim on the type, since the prover then can't follow a walk over the stored rows.
 pub spec fn Row.has_unique_names(self) -> Bool { @panels.all_distinct(panel => panel.name) }
 
+// Some two centres are further apart one way than any two are the other way.
+spec fn is_longer(
+  panels: [Panel],
+  along: fn(Point) -> Metres,
+  across: fn(Point) -> Metres,
+) -> Bool {
+  any first in panels, last in panels {
+    every one in panels, other in panels {
+      along(last.outline.centre()).units - along(first.outline.centre()).units
+        > across(other.outline.centre()).units - across(one.outline.centre()).units
+    }
+  }
+}
+
 spec fn Row.rises(self, measure: fn(Point) -> Metres) -> Bool {
   every i in 1..@panels.size {
     measure(@panels[i - 1].outline.centre()) <= measure(@panels[i].outline.centre())
   }
+}
+
+fn is_east_to_west(panels: [Panel]) -> Bool {
+  require not panels.is_empty()
+  claim if is_longer(panels, centre => centre.x, centre => centre.y) { result }
+  claim if is_longer(panels, centre => centre.y, centre => centre.x) { not result }
+
+  spread(panels.map(panel => panel.outline.centre().x.units))
+    >= spread(panels.map(panel => panel.outline.centre().y.units))
 }
 
 fn position(point: Point, runs_east: Bool) -> (Int, Int) {
