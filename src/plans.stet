@@ -83,6 +83,8 @@ pub fn for_survey(state: State, viewer: Viewer, survey_id: Str) -> RepeatPlan {
     plan.runs.append(in_row)
   }
 
+  // Every row has been counted.
+  prove left.entry_list().is_empty()
   plan
 }
 
