@@ -2,6 +2,10 @@
 
 ## Open questions about the spec
 
+- **Who may sign up?** Anyone who can reach the service may, and there's no limit on all accounts together. One account's quotas allow some 6 GB of panels in memory and 100 TiB of pictures, so a stranger can fill the server, and everyone's uploads then get 507. Their sites can't be deleted. The alternative is accounts by invitation. Until then, keep the service on a private network.
+- **Can a row be two panels high, or bend?** Such a row is accepted, and is put in order as if it were one straight line. Its runs still name just the missed panels, but a gap may be split into many runs, and the line from `from` to `to` may cross a covered panel, against rule 4. Supplying each straight line of panels as its own row avoids that. The alternative is to keep the order in which the manager sent them.
+- **Should a footprint that no camera could take be refused?** Any convex one is accepted. On a large site, thousands of slivers that are kilometres long and cross at every angle make that survey's plan end with 504 after 30 s, and other large plans are slower meanwhile. The alternative is a limit on how thin a footprint may be.
+- **Should a TIFF's bytes be checked?** Whatever is sent as `image/tiff` is kept as one and covers panels, even if it's an error page or a JPEG. The alternative is to refuse it unless it begins as a TIFF does.
 - **How sharp is "sufficiently sharp"?** The spec gives no scale. The manager sets a minimum for each survey, on whatever scale the pilots use. Higher is sharper, and a score that equals the minimum is enough.
 - **What is the "best view"?** It's taken to be the sharpest picture that shows the whole panel, and the earliest upload of those that tie.
 - **How short is a "short" repeat flight?** A run is taken to be short if it has only missed panels. It has no greatest length, and the pilot chooses the order of the runs.

@@ -66,10 +66,10 @@ Proved, for every input, taking the library's store on trust:
 
 - **What a picture has.** A point is in a picture exactly when it's a weighted average of the picture's corners, at any angle or skew. A picture that has a panel's four corners has the whole panel. An outline is accepted exactly when it's convex, with no three corners in a line.
 - **Covered.** A panel is covered exactly when one picture that's stored in that survey meets the survey's sharpness and contains all four of its corners. No other survey's pictures count.
-- **The repeat plan.** Every panel of every row is either covered or named in exactly one run. A run names neighbouring missed panels of one row in order, and stops only at a covered panel or the row's end. `from` and `to` are the centres of its first and last panels, to within a millimetre. The two counts are right, and every survey has a plan.
+- **The repeat plan.** Every panel of every row is either covered or named in exactly one run. A run names neighbouring missed panels of one row in order, and stops only at a covered panel or the row's end. `from` and `to` are the centres of its first and last panels, to within a millimetre. The two counts are right.
 - **Views.** The best view is from that survey and shows the whole panel, and no sharper picture there does. Of two that tie, it's the one with the lower id. There's a view whenever any picture there shows the whole panel, and its `is_covered` follows the same rule as the plan.
 - **A picture's findings.** Its list has just the panels that it contains, from all the rows, and `is_sharp_enough` is right.
-- **Rows.** A row is accepted exactly when it has 1 to 2,000 panels with different names. It keeps them all, in order from west to east or from south to north.
+- **Rows.** A row is accepted exactly when it has 1 to 2,000 panels with different names. It keeps them all, in order from west to east if the row is longer that way, and from south to north if it's longer that way.
 - **Who may change what.** No route lets anyone but a manager change a site's crew, layout or surveys, or anyone but a pilot or a manager change its pictures.
 - **How pictures change.** No route alters or moves a saved picture, or leaves one without its survey. A change that adds or removes a picture does nothing else to any site. A picture that has arrived from a pilot or a manager, and isn't empty, is added to the survey that was named, and their removal takes just the picture that was named.
 - **Who may see what.** Only its crew can read a site's panels' outlines, its surveys and its pictures' details. The refusal that an outsider gets is the same whether or not the site exists.
@@ -78,14 +78,17 @@ Where the proofs stop:
 
 - The claims on replies are about the functions that build them. Reading a request, passing its ids to those functions, paging, copying a picture's details into a reply and writing the JSON are only tested.
 - "Named in exactly one run" takes a row's names to be different. That's proved of the only function that makes a row, and isn't checked again when one is loaded.
-- They say nothing of a request that panics or goes over a quota, or of the library's own refusals, such as for a full disk.
+- Neighbouring panels are those that follow one another in the row's order. In a row that's two panels high, or bends, they may not touch.
+- They say nothing of how long a request takes, of one that panics or goes over a quota, or of the library's own refusals, such as for a full disk.
 
 Only tested:
 
 - That an accepted picture's bytes survive a crash, a power loss or a disk fault. Each single fault that the simulator knows is tried on one upload, on two at once and on a removal.
-- Which of its two directions a row is ordered in, the order of the runs, and that ids follow the order of uploads.
+- That a manager can demote or dismiss anyone in the crew, whatever their name.
+- The direction of a row that's equally long both ways, the order of the runs, and that ids follow the order of uploads.
 - That each route turns an outsider away before it gives away anything else, such as a name or whether a survey exists. How long a reply takes isn't tested.
 - Callers who act at once, and the largest picture, layout and survey.
+- That a plan stays quick however much a flight's pictures overlap, at any size or angle. NOTES.md names a kind of footprint for which it doesn't.
 
 Generated surveys also compare the server's plans, views and pictures' findings with a plain model, using skewed pictures over rows at any angle, at UTM coordinates.
 
