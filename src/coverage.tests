@@ -1,4 +1,3 @@
-import arrays
 import tasks
 import ./ground { Coordinate, Metres, Point }
 import ./shapes { panel, quad, rectangle }
@@ -43,7 +42,7 @@ data Flight { width: Side, height: Side, turn: Degrees, spacing: Spacing }
 
 fn Flight.shot(self, column: Int, line: Int) -> Shot {
   angle = F64(@turn + 180 * (line % 2)).to_radians()
-  [a, b, c, d] = arrays.map([(-1, -1), (1, -1), (1, 1), (-1, 1)], ((right, up)) => {
+  corners = [(-1, -1), (1, -1), (1, 1), (-1, 1)].map(((right, up)) => {
     (x, y) = (F64(500 * right * @width), F64(500 * up * @height))
     Point {
       x: metres(F64(column * @spacing) + x * angle.cos() - y * angle.sin()),
@@ -51,6 +50,7 @@ fn Flight.shot(self, column: Int, line: Int) -> Shot {
     }
   })
 
+  [a, b, c, d] = corners else panic("there are four")
   Shot { footprint: Quad.through(a, b, c, d) else panic("it's a rectangle"), sharpness: 1 }
 }
 
