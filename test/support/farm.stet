@@ -1,0 +1,33 @@
+// The largest layout that the limits allow, and the replies about it.
+import json { Json }
+import web
+
+pub const row_count = 250
+const row_length = 2_000
+
+pub data Group is Json { row: Text, panels: List<Text> }
+pub data Plan is Json { covered_count: Int, missed_count: Int, runs: List<Group> }
+
+// The panels are 1 m by 2 m, and the rows are 5 m apart.
+pub fn put_row(api: web.Client, site: Str, row: Int) {
+  panels = List.filled_by(row_length, at => {
+    corners = [(0, 0), (1, 0), (1, 2), (0, 2)].map(((dx, dy)) => {
+      json.object().put("x", at + dx).put("y", row * 5 + dy).finish()
+    })
+
+    "\{\"name\":\"{at}\",\"corners\":[{corners.join(",")}]}"
+  })
+
+  body = "\{\"panels\":[{panels.join(",")}]}"
+  _ = api.request("/sites/{site}/rows/{row}", web.Request {
+    method: "PUT",
+    body: :bytes("application/json", body),
+  })
+}
+
+pub fn timed_get<T: Json + Owned>(api: web.Client, what: Str, path: Url) -> T {
+  started = Clock.monotonic()
+  reply = api.request(path, web.Request { max_body: 100 << 20 })
+  Console.print("{what}: {Clock.monotonic() - started}")
+  json.decode<T>(reply.body)
+}
