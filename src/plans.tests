@@ -1,0 +1,107 @@
+// The repeat plans that the server sends for rows of different shapes.
+import json { Json }
+import server/scenarios
+import ./ground { Quad }
+import ./layout { Panel }
+import ./shapes { rectangle }
+import ./steps { add_site, add_survey, sign_up, upload, with_server }
+
+data SentPanel is Json { name: Text, corners: [Point; 4] }
+
+// Each panel that isn't missed gets a sharp picture with exactly its corners.
+fn expect_plan(rows: [(Str, List<Panel>)], missed: [Text], expected: [RepeatRun]) {
+  with_server(() => {
+    ann = sign_up("ann")
+    site = add_site(ann)
+    survey = add_survey(ann, site)
+    for (name, panels) in rows {
+      sent = panels.map(panel => SentPanel { name: panel.name, corners: panel.outline.corners() })
+      body = json.object().put("panels", sent).finish()
+      expect ann.put("{site}/rows/{name}", body).status() == 200
+      for panel in sent.filter(it => not missed.has(it.name)) {
+        corners = panel.corners.map(corner => "{corner.x},{corner.y}").join(",")
+        expect upload(ann, survey, corners, 80).status() == 201
+      }
+    }
+
+    plan = json.decode<RepeatPlan>(ann.get("{survey}/repeat-plan").body)
+    expect plan.runs == expected
+    expect plan.missed_count == missed.size
+    expect plan.covered_count == rows.sum(((_, panels)) => panels.size) - missed.size
+  })
+}
+
+fn run_in_a(panels: [Text], from: Point, to: Point) -> RepeatRun {
+  RepeatRun { row: "A", panels: panels.map(name => Label(name)), from, to }
+}
+
+fn lower(k: Int) -> Panel { Panel { name: "L{k}", outline: rectangle(k - 1, 0, k, 2) } }
+fn upper(k: Int) -> Panel { Panel { name: "U{k}", outline: rectangle(k - 1, 2, k, 4) } }
+
+fn two_high(length: Int) -> List<Panel> {
+  List.filled_by(length, i => lower(i + 1)) + List.filled_by(length, i => upper(i + 1))
+}
+
+// Turns it about the origin, so that (1, 0) goes to (0.8, 0.6).
+fn turned(panel: Panel) -> Panel {
+  [a, b, c, d] = panel.outline.corners().map(corner => Point {
+    x: ground.Metres.units((8 * corner.x.units - 6 * corner.y.units) / 10),
+    y: ground.Metres.units((6 * corner.x.units + 8 * corner.y.units) / 10),
+  }) else panic("there are four")
+
+  Panel { ..panel, outline: Quad { a, b, c, d } }
+}
+
+test "a run doesn't cross the covered panels of a turned row that's two high" with scenarios {
+  (l1, u3) = (Point { x: -0.2, y: 1.1 }, Point { x: 0.2, y: 3.9 })
+  expect_plan(
+    [("A", two_high(4).map(turned))],
+    ["L1", "U3"],
+    [run_in_a(["L1"], l1, l1), run_in_a(["U3"], u3, u3)],
+  )
+}
+
+test "a missed upper tier is one run" with scenarios {
+  tier = List.filled_by(20, i => "U{i + 1}")
+  expect_plan([("A", two_high(20))], tier, [
+    run_in_a(tier, Point { x: 0.5, y: 3 }, Point { x: 19.5, y: 3 }),
+  ])
+}
+
+test "a run may touch the corners of covered panels" with scenarios {
+  expect_plan(
+    [("A", two_high(4))],
+    ["U1", "L2"],
+    [run_in_a(["U1", "L2"], Point { x: 0.5, y: 3 }, Point { x: 1.5, y: 1 })],
+  )
+}
+
+test "the line that counts is the one from the run's start" with scenarios {
+  expect_plan(
+    [("A", two_high(4))],
+    ["U1", "U2", "U3", "L4", "U4"],
+    [
+      run_in_a(["U1", "U2", "U3"], Point { x: 0.5, y: 3 }, Point { x: 2.5, y: 3 }),
+      run_in_a(["L4", "U4"], Point { x: 3.5, y: 1 }, Point { x: 3.5, y: 3 }),
+    ],
+  )
+}
+
+test "a row that's one panel high is split at a covered panel" with scenarios {
+  expect_plan(
+    [("A", List.filled_by(5, i => lower(i + 1)))],
+    ["L1", "L2", "L4", "L5"],
+    [
+      run_in_a(["L1", "L2"], Point { x: 0.5, y: 1 }, Point { x: 1.5, y: 1 }),
+      run_in_a(["L4", "L5"], Point { x: 3.5, y: 1 }, Point { x: 4.5, y: 1 }),
+    ],
+  )
+}
+
+test "another row's panels don't split a run" with scenarios {
+  expect_plan(
+    [("A", [lower(1), lower(5)]), ("B", [lower(3)])],
+    ["L1", "L5"],
+    [run_in_a(["L1", "L5"], Point { x: 0.5, y: 1 }, Point { x: 4.5, y: 1 })],
+  )
+}
