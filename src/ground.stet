@@ -2,7 +2,7 @@
 // picture.
 import json { Json }
 
-part proofs/ground
+part proofs/ground, proofs/crossing
 
 pub type Metres = Decimal(3)
 
@@ -83,6 +83,22 @@ pub fn Quad.contains(self, inner: Quad) -> Bool {
   claim result == every corner in inner.corners() { @has(corner) }
 
   @has(inner.a) and @has(inner.b) and @has(inner.c) and @has(inner.d)
+}
+
+// Whether the straight line between two points passes through the inside of the shape. It doesn't
+// if it only touches an edge or a corner.
+pub fn Quad.is_crossed(self, from: Point, to: Point) -> Bool {
+  (from == to or @straddles(from, to))
+    and (side(@a, @b, from) > 0 or side(@a, @b, to) > 0)
+    and (side(@b, @c, from) > 0 or side(@b, @c, to) > 0)
+    and (side(@c, @d, from) > 0 or side(@c, @d, to) > 0)
+    and (side(@d, @a, from) > 0 or side(@d, @a, to) > 0)
+}
+
+// It has a corner on each side of the endless line through the two points.
+fn Quad.straddles(self, from: Point, to: Point) -> Bool {
+  (a, b, c, d) = (side(from, to, @a), side(from, to, @b), side(from, to, @c), side(from, to, @d))
+  (a < 0 or b < 0 or c < 0 or d < 0) and (a > 0 or b > 0 or c > 0 or d > 0)
 }
 
 // How far the shape is to the left of the line from `start` to `end`, times the distance between
@@ -193,5 +209,38 @@ pub proof fn has_nothing_out_of_bounds(quad: Quad, point: Point) {
       weights, quad.a.y.units, quad.b.y.units, quad.c.y.units, quad.d.y.units, point.y.units,
       bounds.south, bounds.north,
     )
+  }
+}
+
+// ## What `is_crossed` means, said without its formula
+
+// A place on the line between two points, as the weight that each has in their average. It needn't
+// be on a whole millimetre.
+spec data Blend { from: Int, to: Int }
+
+// That place is strictly on the inner side of all four edges.
+spec fn is_inside(quad: Quad, from: Point, to: Point, blend: Blend) -> Bool {
+  blend.from >= 0
+    and blend.to >= 0
+    and side_of_blend(quad.a, quad.b, from, to, blend) > 0
+    and side_of_blend(quad.b, quad.c, from, to, blend) > 0
+    and side_of_blend(quad.c, quad.d, from, to, blend) > 0
+    and side_of_blend(quad.d, quad.a, from, to, blend) > 0
+}
+
+// The `side` of that place, times the sum of the weights.
+spec fn side_of_blend(start: Point, end: Point, from: Point, to: Point, blend: Blend) -> Int {
+  blend.from * side(start, end, from) + blend.to * side(start, end, to)
+}
+
+// A line crosses a shape exactly when some place on it is inside the shape, and not on its outline.
+pub proof fn is_crossed_just_where_the_line_is_inside(quad: Quad, from: Point, to: Point) {
+  claim quad.is_crossed(from, to) == any blend: Blend { is_inside(quad, from, to, blend) }
+
+  if quad.is_crossed(from, to) { crossing_has_a_place_inside(quad, from, to) }
+  prove every blend: Blend {
+    if is_inside(quad, from, to, blend) { quad.is_crossed(from, to) }
+  } by {
+    place_inside_is_a_crossing(quad, from, to, blend)
   }
 }

@@ -41,3 +41,22 @@ test "corners are read as eight numbers, none of which is rounded" {
   last = each("", ",", ",7,8", ",north", ",7.0001", ",10000000.001", ",1e999")
   expect read_corners("0,1,2,3,4,5,6{last}") is none
 }
+
+test "a line crosses a shape if it goes inside, and not if it only touches or stops short" {
+  square = rectangle(0, 0, 4, 4)
+  lines = [
+    (point(-1, 2), point(5, 2), true),
+    (point(-1, -1), point(5, 5), true),  // through two corners
+    (point(2, 2), point(9, 3), true),
+    (point(2, 2), point(2, 2), true),
+    (point(-2, 2), Point { x: 2, y: 5.999 }, true),  // It cuts off a tiny piece of a corner.
+    (point(-2, 2), point(2, 6), false),
+    (point(-1, 4), point(5, 4), false),  // along an edge
+    (point(-3, 2), point(0, 2), false),
+    (point(0, 2), point(0, 2), false),
+  ]
+
+  for (from, to, crosses) in lines {
+    expect square.is_crossed(from, to) == crosses and square.is_crossed(to, from) == crosses
+  }
+}
