@@ -8,6 +8,7 @@ type Reach = Int where 1 <= it <= 8
 type Level = Int where 0 <= it <= 3
 type Which = Int where 0 <= it <= 1
 type Length = Int where 1 <= it <= 8
+type Tiers = Int where 1 <= it <= 3
 
 // ## The ground
 
@@ -58,12 +59,18 @@ table Heading | dx: Int | dy: Int {
   up_left     | -1      | 1
 }
 
-// A line of square panels. One with a length of 0 isn't in the layout.
-data ModelRow { number: Int, length: Int = 0, heading: Heading = :right }
+// Lines of square panels, side by side. A row with a length of 0 isn't in the layout.
+data ModelRow { number: Int, length: Int = 0, tiers: Tiers = 1, heading: Heading = :right }
+
+fn ModelRow.size(self) -> Int { @length * @tiers }
+
+// How many panels this one is along the row, and across it.
+fn ModelRow.cell(self, at: Int) -> (Int, Int) { (at / @tiers, at % @tiers) }
 
 fn ModelRow.corners(self, at: Int) -> [(Int, Int); 4] {
-  (dx, dy, offset) = (@heading.dx, @heading.dy, @number * 3 - 2)
-  (x, y) = ((at - 4) * dx - offset * dy, (at - 4) * dy + offset * dx)
+  (along, across) = @cell(at)
+  (dx, dy, offset) = (@heading.dx, @heading.dy, @number * 3 - 2 + across)
+  (x, y) = ((along - 4) * dx - offset * dy, (along - 4) * dy + offset * dx)
   [(x, y), (x + dx, y + dy), (x + dx - dy, y + dy + dx), (x - dy, y + dx)]
 }
 
@@ -73,17 +80,33 @@ fn ModelRow.centre(self, ground: Ground, at: Int) -> Spot {
 
 // The panels from west to east, or from south to north if the row is longer that way.
 fn ModelRow.in_order(self, ground: Ground) -> List<Int> {
-  (first, second) = (@centre(ground, 0), @centre(ground, 1))
-  (east, north) = (second.x - first.x, second.y - first.y)
-  is_forward = if east.abs() >= north.abs() { east > 0 } else { north > 0 }
-  List.filled_by(@length, i => if is_forward { i } else { @length - 1 - i })
+  centres = List.filled_by(@size(), at => @centre(ground, at))
+  (xs, ys) = (centres.map(centre => centre.x.units), centres.map(centre => centre.y.units))
+  runs_east = extent(xs) >= extent(ys)
+  List
+    .filled_by(@size(), at => at)
+    .sorted_by(at => if runs_east { (xs[at], ys[at]) } else { (ys[at], xs[at]) })
+}
+
+fn extent(values: [Int]) -> Int { (values.max() else 0) - (values.min() else 0) }
+
+// Whether the line between two panels' centres goes inside a third. It walks along the line, in
+// steps that are short enough to land in every panel that it enters.
+fn ModelRow.passes_through(self, first: Int, last: Int, other: Int) -> Bool {
+  ((x, y), (last_x, last_y), (other_x, other_y)) = (@cell(first), @cell(last), @cell(other))
+  (dx, dy) = (last_x - x, last_y - y)
+  steps = 4 * max(dx.abs(), 1) * max(dy.abs(), 1)
+  List.filled_by(steps + 1, step => step).any(step => {
+    2 * max(((x - other_x) * steps + dx * step).abs(), ((y - other_y) * steps + dy * step).abs())
+      < steps
+  })
 }
 
 data SentPanel is Json { name: Text, corners: List<Spot> }
 
 // The panels are sent out of order, so the server has to put them in order.
 fn ModelRow.body(self, ground: Ground) -> Text {
-  order = List.filled_by(@length, at => at).sorted_by(at => (at % 2, -at))
+  order = List.filled_by(@size(), at => at).sorted_by(at => (at % 2, -at))
   panels = order.map(at => {
     SentPanel { name: "{at}", corners: @corners(at).map(corner => ground.spot(corner)) }
   })
@@ -176,7 +199,7 @@ fn ModelSurvey.best_id(self, row: ModelRow, at: Int) -> Text? {
 // ## Steps
 
 type Step =
-  | put_row(Which, Length, Heading)
+  | put_row(Which, Length, Tiers, Heading)
   | remove_row(Which)
   | set_minimum(Which, Level)
   | add_photo(Which, Shape, Level)
@@ -185,8 +208,8 @@ type Step =
 
 fn Model.apply(edit self, client: TestClient, step: Step) {
   match step {
-    :put_row(number, length, heading) => {
-      @rows[number] = ModelRow { number, length, heading }
+    :put_row(number, length, tiers, heading) => {
+      @rows[number] = ModelRow { number, length, tiers, heading }
       expect client.put("{@site}/rows/{number}", @rows[number].body(@ground)).status() == 200
     }
     :remove_row(number) => {
@@ -230,14 +253,15 @@ fn Model.plan(self, survey: ModelSurvey) -> Plan {
   var plan = Plan { covered_count: 0, missed_count: 0, runs: [] }
   for row in @rows {
     order = row.in_order(@ground)
-    for i, at in order {
-      if survey.covers(row, at) {
-        plan.covered_count += 1
-        continue
-      }
-
+    covered = order.filter(at => survey.covers(row, at))
+    plan.covered_count += covered.size
+    var run_start: Int? = none
+    for at in order.filter(it => not covered.has(it)) {
       centre = row.centre(@ground, at)
-      if i == 0 or survey.covers(row, order[i - 1]) {
+      joins =
+        run_start is some(first) and not covered.any(other => row.passes_through(first, at, other))
+      if not joins {
+        run_start = at
         plan.runs.push(Run { row: "{row.number}", panels: [], from: centre, to: centre })
       }
 
@@ -282,7 +306,7 @@ fn Model.compare(self, client: TestClient) {
   }
 
   for row in @rows {
-    for at in 0..row.length {
+    for at in 0..row.size() {
       reply = client.get("{@site}/rows/{row.number}/panels/{at}/views")
       expect json.decode<Views>(reply.body) == @views(row, at)
     }
@@ -290,6 +314,7 @@ fn Model.compare(self, client: TestClient) {
 }
 
 // Every run begins with both rows and a few pictures, so that even a short one has much to compare.
+// One of those rows is one panel high, and the other is two.
 fn expect_agreement(ground: Ground, first: [(Which, Shape, Level)], steps: [Step]) {
   with_server(() => {
     ann = sign_up("ann")
@@ -300,7 +325,7 @@ fn expect_agreement(ground: Ground, first: [(Which, Shape, Level)], steps: [Step
       surveys: List.filled_by(2, _ => ModelSurvey { path: add_survey(ann, site) }),
     }
 
-    for row in 0..2 { model.apply(ann, :put_row(row, 8, :right)) }
+    for row in 0..2 { model.apply(ann, :put_row(row, 8, row + 1, :right)) }
     for (which, shape, level) in first { model.apply(ann, :add_photo(which, shape, level)) }
     model.compare(ann)
 
@@ -331,6 +356,6 @@ test "a skewed picture agrees with the model all around the compass, in UTM" wit
   expect_agreement(
     Ground { origin: :utm, turn },
     [(0, Shape { x: 0, y: 0, outline }, 2), (1, Shape { x: -1, y: 1, outline }, 1)],
-    [:put_row(1, 8, :up_left)],
+    [:put_row(1, 8, each(1, 2), :up_left)],
   )
 }

@@ -35,6 +35,17 @@ pub fn for_survey(state: State, viewer: Viewer, survey_id: Str) -> RepeatPlan {
     }
   }
 
+  // The pilot is never sent along a line that passes through a covered panel of the run's row.
+  claim if succeeds {
+    every run in result.runs {
+      row_named(state, viewer, run.row) is some(row) and every panel in row.panels {
+        if run.panels.size >= 2 and is_covered(state, viewer, survey_id, panel.outline) {
+          not panel.outline.is_crossed(run.from, run.to)
+        }
+      }
+    }
+  }
+
   // Every run is a whole gap in one of the site's rows.
   claim if coverage_of(state, viewer, survey_id) returns covered {
     succeeds and every run in result.runs {
