@@ -3,7 +3,6 @@
 ## Open questions about the spec
 
 - **Who may sign up?** Anyone who can reach the service may, and there's no limit on all accounts together. One account's quotas allow some 6 GB of panels in memory and 100 TiB of pictures, so a stranger can fill the server, and everyone's uploads then get 507. Their sites can't be deleted. The alternative is accounts by invitation. Until then, keep the service on a private network.
-- **Can a row be two panels high, or bend?** Such a row is accepted, and is put in order as if it were one straight line. Its runs still name just the missed panels, but a gap may be split into many runs, and the line from `from` to `to` may cross a covered panel, against rule 4. Supplying each straight line of panels as its own row avoids that. The alternative is to keep the order in which the manager sent them.
 - **Should a footprint that no camera could take be refused?** Any convex one is accepted. On a large site, thousands of slivers that are kilometres long and cross at every angle make that survey's plan end with 504 after 30 s, and other large plans are slower meanwhile. The alternative is a limit on how thin a footprint may be.
 - **Should a TIFF's bytes be checked?** Whatever is sent as `image/tiff` is kept as one and covers panels, even if it's an error page or a JPEG. The alternative is to refuse it unless it begins as a TIFF does.
 - **How sharp is "sufficiently sharp"?** The spec gives no scale. The manager sets a minimum for each survey, on whatever scale the pilots use. Higher is sharper, and a score that equals the minimum is enough.
@@ -17,7 +16,7 @@
 1. A panel counts as covered only when one sufficiently sharp picture contains all four of its corners.
 2. Every panel is either covered or in exactly one repeat run, never both.
 3. Pictures from another survey never fill a gap.
-4. A repeat run stays in one row, and never sends the pilot over a panel that's already covered.
+4. A run stays in one row. If it has two or more panels, its line from `from` to `to` never passes through the inside of a covered panel of that row.
 5. The view that a technician is given shows the whole panel, and that survey has no sharper one that does.
 6. A picture that the service accepted is still there after a crash, byte for byte.
 7. Only a site's crew can see it. Only its managers can change the layout or the sharpness that's needed, and only they and its pilots can add or remove pictures.
@@ -33,3 +32,4 @@
 - A survey can be deleted only once it has no pictures.
 - The service trusts a pilot's corners and score, and doesn't look inside a picture. JPEG and PNG are recognized by their first bytes, and TIFF only by the request's content type.
 - A row's panels are put in order by their centres, whatever order they were sent in: from west to east, or from south to north if the row is longer that way. Runs go in that direction, and rows are in the order of their names as text, so "10" comes before "2".
+- Panels may overlap. A missed panel whose centre is inside a covered one of its row is then always a run by itself, since any line from there passes through that one.

@@ -31,6 +31,12 @@ Use any JPEG as heat.jpg. The picture has all of panel 1 and half of panel 2, so
 
 `from` and `to` are the centres of the run's first and last panels. Upload the repeat flight's pictures to the same survey.
 
+## How runs are made
+
+A row's missed panels are taken in the row's order, and the first starts a run. Each later one joins the latest run, unless the straight line from that run's `from` to the panel's centre passes through the inside of a covered panel of the same row. Then it starts a new run. A line may touch an edge or a corner, and other rows' panels make no difference.
+
+So a row may be two or more panels high, and a missed tier is one run. In a bent row, a run's line may pass beside some of its panels, so supply each straight part as a separate row.
+
 ## Routes
 
 SITE stands for /sites/:site, and SURVEY for SITE/surveys/:survey. All of a site's crew can use its GET routes.
@@ -66,7 +72,8 @@ Proved, for every input, taking the library's store on trust:
 
 - **What a picture has.** A point is in a picture exactly when it's a weighted average of the picture's corners, at any angle or skew. A picture that has a panel's four corners has the whole panel. An outline is accepted exactly when it's convex, with no three corners in a line.
 - **Covered.** A panel is covered exactly when one picture that's stored in that survey meets the survey's sharpness and contains all four of its corners. No other survey's pictures count.
-- **The repeat plan.** Every panel of every row is either covered or named in exactly one run. A run names neighbouring missed panels of one row in order, and stops only at a covered panel or the row's end. `from` and `to` are the centres of its first and last panels, to within a millimetre. The two counts are right.
+- **The repeat plan.** Every panel of every row is either covered or named in exactly one run. A run names missed panels of one row in order, and skips no missed one. `from` and `to` are the centres of its first and last panels, to within a millimetre. If it has two or more panels, its line never passes through the inside of a covered panel of that row, and nor does the line from `from` to any other of its panels. It stops only at the row's last missed panel, or where the line to the next one would pass through a covered one. The two counts are right.
+- **What a line passes through.** It passes through a panel exactly when some place on it is inside the panel, and not on its outline.
 - **Views.** The best view is from that survey and shows the whole panel, and no sharper picture there does. Of two that tie, it's the one with the lower id. There's a view whenever any picture there shows the whole panel, and its `is_covered` follows the same rule as the plan.
 - **A picture's findings.** Its list has just the panels that it contains, from all the rows, and `is_sharp_enough` is right.
 - **Rows.** A row is accepted exactly when it has 1 to 2,000 panels with different names. It keeps them all, in order from west to east if the row is longer that way, and from south to north if it's longer that way.
@@ -78,7 +85,7 @@ Where the proofs stop:
 
 - The claims on replies are about the functions that build them. Reading a request, passing its ids to those functions, paging, copying a picture's details into a reply and writing the JSON are only tested.
 - "Named in exactly one run" takes a row's names to be different. That's proved of the only function that makes a row, and isn't checked again when one is loaded.
-- Neighbouring panels are those that follow one another in the row's order. In a row that's two panels high, or bends, they may not touch.
+- Nothing says that a run's line passes over each of its panels. It may not, if the row bends or the run has panels from two tiers.
 - They say nothing of how long a request takes, of one that panics or goes over a quota, or of the library's own refusals, such as for a full disk.
 
 Only tested:
@@ -90,6 +97,6 @@ Only tested:
 - Callers who act at once, and the largest picture, layout and survey.
 - That a plan stays quick however much a flight's pictures overlap, at any size or angle. NOTES.md names a kind of footprint for which it doesn't.
 
-Generated surveys also compare the server's plans, views and pictures' findings with a plain model, using skewed pictures over rows at any angle, at UTM coordinates.
+Generated surveys also compare the server's plans, views and pictures' findings with a plain model, using skewed pictures over rows that are one to three panels high, at any angle, at UTM coordinates.
 
 Checked on every change, and not proved: a site keeps a manager, and the quotas hold.

@@ -95,10 +95,20 @@ pub fn Quad.is_crossed(self, from: Point, to: Point) -> Bool {
     and (side(@d, @a, from) > 0 or side(@d, @a, to) > 0)
 }
 
-// It has a corner on each side of the endless line through the two points.
+// It has a corner on each side of the endless line through the two points. A large plan spends most
+// of its time here, and this takes half as long as four calls of `side`.
 fn Quad.straddles(self, from: Point, to: Point) -> Bool {
-  (a, b, c, d) = (side(from, to, @a), side(from, to, @b), side(from, to, @c), side(from, to, @d))
-  (a < 0 or b < 0 or c < 0 or d < 0) and (a > 0 or b > 0 or c > 0 or d > 0)
+  claim result == (@clearance(from, to) < 0 and @clearance(to, from) < 0)
+
+  (east, north) = (i128(to.x.units - from.x.units), i128(to.y.units - from.y.units))
+  line = east * from.y.units - north * from.x.units
+  var is_left = false, is_right = false
+  for corner in @corners() {
+    level = east * corner.y.units - north * corner.x.units
+    if level > line { is_left = true } else if level < line { is_right = true }
+  }
+
+  is_left and is_right
 }
 
 // How far the shape is to the left of the line from `start` to `end`, times the distance between
@@ -242,5 +252,22 @@ pub proof fn is_crossed_just_where_the_line_is_inside(quad: Quad, from: Point, t
     if is_inside(quad, from, to, blend) { quad.is_crossed(from, to) }
   } by {
     place_inside_is_a_crossing(quad, from, to, blend)
+  }
+}
+
+// A line that passes through the inside of a shape passes through that of any shape around it.
+pub proof fn crosses_what_is_around(outer: Quad, inner: Quad, from: Point, to: Point) {
+  require outer.contains(inner)
+  claim if inner.is_crossed(from, to) { outer.is_crossed(from, to) }
+
+  is_crossed_just_where_the_line_is_inside(inner, from, to)
+  prove every blend: Blend {
+    if is_inside(inner, from, to, blend) { outer.is_crossed(from, to) }
+  } by {
+    place_inside_is_left(outer.a, outer.b, inner, from, to, blend)
+    place_inside_is_left(outer.b, outer.c, inner, from, to, blend)
+    place_inside_is_left(outer.c, outer.d, inner, from, to, blend)
+    place_inside_is_left(outer.d, outer.a, inner, from, to, blend)
+    place_inside_is_a_crossing(outer, from, to, blend)
   }
 }

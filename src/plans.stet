@@ -4,8 +4,8 @@ import server/private_rows { Private }
 import ./access { Viewer }
 import ./coverage { Coverage }
 import ./findings { coverage_of, is_covered, row_named }
-import ./ground { Point }
-import ./layout { Label, Row }
+import ./ground { Point, Quad }
+import ./layout { Label, Panel, Row }
 import ./runs { Run }
 import ./state { State }
 
@@ -46,10 +46,10 @@ pub fn for_survey(state: State, viewer: Viewer, survey_id: Str) -> RepeatPlan {
     }
   }
 
-  // Every run is a whole gap in one of the site's rows.
+  // Every run is in one of the site's rows, and goes on until its line would be blocked.
   claim if coverage_of(state, viewer, survey_id) returns covered {
     succeeds and every run in result.runs {
-      row_named(state, viewer, run.row) is some(row) and run.is_gap_in(row, covered)
+      row_named(state, viewer, run.row) is some(row) and run.is_run_in(row, covered)
     }
   }
 
@@ -66,7 +66,7 @@ pub fn for_survey(state: State, viewer: Viewer, survey_id: Str) -> RepeatPlan {
   for entry in state.rows.all().under(viewer.site_id()) {
     invariant every key: (Text, Text) { identical(left.get(key), _rest.rows_left().get(key)) }
     invariant every run in plan.runs {
-      row_named(state, viewer, run.row) is some(row) and run.is_gap_in(row, covered)
+      row_named(state, viewer, run.row) is some(row) and run.is_run_in(row, covered)
     }
 
     invariant every run in plan.runs { not left.has((viewer.site_id(), run.row)) }
@@ -96,33 +96,48 @@ pub fn for_survey(state: State, viewer: Viewer, survey_id: Str) -> RepeatPlan {
 
   // Every row has been counted.
   prove left.entry_list().is_empty()
+  prove every run in plan.runs {
+    row_named(state, viewer, run.row) is some(row) and run.keeps_clear(row, covered)
+  } by {
+    if row_named(state, viewer, run.row) is some(row) { line_is_clear(run, row, covered) }
+  }
+
   plan
 }
 
 fn runs_in(name: Str, row: Row, covered: Coverage) -> List<RepeatRun> {
-  claim every run in result { run.row == name and run.is_gap_in(row, covered) }
+  claim every run in result { run.row == name and run.is_run_in(row, covered) }
   claim names_each_missed_panel(result, name, row, covered)
   claim result.sum(run => run.panels.size) == count_in(row, covered, false)
 
-  gaps = runs.along(row, covered)
-  repeats = gaps.map(gap => repeat_run(name, row, gap))
-  prove every i in 0..gaps.size { repeats[i].row == name and repeats[i].follows(gaps[i], row) }
-  prove every at, panel in row.panels {
-    if row.has_unique_names() {
-      times_named(repeats, name, panel.name) == gaps.count(gap => gap.includes(at))
-    }
-  } by {
-    names_stand_for_positions(repeats, gaps, name, row, at)
+  (missed, outlines) = sort_out(row, covered)
+  spans = runs.along(missed, outlines)
+  repeats = spans.map(span => repeat_run(name, missed, span))
+  prove every i in 0..spans.size {
+    repeats[i].row == name and repeats[i].follows(spans[i], missed)
   }
 
+  proof each_missed_panel_is_named_once(repeats, spans, name, row, covered)
   repeats
 }
 
-fn repeat_run(name: Str, row: Row, gap: Run) -> RepeatRun {
-  require gap.start < gap.end <= row.panels.size
-  claim result.row == name and result.follows(gap, row)
+// The row's missed panels, and the outlines of its covered ones.
+fn sort_out(row: Row, covered: Coverage) -> (List<Panel>, List<Quad>) {
+  claim result.0 == missed_in(row, covered) and result.1 == covered_in(row, covered)
 
-  panels = row.panels[gap.start..gap.end]
+  var missed = List<Panel>(), outlines = List<Quad>()
+  for panel in row.panels {
+    if covered.covers(panel.outline) { outlines.push(panel.outline) } else { missed.push(panel) }
+  }
+
+  (missed, outlines)
+}
+
+fn repeat_run(name: Str, missed: [Panel], span: Run) -> RepeatRun {
+  require span.start < span.end <= missed.size
+  claim result.row == name and result.follows(span, missed)
+
+  panels = missed[span.start..span.end]
   RepeatRun {
     row: name,
     panels: panels.map(panel => panel.name),
@@ -149,17 +164,36 @@ spec fn names_each_missed_panel(
   }
 }
 
-spec fn RepeatRun.is_gap_in(self, row: Row, covered: Coverage) -> Bool {
-  any gap: Run { gap.is_gap_in(row, covered) and @follows(gap, row) }
+spec fn missed_in(row: Row, covered: Coverage) -> [Panel] {
+  row.panels.filter(panel => not covered.covers(panel.outline))
 }
 
-// It names the gap's panels in order, and goes from the centre of the first to that of the last.
-spec fn RepeatRun.follows(self, gap: Run, row: Row) -> Bool {
-  gap.start < gap.end <= row.panels.size
-    and @panels.size == gap.end - gap.start
-    and (every i in 0..@panels.size { @panels[i] == row.panels[gap.start + i].name })
-    and @from == row.panels[gap.start].outline.centre()
-    and @to == row.panels[gap.end - 1].outline.centre()
+spec fn covered_in(row: Row, covered: Coverage) -> [Quad] {
+  row.panels.filter(panel => covered.covers(panel.outline)).map(panel => panel.outline)
+}
+
+spec fn RepeatRun.is_run_in(self, row: Row, covered: Coverage) -> Bool {
+  any span: Run {
+    span.goes_until_blocked(missed_in(row, covered), covered_in(row, covered))
+      and @follows(span, missed_in(row, covered))
+  }
+}
+
+spec fn RepeatRun.keeps_clear(self, row: Row, covered: Coverage) -> Bool {
+  every panel in row.panels {
+    if @panels.size >= 2 and covered.covers(panel.outline) {
+      not panel.outline.is_crossed(@from, @to)
+    }
+  }
+}
+
+// It names the span's panels in order, and goes from the centre of the first to that of the last.
+spec fn RepeatRun.follows(self, span: Run, missed: [Panel]) -> Bool {
+  span.start < span.end <= missed.size
+    and @panels.size == span.end - span.start
+    and (every i in 0..@panels.size { @panels[i] == missed[span.start + i].name })
+    and @from == missed[span.start].outline.centre()
+    and @to == missed[span.end - 1].outline.centre()
 }
 
 spec fn rows_of(state: State, viewer: Viewer) -> SpecMap<(Text, Text), Private<Row>> {

@@ -1,65 +1,56 @@
 // Groups the panels that a survey missed into runs, for the pilot to fly again.
-import ./coverage { Coverage }
-import ./layout { Row }
+import ./ground { Quad }
+import ./layout { Panel }
+import ./obstacles { Obstacles }
 
-// Neighbouring panels, by their positions in a row. It stops just before `end`.
+// Some of a row's missed panels, by their positions among those. It stops just before `end`.
 pub data Run { start: Size, end: Size }
 
 pub spec fn Run.includes(self, position: Int) -> Bool { @start <= position < @end }
 
-// It has only missed panels, and goes on until a covered one or the end of the row, at both ends.
-pub spec fn Run.is_gap_in(self, row: Row, coverage: Coverage) -> Bool {
-  @start < @end <= row.panels.size
-    and (every at in @start..@end { not coverage.covers(row.panels[at].outline) })
-    and (@start == 0 or coverage.covers(row.panels[@start - 1].outline))
-    and (@end == row.panels.size or coverage.covers(row.panels[@end].outline))
+// The straight line between the two panels' centres passes through the inside of a covered one.
+pub spec fn is_blocked(first: Panel, last: Panel, covered: [Quad]) -> Bool {
+  any outline in covered {
+    outline.is_crossed(first.outline.centre(), last.outline.centre())
+  }
 }
 
-pub fn along(row: Row, coverage: Coverage) -> List<Run> {
-  // Every panel is either covered or in exactly one run.
-  claim every at, panel in row.panels {
-    result.count(run => run.includes(at)) == if coverage.covers(panel.outline) { 0 } else { 1 }
-  }
+// There's a clear line from its first panel to each of the others, and not to the next missed one.
+pub spec fn Run.goes_until_blocked(self, missed: [Panel], covered: [Quad]) -> Bool {
+  @start < @end <= missed.size
+    and (every at in @start + 1..@end { not is_blocked(missed[@start], missed[at], covered) })
+    and (@end == missed.size or is_blocked(missed[@start], missed[@end], covered))
+}
 
-  // The pilot is never sent on an empty run, past the row's end, or over a panel that's covered.
-  claim every run in result { run.start < run.end <= row.panels.size }
-  claim every run in result {
-    every at in run.start..run.end { not coverage.covers(row.panels[at].outline) }
-  }
+// `missed` and `covered` are the panels of one row, in its order.
+pub fn along(missed: [Panel], covered: [Quad]) -> List<Run> {
+  // Every missed panel is in exactly one run, and together they're as long as the missed panels.
+  claim every at in 0..missed.size { result.count(run => run.includes(at)) == 1 }
+  claim result.sum(run => run.end - run.start) == missed.size
 
-  // The runs are in order, and no two could be flown as one.
-  claim every i in 1..result.size { result[i - 1].end < result[i].start }
+  // The runs are in order, and each goes just as far as it may.
+  claim every i in 1..result.size { result[i - 1].end == result[i].start }
+  claim every run in result { run.goes_until_blocked(missed, covered) }
 
-  // No run stops short, and together they're as long as the missed panels.
-  claim every run in result { run.is_gap_in(row, coverage) }
-  claim result.sum(run => run.end - run.start)
-    == row.panels.count(panel => not coverage.covers(panel.outline))
-
-  var runs = List<Run>()
-  for at, panel in row.panels {
-    invariant runs.sum(run => run.end - run.start)
-      == row.panels[..at].count(earlier => not coverage.covers(earlier.outline))
-    invariant every run in runs {
-      (run.start == 0 or coverage.covers(row.panels[run.start - 1].outline))
-        and (run.end == at or coverage.covers(row.panels[run.end].outline))
+  obstacles = Obstacles(covered)
+  var runs = List<Run>(), start = 0
+  while start < missed.size {
+    invariant start <= missed.size and runs.sum(run => run.end - run.start) == start
+    invariant every run in runs { run.goes_until_blocked(missed, covered) }
+    invariant every at in 0..missed.size {
+      runs.count(run => run.includes(at)) == if at < start { 1 } else { 0 }
     }
 
-    invariant at == 0
-      or coverage.covers(row.panels[at - 1].outline)
-      or (runs.last() is some(last) and last.end == at)
-    invariant every i in 0..runs.size - 1 { runs[i].end < at }
-    invariant every run in runs { run.start < run.end <= at }
-    invariant every i in 0..row.panels.size {
-      runs.count(run => run.includes(i))
-        == if i >= at or coverage.covers(row.panels[i].outline) { 0 } else { 1 }
+    from = missed[start].outline.centre()
+    var end = start + 1
+    while end < missed.size and not obstacles.block(from, missed[end].outline.centre()) {
+      invariant every at in start + 1..end { not is_blocked(missed[start], missed[at], covered) }
+
+      end += 1
     }
 
-    if coverage.covers(panel.outline) { continue }
-    if runs.last() is some(last) and last.end == at {
-      runs[runs.size - 1].end = at + 1
-    } else {
-      runs.push(Run { start: at, end: at + 1 })
-    }
+    runs.push(Run { start, end })
+    start = end
   }
 
   runs

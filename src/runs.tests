@@ -1,17 +1,13 @@
-import ./coverage { Shot }
 import ./shapes { panel }
 
-// In the pattern, "#" is a panel that has a sharp picture, and "." is one that has none.
+// In the pattern, "#" is a covered panel, and "." is a missed one. The runs are given by their
+// positions in the pattern.
 fn runs_for(pattern: Str) -> List<(Int, Int)> {
-  panels = List.filled_by(pattern.size, i => panel("{i}", i, 0))
-  var shots = List<Shot>()
-  for at, mark in pattern.bytes {
-    if mark == '#' {
-      shots.push(Shot { footprint: panels[at].outline, sharpness: 1 })
-    }
-  }
-
-  along(Row(panels), Coverage(shots, 1)).map(run => (Int(run.start), Int(run.end)))
+  positions = List.filled_by(pattern.size, at => at)
+  missed = positions.filter(at => pattern[at] == '.')
+  covered = positions.filter(at => pattern[at] == '#').map(at => panel("{at}", at, 0).outline)
+  along(missed.map(at => panel("{at}", at, 0)), covered)
+    .map(run => (missed[run.start], missed[run.end - 1] + 1))
 }
 
 expect runs_for("####") == []

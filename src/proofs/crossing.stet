@@ -7,6 +7,36 @@ spec fn progress(from: Point, to: Point, point: Point) -> Int {
     + (to.y.units - from.y.units) * (point.y.units - from.y.units)
 }
 
+// A number for each corner.
+spec data Values { a: Int, b: Int, c: Int, d: Int }
+
+spec fn Values.least(self) -> Int { min(min(@a, @b), min(@c, @d)) }
+spec fn Values.greatest(self) -> Int { max(max(@a, @b), max(@c, @d)) }
+
+spec fn sides(start: Point, end: Point, quad: Quad) -> Values {
+  Values {
+    a: side(start, end, quad.a),
+    b: side(start, end, quad.b),
+    c: side(start, end, quad.c),
+    d: side(start, end, quad.d),
+  }
+}
+
+spec fn progresses(from: Point, to: Point, quad: Quad) -> Values {
+  Values {
+    a: progress(from, to, quad.a),
+    b: progress(from, to, quad.b),
+    c: progress(from, to, quad.c),
+    d: progress(from, to, quad.d),
+  }
+}
+
+spec fn Weights.total(self, values: Values) -> Int {
+  @a * values.a + @b * values.b + @c * values.c + @d * values.d
+}
+
+spec fn Weights.are_positive(self) -> Bool { @a > 0 and @b > 0 and @c > 0 and @d > 0 }
+
 // ## From a place inside to a crossing
 
 proof fn place_inside_is_a_crossing(quad: Quad, from: Point, to: Point, blend: Blend) {
@@ -18,12 +48,11 @@ proof fn place_inside_is_a_crossing(quad: Quad, from: Point, to: Point, blend: B
   an_end_is_left(blend, side(b, c, from), side(b, c, to))
   an_end_is_left(blend, side(c, d, from), side(c, d, to))
   an_end_is_left(blend, side(d, a, from), side(d, a, to))
+
+  // The place is on the line itself, so the shape can't be wholly on either side of that.
   if from != to {
-    if side_of_blend(c, a, from, to, blend) >= 0 {
-      corners_are_on_both_sides(quad, from, to, blend)
-    } else {
-      corners_are_on_both_sides(Quad { a: c, b: d, c: a, d: b }, from, to, blend)
-    }
+    if quad.clearance(from, to) >= 0 { place_inside_is_left(from, to, quad, from, to, blend) }
+    if quad.clearance(to, from) >= 0 { place_inside_is_left(to, from, quad, from, to, blend) }
   }
 }
 
@@ -32,31 +61,59 @@ proof fn an_end_is_left(blend: Blend, from: Int, to: Int) {
   claim from > 0 or to > 0
 }
 
-// The place is in the triangle of the first three corners, so it's an average of them.
-proof fn corners_are_on_both_sides(quad: Quad, from: Point, to: Point, blend: Blend) {
-  require from != to, is_inside(quad, from, to, blend)
-  require side_of_blend(quad.c, quad.a, from, to, blend) >= 0
-  claim quad.straddles(from, to)
+// If none of a shape is to the right of an edge, then a place inside it is strictly to the left.
+proof fn place_inside_is_left(
+  start: Point,
+  end: Point,
+  quad: Quad,
+  from: Point,
+  to: Point,
+  blend: Blend,
+) {
+  require start != end, quad.clearance(start, end) >= 0, is_inside(quad, from, to, blend)
+  claim side_of_blend(start, end, from, to, blend) > 0
 
   Quad { a, b, c, d } = quad
-  spec weight_a = side_of_blend(b, c, from, to, blend)
-  spec weight_b = side_of_blend(c, a, from, to, blend)
-  spec weight_c = side_of_blend(a, b, from, to, blend)
-  prove weight_a * side(from, to, a) + weight_b * side(from, to, b) + weight_c * side(from, to, c)
-    == 0
+  if side_of_blend(c, a, from, to, blend) >= 0 {
+    place_in_triangle_is_left(start, end, quad, from, to, blend)
+  } else {
+    place_in_triangle_is_left(start, end, Quad { a: c, b: d, c: a, d: b }, from, to, blend)
+  }
+}
+
+// The place is in the triangle of the first three corners, so it's an average of them.
+proof fn place_in_triangle_is_left(
+  start: Point,
+  end: Point,
+  quad: Quad,
+  from: Point,
+  to: Point,
+  blend: Blend,
+) {
+  require start != end, quad.clearance(start, end) >= 0, is_inside(quad, from, to, blend)
+  require side_of_blend(quad.c, quad.a, from, to, blend) >= 0
+  claim side_of_blend(start, end, from, to, blend) > 0
+
+  Quad { a, b, c, d } = quad
+  spec place = Weights {
+    a: side_of_blend(b, c, from, to, blend),
+    b: side_of_blend(c, a, from, to, blend),
+    c: side_of_blend(a, b, from, to, blend),
+    d: 0,
+  }
+
+  prove place.total(sides(start, end, quad))
+    == side(a, b, c) * side_of_blend(start, end, from, to, blend)
 
   // The diagonals meet at a point that's an average of a and c, and also one of b and d.
-  prove Int(side(b, c, d)) * side(from, to, a) + Int(side(d, a, b)) * side(from, to, c)
-    == Int(side(c, d, a)) * side(from, to, b) + Int(side(a, b, c)) * side(from, to, d)
+  prove Int(side(b, c, d)) * side(start, end, a) + Int(side(d, a, b)) * side(start, end, c)
+    == Int(side(c, d, a)) * side(start, end, b) + Int(side(a, b, c)) * side(start, end, d)
 
-  triangle_is_not_on_a_line(a, b, c, from, to)
-  signs_differ(
-    Weights { a: weight_a, b: weight_b, c: weight_c, d: 0 },
+  triangle_is_not_on_a_line(a, b, c, start, end)
+  total_is_positive(
+    place,
     Weights { a: side(b, c, d), b: side(c, d, a), c: side(d, a, b), d: side(a, b, c) },
-    side(from, to, a),
-    side(from, to, b),
-    side(from, to, c),
-    side(from, to, d),
+    sides(start, end, quad),
   )
 }
 
@@ -70,12 +127,11 @@ proof fn triangle_is_not_on_a_line(a: Point, b: Point, c: Point, from: Point, to
       - (progress(from, to, c) - progress(from, to, a)) * (side(from, to, b) - side(from, to, a))
 }
 
-proof fn signs_differ(place: Weights, meeting: Weights, a: Int, b: Int, c: Int, d: Int) {
-  require place.a > 0, place.b >= 0, place.c > 0, place.a * a + place.b * b + place.c * c == 0
-  require meeting.a > 0, meeting.b > 0, meeting.c > 0, meeting.d > 0
-  require meeting.a * a + meeting.c * c == meeting.b * b + meeting.d * d
-  require a != 0 or b != 0 or c != 0
-  claim (a < 0 or b < 0 or c < 0 or d < 0) and (a > 0 or b > 0 or c > 0 or d > 0)
+proof fn total_is_positive(place: Weights, meeting: Weights, left: Values) {
+  require place.a > 0, place.b >= 0, place.c > 0, place.d == 0, meeting.are_positive()
+  require meeting.a * left.a + meeting.c * left.c == meeting.b * left.b + meeting.d * left.d
+  require left.least() >= 0, left.a != 0 or left.b != 0 or left.c != 0
+  claim place.total(left) > 0
 }
 
 // ## From a crossing to a place inside
@@ -105,33 +161,6 @@ proof fn crossing_has_a_place_inside(quad: Quad, from: Point, to: Point) {
   }
 }
 
-// A number for each corner.
-spec data Values { a: Int, b: Int, c: Int, d: Int }
-
-spec fn sides(start: Point, end: Point, quad: Quad) -> Values {
-  Values {
-    a: side(start, end, quad.a),
-    b: side(start, end, quad.b),
-    c: side(start, end, quad.c),
-    d: side(start, end, quad.d),
-  }
-}
-
-spec fn progresses(from: Point, to: Point, quad: Quad) -> Values {
-  Values {
-    a: progress(from, to, quad.a),
-    b: progress(from, to, quad.b),
-    c: progress(from, to, quad.c),
-    d: progress(from, to, quad.d),
-  }
-}
-
-spec fn Weights.total(self, values: Values) -> Int {
-  @a * values.a + @b * values.b + @c * values.c + @d * values.d
-}
-
-spec fn Weights.are_positive(self) -> Bool { @a > 0 and @b > 0 and @c > 0 and @d > 0 }
-
 // Weights under which the positive values cancel the negative ones.
 spec fn balancing(values: Values) -> Weights {
   opaque
@@ -149,9 +178,6 @@ spec fn balancing(values: Values) -> Weights {
     d: if d > 0 { below } else { above },
   }
 }
-
-spec fn Values.least(self) -> Int { min(min(@a, @b), min(@c, @d)) }
-spec fn Values.greatest(self) -> Int { max(max(@a, @b), max(@c, @d)) }
 
 // The place on the endless line that's level with an average of the corners. `along` has their
 // progress, and `length` is that of the line's end.

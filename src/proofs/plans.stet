@@ -1,23 +1,82 @@
 // How the claims about one row's runs add up to those about a whole plan.
 part of plans
 
-// The runs that name a panel are the ones that include its position.
-proof fn names_stand_for_positions(
+// A run's line is the last one that was found to be clear, as its panels were added.
+proof fn line_is_clear(run: RepeatRun, row: Row, covered: Coverage) {
+  require run.is_run_in(row, covered)
+  claim run.keeps_clear(row, covered)
+
+  prove every panel in row.panels {
+    if covered.covers(panel.outline) { covered_in(row, covered).has(panel.outline) }
+  }
+
+  spec missed = missed_in(row, covered)
+  prove every span: Run {
+    if span.goes_until_blocked(missed, covered_in(row, covered))
+        and run.follows(span, missed)
+        and run.panels.size >= 2 {
+      every outline in covered_in(row, covered) { not outline.is_crossed(run.from, run.to) }
+    }
+  } by {
+    prove not runs.is_blocked(missed[span.start], missed[span.end - 1], covered_in(row, covered))
+  }
+}
+
+proof fn each_missed_panel_is_named_once(
   repeats: [RepeatRun],
-  gaps: [Run],
+  spans: [Run],
   name: Str,
   row: Row,
+  covered: Coverage,
+) {
+  spec missed = missed_in(row, covered)
+
+  require repeats.size == spans.size
+  require every i in 0..spans.size {
+    repeats[i].row == name and repeats[i].follows(spans[i], missed)
+  }
+
+  require every at in 0..missed.size { spans.count(span => span.includes(at)) == 1 }
+
+  claim names_each_missed_panel(repeats, name, row, covered)
+
+  if row.has_unique_names() {
+    prove missed.all_distinct(panel => panel.name)
+    prove every at in 0..missed.size { times_named(repeats, name, missed[at].name) == 1 } by {
+      names_stand_for_positions(repeats, spans, name, missed, at)
+    }
+
+    prove every panel in row.panels {
+      if covered.covers(panel.outline) {
+        every other in missed { other.name != panel.name }
+      } else {
+        missed.has(panel)
+      }
+    }
+  }
+}
+
+// The runs that name a missed panel are the ones that include its position.
+proof fn names_stand_for_positions(
+  repeats: [RepeatRun],
+  spans: [Run],
+  name: Str,
+  missed: [Panel],
   at: Int,
 ) {
-  require row.has_unique_names(), 0 <= at < row.panels.size, repeats.size == gaps.size
-  require every i in 0..gaps.size { repeats[i].row == name and repeats[i].follows(gaps[i], row) }
-  claim times_named(repeats, name, row.panels[at].name) == gaps.count(gap => gap.includes(at))
+  require missed.all_distinct(panel => panel.name), 0 <= at < missed.size
+  require repeats.size == spans.size
+  require every i in 0..spans.size {
+    repeats[i].row == name and repeats[i].follows(spans[i], missed)
+  }
 
-  if not gaps.is_empty() {
-    spec last = gaps.size - 1
-    names_stand_for_positions(repeats[..last], gaps[..last], name, row, at)
+  claim times_named(repeats, name, missed[at].name) == spans.count(span => span.includes(at))
 
-    prove repeats[last].panels.has(row.panels[at].name) == gaps[last].includes(at)
+  if not spans.is_empty() {
+    spec last = spans.size - 1
+    names_stand_for_positions(repeats[..last], spans[..last], name, missed, at)
+
+    prove repeats[last].panels.has(missed[at].name) == spans[last].includes(at)
   }
 }
 
