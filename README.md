@@ -94,6 +94,7 @@ Only tested:
 - That a manager can demote or dismiss anyone in the crew, whatever their name.
 - The direction of a row that's equally long both ways, the order of the runs, and that ids follow the order of uploads.
 - That each route turns an outsider away before it gives away anything else, such as a name or whether a survey exists. How long a reply takes isn't tested.
+- That a straight row that's one panel high has one run for each gap, and that a plan stays quick when a whole tier is missed, at any angle.
 - Callers who act at once, and the largest picture, layout and survey.
 - That a plan stays quick however much a flight's pictures overlap, at any size or angle. NOTES.md names a kind of footprint for which it doesn't.
 

@@ -10,9 +10,15 @@ pub data Plan is Json { covered_count: Int, missed_count: Int, runs: List<Group>
 
 // The panels are 1 m by 2 m, and the rows are 5 m apart.
 pub fn put_row(api: web.Client, site: Str, row: Int) {
+  put_panels(api, site, row, (at, right, up) => (at + right, row * 5 + up * 2))
+}
+
+// `corner` is given a panel's number, and then 0 or 1 for its left or right and its bottom or top.
+pub fn put_panels(api: web.Client, site: Str, row: Int, corner: fn(Int, Int, Int) -> (Int, Int)) {
   panels = List.filled_by(row_length, at => {
-    corners = [(0, 0), (1, 0), (1, 2), (0, 2)].map(((dx, dy)) => {
-      json.object().put("x", at + dx).put("y", row * 5 + dy).finish()
+    corners = [(0, 0), (1, 0), (1, 1), (0, 1)].map(((right, up)) => {
+      (x, y) = corner(at, right, up)
+      json.object().put("x", x).put("y", y).finish()
     })
 
     "\{\"name\":\"{at}\",\"corners\":[{corners.join(",")}]}"
