@@ -1,6 +1,9 @@
 // Signing up, with and without JOIN_CODE.
 import json
-import server/scenarios { Reply, anonymous, as_user, checkpoint, kill, start }
+import tasks
+import server/scenarios {
+  Reply, anonymous, as_user, checkpoint, count_writes_containing, kill, start, wait,
+}
 import ./steps { sign_up, with_server }
 
 const code = "sunny-hilltop-2027"
@@ -67,5 +70,112 @@ test "with an empty JOIN_CODE anyone may join, and a code that's sent is ignored
   with_server(() => {
     restart_with("")
     expect join_as("ann").status() == 200 and join_as("bob", "anything").status() == 200
+  })
+}
+
+// ## Whatever a stranger sends
+
+type Position = Int where 0 <= it < code.size
+const extras: [Str] = ["x", " ", "\n", "\u{0}", "é", code]
+type Extra = Int where 0 <= it < extras.size
+
+type Guess =
+  | right
+  | cut_short(Position)
+  | changed(Position)
+  | before(Extra)
+  | after(Extra)
+  | capitals
+
+fn Guess.text(self) -> Text {
+  match self {
+    :right => code
+    :cut_short(at) => code[..at]
+    :changed(at) => "{code[..at]}?{code[at + 1..]}"
+    :before(extra) => "{extras[extra]}{code}"
+    :after(extra) => "{code}{extras[extra]}"
+    :capitals => code.upper_ascii()
+  }
+}
+
+// Only the first two put it where it belongs.
+type Place =
+  | json_body
+  | form_body
+  | query
+  | header
+  | list
+  | broken_json
+  | left_for_true
+  | left_for_null
+
+data Attempt { name: Which, guess: Guess, place: Place }
+
+const names: [Str] = ["ann", "bob", "cy"]
+type Which = Int where 0 <= it < names.size
+
+fn Attempt.send(self) -> Reply {
+  (name, guess) = (names[@name], @guess.text())
+  login = json.object().put("name", name).put("password", "{name} password").finish()
+  opening = "{login.trim_suffix("}")},\"code\":"
+  match @place {
+    :json_body => join_as(name, guess)
+    :form_body => {
+      form = "name={name}&password={name}+password&code={guess.percent_encode()}"
+      anonymous().post("/join", form, :form)
+    }
+    :query => anonymous().post("/join?code={guess.percent_encode()}", login)
+    :header => anonymous().with_header("code", guess.percent_encode()).post("/join", login)
+    :list => anonymous().post("/join", "{opening}[{json.quote(guess)}]}")
+    :broken_json => anonymous().post("/join", "{opening}{json.quote(guess)}")
+    :left_for_true => anonymous().post("/join", "{opening}true}")
+    :left_for_null => anonymous().post("/join", "{opening}null}")
+  }
+}
+
+test "just those who send the code get accounts, and nothing gives the code away" (
+  attempts: [Attempt; 12],
+) with scenarios {
+  with_server(() => {
+    _ = sign_up("ann")
+    since = checkpoint()
+    restart_with(code)
+    refusal = join_as("nobody")
+    expect is_refusal(refusal)
+
+    var joined = Set.of(["ann"])
+    for attempt in attempts {
+      reply = attempt.send()
+      expect not reply.contains(code)
+      if attempt.guess is :right and attempt.place is :json_body | :form_body {
+        expect reply.status() == if joined.add(names[attempt.name]) { 200 } else { 409 }
+      } else {
+        expect reply.status() == 403 and reply.body == refusal.body
+      }
+    }
+
+    for name in names { expect can_log_in(name) == joined.has(name) }
+    wait(5s)  // The log is written a little later.
+    expect since.was_logged("POST /join") and since.places_reached(code) == []
+    expect count_writes_containing(code) == 0
+  })
+}
+
+test "refused tries and sign-ups share one limit, even when they come at once" with scenarios {
+  with_server(() => {
+    restart_with(code)
+    expect join_as("ann", code).status() == 200
+    expect join_as("ann", code).status() == 409  // As without a code, this doesn't count.
+    for _ in 0..595 { expect is_refusal(join_as("bob", "a guess")) }
+
+    // Four of the 600 are left. After those, even a right guess learns nothing.
+    statuses = tasks.map_index(10, i => join_as("guesser{i}", "guess {i}").status())
+    expect statuses.count(it => it == 403) == 4 and statuses.count(it => it == 429) == 6
+    limited = join_as("bob", code)
+    expect limited.status() == 429 and limited.body == join_as("bob").body
+    expect can_log_in("ann") and not can_log_in("bob")
+
+    wait(6s)
+    expect join_as("bob", code).status() == 200 and join_as("cy", code).status() == 429
   })
 }
