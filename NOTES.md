@@ -2,7 +2,6 @@
 
 ## Open questions about the spec
 
-- **Who may sign up?** Anyone who can reach the service may, and there's no limit on all accounts together. One account's quotas allow some 6 GB of panels in memory and 100 TiB of pictures, so a stranger can fill the server, and everyone's uploads then get 507. Their sites can't be deleted. The alternative is accounts by invitation. Until then, keep the service on a private network.
 - **Should a footprint that no camera could take be refused?** Any convex one is accepted. On a large site, thousands of slivers that are kilometres long and cross at every angle make that survey's plan end with 504 after 30 s, and other large plans are slower meanwhile. The alternative is a limit on how thin a footprint may be.
 - **Should a TIFF's bytes be checked?** Whatever is sent as `image/tiff` is kept as one and covers panels, even if it's an error page or a JPEG. The alternative is to refuse it unless it begins as a TIFF does.
 - **How sharp is "sufficiently sharp"?** The spec gives no scale. The manager sets a minimum for each survey, on whatever scale the pilots use. Higher is sharper, and a score that equals the minimum is enough.
@@ -21,9 +20,12 @@
 6. A picture that the service accepted is still there after a crash, byte for byte.
 7. Only a site's crew can see it. Only its managers can change the layout or the sharpness that's needed, and only they and its pilots can add or remove pictures.
 8. A saved picture is never altered or moved. A change that adds or removes one does nothing else to a site's data, so no picture is dropped as a side effect.
+9. While JOIN_CODE is set, nobody gets an account without it. The code is never in a reply or the log.
 
 ## Other rules
 
+- While JOIN_CODE is set, the code is checked before the name and the password. A body that can't be read, or whose `code` isn't text, counts as having none.
+- One address gets 600 sign-ups at once, and then one every 6 s. A try without the right code counts as one, and a try that has it but fails, as for a taken name, doesn't. Past the limit even the right code gets 429, so a guesser holds up others who share their address.
 - A site always keeps at least one manager.
 - Someone who isn't in a site's crew gets 404 for everything in it. Someone whose role doesn't allow a change gets 403.
 - A manager adds people without asking them, and only a manager can take them out again.

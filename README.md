@@ -5,7 +5,9 @@ An HTTP store of drone pictures of a solar farm. A manager supplies the panel la
     stet build
     tmp/main
 
-It serves http://127.0.0.1:8080 and saves its data in data/. HOST, PORT and DATA change those. Anyone who can reach it can sign up and make a site of their own.
+It serves http://127.0.0.1:8080 and saves its data in data/. HOST, PORT and DATA change those.
+
+**On any shared network, set JOIN_CODE.** Without it, anyone who can reach the server can sign up, make sites of their own and fill it. With it, POST /join also needs that exact `code` in its body, or it gets 403 `bad_join_code`. The code needs at least 16 characters, or the server won't start, and an empty one counts as not set. Setting or changing it makes no difference to the accounts that exist.
 
 ## A first survey
 
@@ -43,7 +45,7 @@ SITE stands for /sites/:site, and SURVEY for SITE/surveys/:survey. All of a site
 
 | Route | Who | What it does |
 |-|-|-|
-| POST /join, /login | anyone | Takes `name` and `password`, and returns a bearer `token`. POST /logout ends it |
+| POST /join, /login | anyone | Takes `name` and `password`, and returns a bearer `token`. POST /logout ends it. If JOIN_CODE is set, /join takes `code` too |
 | POST, GET /sites | signed in | Makes a site from a `name`, with you as its manager, or lists yours |
 | GET SITE/crew | | Lists the crew |
 | PUT, DELETE SITE/crew/:name | manager | Gives an account the `role` manager, pilot or technician, or removes it |
@@ -77,6 +79,7 @@ Proved, for every input, taking the library's store on trust:
 - **Views.** The best view is from that survey and shows the whole panel, and no sharper picture there does. Of two that tie, it's the one with the lower id. There's a view whenever any picture there shows the whole panel, and its `is_covered` follows the same rule as the plan.
 - **A picture's findings.** Its list has just the panels that it contains, from all the rows, and `is_sharp_enough` is right.
 - **Rows.** A row is accepted exactly when it has 1 to 2,000 panels with different names. It keeps them all, in order from west to east if the row is longer that way, and from south to north if it's longer that way.
+- **Who may join.** Only POST /join signs anyone up with a password. While the server has a join code, it does so only for a request whose `code` is exactly that.
 - **Who may change what.** No route lets anyone but a manager change a site's crew, layout or surveys, or anyone but a pilot or a manager change its pictures.
 - **How pictures change.** No route alters or moves a saved picture, or leaves one without its survey. A change that adds or removes a picture does nothing else to any site. A picture that has arrived from a pilot or a manager, and isn't empty, is added to the survey that was named, and their removal takes just the picture that was named.
 - **Who may see what.** Only its crew can read a site's panels' outlines, its surveys and its pictures' details. The refusal that an outsider gets is the same whether or not the site exists.
@@ -91,6 +94,7 @@ Where the proofs stop:
 Only tested:
 
 - That an accepted picture's bytes survive a crash, a power loss or a disk fault. Each single fault that the simulator knows is tried on one upload, on two at once and on a removal.
+- Reading JOIN_CODE at the start, that the right code gets an account, that a refusal is the same for a taken name, that refused tries count toward the limit on sign-ups, and that the code stays out of replies and the log.
 - That a manager can demote or dismiss anyone in the crew, whatever their name.
 - The direction of a row that's equally long both ways, the order of the runs, and that ids follow the order of uploads.
 - That each route turns an outsider away before it gives away anything else, such as a name or whether a survey exists. How long a reply takes isn't tested.

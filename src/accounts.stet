@@ -1,8 +1,13 @@
 // Signing up, logging in and logging out.
+import error
+import settings { Given }
+import server/account
 import server/http { Anyone, NoLimit, Request, Response, SignedIn }
 import server/members
+import server/rate
 import server/verbs { Verbs }
-import ./state { database }
+import ./join_code { JoinCode }
+import ./state { database, store_options }
 
 pub fn add_routes(edit router: http.Router<Text>) {
   router.write("POST /logout", log_out)
@@ -14,11 +19,53 @@ pub fn add_routes(edit router: http.Router<Text>) {
   })
 }
 
-// server/members limits the rate of these two itself.
+// server/members limits the rate of sign-ups, and `tries` adds those that lack the code.
 fn join(_: Anyone<NoLimit>, request: Request) -> Response {
-  members.sign_up_by_name(request, database)
+  // While there's a code, only a request that has it is signed up.
+  claim before members.sign_up_by_name(signed_up, _) {
+    any Given<JoinCode?>.get returned given {
+      given is not some(code) or any account.text_if_sent(asked, field) returned sent {
+        identical(asked, signed_up)
+          and field == "code"
+          and sent is some(text)
+          and code.matches(text)
+      }
+    }
+  }
+
+  code = Given<JoinCode?>.get() else return members.sign_up_by_name(request, database)
+  is_invited = has_code(request, code)
+
+  // Past the limit, a right guess gets the same reply as a wrong one.
+  source = "{request.source()}"
+  receipt = rate.try_charge(tries, source, 1) else fail rate.over_limit_error(tries, source)
+  if not is_invited {
+    rate.commit(take receipt)
+    fail error.forbidden("The join code is missing or wrong.", code: "bad_join_code")
+  }
+
+  joined = members.sign_up_by_name(request, database) catch e {
+    rate.refund(tries, take receipt)
+    fail e
+  }
+
+  rate.commit(take receipt)
+  joined
 }
 
+// The library's limit on sign-ups only counts those that succeed. This is the same limit, with a
+// count of its own that also has the tries that lack the code. Don't name it "joins", since the
+// library would then charge each sign-up to it a second time.
+const hourly_tries = store_options.members.max_hourly_sign_ups_per_ip
+const tries = rate.Rate { name: "join code tries", n: hourly_tries, per: 1h, burst: hourly_tries }
+
+// A body that can't be read, or whose `code` isn't text, doesn't have it.
+fn has_code(request: Request, code: JoinCode) -> Bool {
+  sent = account.text_if_sent(request, "code") catch error.Error { status: 400 | 415, .. } { none }
+  sent is some(text) and code.matches(text)
+}
+
+// server/members limits the rate of this itself.
 fn log_in(_: Anyone<NoLimit>, request: Request) -> Response {
   members.log_in_by_name(request, database)
 }

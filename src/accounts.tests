@@ -39,6 +39,7 @@ test "once JOIN_CODE is set, joining needs it, and logging in doesn't" with scen
     refused = join_as("bob", "Sunny-hilltop-2027")
     expect is_refusal(join_as("bob")) and is_refusal(refused)
     expect not can_log_in("bob")
+    expect is_refusal(anonymous().post("/join", "[[["))
     taken = join_as("ann", "Sunny-hilltop-2027")
     expect is_refusal(taken) and taken.body == refused.body
 
@@ -106,8 +107,9 @@ type Place =
   | header
   | list
   | broken_json
-  | left_for_true
-  | left_for_null
+  | whole_body
+  | replaced_by_true
+  | replaced_by_null
 
 data Attempt { name: Which, guess: Guess, place: Place }
 
@@ -128,8 +130,9 @@ fn Attempt.send(self) -> Reply {
     :header => anonymous().with_header("code", guess.percent_encode()).post("/join", login)
     :list => anonymous().post("/join", "{opening}[{json.quote(guess)}]}")
     :broken_json => anonymous().post("/join", "{opening}{json.quote(guess)}")
-    :left_for_true => anonymous().post("/join", "{opening}true}")
-    :left_for_null => anonymous().post("/join", "{opening}null}")
+    :whole_body => anonymous().post("/join", guess)
+    :replaced_by_true => anonymous().post("/join", "{opening}true}")
+    :replaced_by_null => anonymous().post("/join", "{opening}null}")
   }
 }
 

@@ -3,6 +3,7 @@
 import cores
 import settings
 import system
+import server/account
 import server/auth
 import server/config
 import server/http
@@ -13,6 +14,7 @@ import ./access
 import ./accounts
 import ./crew_routes
 import ./finding_routes
+import ./join_code
 import ./layout_routes
 import ./picture_routes
 import ./site_routes
@@ -21,6 +23,11 @@ import ./survey_routes
 
 // What a site has saved can only be read for one of its crew.
 claim never uses private_rows.read_as except [access.viewer_for, access.writer_for]
+
+// Every account comes from the route that asks for the join code.
+claim never uses members.sign_up_by_name except [accounts.join]
+claim never uses account.sign_up_with_rules except [members.sign_up_by_name]
+claim never uses members.add_account
 
 fn add_routes(edit router: http.Router<Text>) {
   accounts.add_routes(edit router)
@@ -37,16 +44,19 @@ fn sign_in(request: http.SignInRequest) -> auth.SignIn<Text> {
   members.identify_caller(request, database.members())
 }
 
-// HOSTS lists the names that the server answers to, and DATA is the folder for its data.
+// HOSTS lists the names that the server answers to, DATA is the folder for its data, and JOIN_CODE
+// is what people need to sign up.
 fn main() {
   system.private_file_modes()  // so that this machine's other users can't read what it saves
   host = settings.host("HOST") else "127.0.0.1"
   port = settings.port("PORT") else 8080
+  code = join_code.from_settings()
   http_config = http.Config { max_body: 65_536 }
 
   // Check the settings first, since opening the data may upgrade it, and that can't be undone.
   http_config.validate(host)
-  with saved_state.Store = database.open(state.store_options) {
+  with saved_state.Store = database.open(state.store_options),
+      settings.Given = settings.give(code) {
     cores.each(config.core_count(port), _ => {
       http.serve(
         host,
