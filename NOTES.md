@@ -2,13 +2,7 @@
 
 ## Open questions about the spec
 
-- **Should a footprint that no camera could take be refused?** Any convex one is accepted. On a large site, thousands of slivers that are kilometres long and cross at every angle make that survey's plan end with 504 after 30 s, and other large plans are slower meanwhile. The alternative is a limit on how thin a footprint may be.
-- **Should a TIFF's bytes be checked?** Whatever is sent as `image/tiff` is kept as one and covers panels, even if it's an error page or a JPEG. The alternative is to refuse it unless it begins as a TIFF does.
-- **How sharp is "sufficiently sharp"?** The spec gives no scale. The manager sets a minimum for each survey, on whatever scale the pilots use. Higher is sharper, and a score that equals the minimum is enough.
-- **What is the "best view"?** It's taken to be the sharpest picture that shows the whole panel, and the earliest upload of those that tie.
-- **How short is a "short" repeat flight?** A run is taken to be short if it has only missed panels. It has no greatest length, and the pilot chooses the order of the runs.
-- **Does a new layout apply to old surveys?** It does, so that correcting a misplaced row corrects every survey. A row that was built later then shows as missed in the earlier ones.
-- **What are the coordinates?** They're taken to be metres on a flat grid, and not latitude and longitude.
+None.
 
 ## Rules that must always hold
 
@@ -32,6 +26,10 @@
 - An account whose name is an email address can't be added to a crew, since nothing confirms that the address is theirs. It can still make a site, and that site's managers can change its role or take it out.
 - Accounts and sites can't be deleted.
 - A survey can be deleted only once it has no pictures.
-- The service trusts a pilot's corners and score, and doesn't look inside a picture. JPEG and PNG are recognized by their first bytes, and TIFF only by the request's content type.
+- The service trusts a pilot's corners and score. JPEG and PNG are recognized by their first bytes.
+- The manager sets the sharpness that each survey needs, on whatever scale the pilots use. Higher is sharper, and a score that equals the minimum is enough.
+- The best view is the sharpest picture that shows the whole panel, and the earliest upload of those that tie.
+- A run has no greatest length, and the pilot chooses the order of the runs.
+- A new layout applies to old surveys too, so correcting a misplaced row corrects every survey. A row that was built later shows as missed in the earlier ones.
 - A row's panels are put in order by their centres, whatever order they were sent in: from west to east, or from south to north if the row is longer that way. Runs go in that direction, and rows are in the order of their names as text, so "10" comes before "2".
 - Panels may overlap. A missed panel whose centre is inside a covered one of its row is then always a run by itself, since any line from there passes through that one.

@@ -61,12 +61,17 @@ SITE stands for /sites/:site, and SURVEY for SITE/surveys/:survey. All of a site
 | GET SURVEY/repeat-plan | | Counts the covered panels, and gives the runs |
 | GET SITE/rows/:row/panels/:panel/views | | Gives the best view from each survey. If that's too blurred, `is_covered` is false, and if no picture has the whole panel, `picture` is null too |
 
-- Coordinates are metres east (x) and north (y) on one flat grid, such as UTM, within 10,000 km of 0. Corners go in order, in either direction, around a convex shape. A corner on a picture's edge is inside it.
+- Coordinates are metres east (x) and north (y) on one flat grid, such as UTM, and not latitude and longitude. They're within 10,000 km of 0. Corners go in order, in either direction, around a convex shape. A corner on a picture's edge is inside it.
 - Coordinates and scores may have three decimals. More are refused, and never rounded.
 - A row's or a panel's name has up to 40 letters, digits, hyphens or underscores. A panel's name is unique in its row.
 - A picture is a JPEG, a PNG, or a TIFF that's sent with `Content-Type: image/tiff`. To retry an upload without saving it twice, give it an `Idempotency-Key` header.
 - A list has `items` and `next`. Pass `next` as `?from=` for the following page, and `?limit=` for up to 1,000 items.
 - A picture may have 100 MiB, a row 2,000 panels and a survey 50,000 pictures. A site may have 500,000 panels, 1,000 surveys, 500 people, and a million pictures or 1 TiB of them. An account may make 100 sites.
+
+## Known limits
+
+- **Some footprints make a plan time out.** Any convex footprint is accepted, however thin or large. On a large site, thousands of huge ones that cross at every angle can make that survey's plan end with 504 after 30 s, and other large plans are slower meanwhile. That has been seen with slivers that are kilometres long, and with footprints only 19 times as long as they're wide. Removing those pictures cures it.
+- **A TIFF's bytes aren't checked.** Whatever is sent as `image/tiff` is kept as one and covers panels, even if it's an error page.
 
 ## What's proved, and what's tested
 
@@ -100,7 +105,7 @@ Only tested:
 - That each route turns an outsider away before it gives away anything else, such as a name or whether a survey exists. How long a reply takes isn't tested.
 - That a straight row that's one panel high has one run for each gap, and that a plan stays quick when a whole tier is missed, at any angle.
 - Callers who act at once, and the largest picture, layout and survey.
-- That a plan stays quick however much a flight's pictures overlap, at any size or angle. NOTES.md names a kind of footprint for which it doesn't.
+- That a plan stays quick however much a flight's pictures overlap, at any size or angle. "Known limits" names the footprints for which it doesn't.
 
 Generated surveys also compare the server's plans, views and pictures' findings with a plain model, using skewed pictures over rows that are one to three panels high, at any angle, at UTM coordinates.
 
