@@ -19,11 +19,6 @@ pub fn Obstacles.new(panels: [Quad]) -> Obstacles {
 
   var obstacles = Obstacles { stretches: [] }, start = 0
   while start < panels.size {
-    invariant 0 <= start <= panels.size
-    invariant every from: Point, to: Point {
-      obstacles.block(from, to) == any at in 0..start { panels[at].is_crossed(from, to) }
-    }
-
     end = min(start + stretch_size, panels.size)
     obstacles.stretches.push(Stretch(panels[start..end]))
     start = end

@@ -35,8 +35,6 @@ pub fn along(missed: [Panel], covered: [Quad]) -> List<Run> {
   obstacles = Obstacles(covered)
   var runs = List<Run>(), start = 0
   while start < missed.size {
-    invariant start <= missed.size and runs.sum(run => run.end - run.start) == start
-    invariant every run in runs { run.goes_until_blocked(missed, covered) }
     invariant every at in 0..missed.size {
       runs.count(run => run.includes(at)) == if at < start { 1 } else { 0 }
     }

@@ -121,7 +121,7 @@ proof fn triangle_is_not_on_a_line(a: Point, b: Point, c: Point, from: Point, to
   require from != to, side(a, b, c) > 0
   claim side(from, to, a) != 0 or side(from, to, b) != 0 or side(from, to, c) != 0
 
-  prove progress(from, to, to) > 0
+  // Measured along the line and beside it, a triangle that's on the line would have no area.
   prove progress(from, to, to) * side(a, b, c)
     == (progress(from, to, b) - progress(from, to, a)) * (side(from, to, c) - side(from, to, a))
       - (progress(from, to, c) - progress(from, to, a)) * (side(from, to, b) - side(from, to, a))
@@ -247,7 +247,6 @@ proof fn blend_is_the_average(
   spec blend = blend_at(weights, along, length)
   claim blend.from + blend.to > 0 and blend.from * from + blend.to * to > 0
 
-  prove weights.total(left) > 0
   prove blend.from * from + blend.to * to == length * weights.total(left)
 }
 

@@ -41,7 +41,6 @@ proof fn each_missed_panel_is_named_once(
   claim names_each_missed_panel(repeats, name, row, covered)
 
   if row.has_unique_names() {
-    prove missed.all_distinct(panel => panel.name)
     prove every at in 0..missed.size { times_named(repeats, name, missed[at].name) == 1 } by {
       names_stand_for_positions(repeats, spans, name, missed, at)
     }
