@@ -24,10 +24,15 @@ import ./survey_routes
 // What a site has saved can only be read for one of its crew.
 claim never uses private_rows.read_as except [access.viewer_for, access.writer_for]
 
-// Every account comes from the route that asks for the join code.
+// Every account comes from the route that asks for the join code. These are the ways that
+// server/members has of making one.
 claim never uses members.sign_up_by_name except [accounts.join]
 claim never uses account.sign_up_with_rules except [members.sign_up_by_name]
 claim never uses members.add_account
+claim never uses members.add_admin_from_env
+claim never uses members.add_admin_from_env_with
+claim never uses members.sign_up_with_identity
+claim never uses members.sign_up_as_guest
 
 fn add_routes(edit router: http.Router<Text>) {
   accounts.add_routes(edit router)
