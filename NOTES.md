@@ -12,9 +12,12 @@ None.
 4. A run stays in one row. If it has two or more panels, its line from `from` to `to` never passes through the inside of a covered panel of that row.
 5. The view that a technician is given shows the whole panel, and that survey has no sharper one that does.
 6. A picture that the service accepted is still there after a crash, byte for byte.
-7. Only a site's crew can see it. Only its managers can change the layout or the sharpness that's needed, and only they and its pilots can add or remove pictures.
+7. Only a site's crew can see it. Only its managers can change the layout, the launch points or the sharpness that's needed, and only they and its pilots can add or remove pictures.
 8. A saved picture is never altered or moved. A change that adds or removes one does nothing else to a site's data, so no picture is dropped as a side effect.
 9. While JOIN_CODE is set, nobody gets an account without it. The code is never in a reply or the log.
+10. No flight is longer than the range, counting the way out and the way home.
+11. A survey's flights name every missed panel exactly once, in a pass or as out of range, and name no covered panel.
+12. A pass of two or more panels never passes through the inside of a covered panel of its row.
 
 ## Other rules
 
@@ -29,7 +32,10 @@ None.
 - The service trusts a pilot's corners and score. JPEG and PNG are recognized by their first bytes.
 - The manager sets the sharpness that each survey needs, on whatever scale the pilots use. Higher is sharper, and a score that equals the minimum is enough.
 - The best view is the sharpest picture that shows the whole panel, and the earliest upload of those that tie.
-- A run has no greatest length, and the pilot chooses the order of the runs.
+- A run in the repeat plan has no greatest length, and the runs aren't in an order to fly. The flights have both.
 - A new layout applies to old surveys too, so correcting a misplaced row corrects every survey. A row that was built later shows as missed in the earlier ones.
 - A row's panels are put in order by their centres, whatever order they were sent in: from west to east, or from south to north if the row is longer that way. Runs go in that direction, and rows are in the order of their names as text, so "10" comes before "2".
 - Panels may overlap. A missed panel whose centre is inside a covered one of its row is then always a run by itself, since any line from there passes through that one.
+- Launch points belong to the site, so moving one changes the flights of every survey. Two may be at the same place, and then the first name gets all of their panels.
+- A request for flights is refused for a bad range first (400), then for a site or a survey that the caller can't see (404), and then for having no launch point (409), even if nothing was missed.
+- Only a pass has to keep clear of covered panels. The legs to it and from it may cross anything.
