@@ -51,6 +51,8 @@ SITE stands for /sites/:site, and SURVEY for SITE/surveys/:survey. All of a site
 | PUT, DELETE SITE/crew/:name | manager | Gives an account the `role` manager, pilot or technician, or removes it |
 | GET SITE/rows, SITE/rows/:row | | Lists the rows, or one row's panels |
 | PUT, DELETE SITE/rows/:row | manager | Sets a row's `panels`, or removes the row |
+| GET SITE/launch-points | | Lists the places to take off from, in the order of their names |
+| PUT, DELETE SITE/launch-points/:name | manager | Makes or moves one, with `x` and `y`, or removes it |
 | GET SITE/surveys | | Lists the surveys, newest first |
 | POST SITE/surveys, PUT SURVEY | manager | Makes or revises a survey, with `name` and `min_sharpness` |
 | DELETE SURVEY | manager | Removes a survey that has no pictures |
@@ -63,10 +65,10 @@ SITE stands for /sites/:site, and SURVEY for SITE/surveys/:survey. All of a site
 
 - Coordinates are metres east (x) and north (y) on one flat grid, such as UTM, and not latitude and longitude. They're within 10,000 km of 0. Corners go in order, in either direction, around a convex shape. A corner on a picture's edge is inside it.
 - Coordinates and scores may have three decimals. More are refused, and never rounded.
-- A row's or a panel's name has up to 40 letters, digits, hyphens or underscores. A panel's name is unique in its row.
+- The name of a row, a panel or a launch point has up to 40 letters, digits, hyphens or underscores. A panel's name is unique in its row.
 - A picture is a JPEG, a PNG, or a TIFF that's sent with `Content-Type: image/tiff`. To retry an upload without saving it twice, give it an `Idempotency-Key` header.
 - A list has `items` and `next`. Pass `next` as `?from=` for the following page, and `?limit=` for up to 1,000 items.
-- A picture may have 100 MiB, a row 2,000 panels and a survey 50,000 pictures. A site may have 500,000 panels, 1,000 surveys, 500 people, and a million pictures or 1 TiB of them. An account may make 100 sites.
+- A picture may have 100 MiB, a row 2,000 panels and a survey 50,000 pictures. A site may have 500,000 panels, 100 launch points, 1,000 surveys, 500 people, and a million pictures or 1 TiB of them. An account may make 100 sites.
 
 ## Known limits
 

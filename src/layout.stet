@@ -6,7 +6,7 @@ const max_panels_per_row = 2_000
 
 const label_characters = ascii_set_where(c => c is 'a'..='z' | 'A'..='Z' | '0'..='9' | '-' | '_')
 
-// The name of a row, or of a panel in its row. It can go in a path as it is.
+// The name of a row, a launch point, or a panel in its row. It can go in a path as it is.
 pub type Label = Text
   where 1 <= it.size <= 40 and it.bytes.all(c => label_characters.has(c)),
     "must have 1 to 40 letters, digits, hyphens or underscores"

@@ -15,6 +15,7 @@ import ./accounts
 import ./crew_routes
 import ./finding_routes
 import ./join_code
+import ./launch_routes
 import ./layout_routes
 import ./picture_routes
 import ./site_routes
@@ -39,6 +40,7 @@ fn add_routes(edit router: http.Router<Text>) {
   site_routes.add_routes(edit router)
   crew_routes.add_routes(edit router)
   layout_routes.add_routes(edit router)
+  launch_routes.add_routes(edit router)
   survey_routes.add_routes(edit router)
   picture_routes.add_routes(edit router)
   finding_routes.add_routes(edit router)

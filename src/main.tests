@@ -6,9 +6,10 @@ import server/request_search
 import server/scenarios { Reply, TestClient, anonymous, as_user, kill, start }
 import server/two_worlds
 import ./plans { RepeatPlan }
+import ./shapes { point }
 import ./steps {
-  add_site, add_survey, area, hire, jpeg, log_in, put_row, row_body, set_role, sign_up, survey_body,
-  upload, with_server,
+  add_site, add_survey, area, hire, jpeg, log_in, put_launch_point, put_row, row_body, set_role,
+  sign_up, survey_body, upload, with_server,
 }
 
 // ## Sites
@@ -147,6 +148,88 @@ test "a bad row is refused, and the old one stays" with scenarios {
     expect flat.status() == 400 and flat.text_at("field") == "panels[1].corners"
     expect ann.put("{site}/rows/A%20B", good).status() == 400
     expect ann.get("{site}/rows/A").body == good
+  })
+}
+
+// ## Launch points
+
+test "launch points can be made, moved and removed, and are listed by name after a crash"
+    with scenarios {
+  with_server(() => {
+    ann = sign_up("ann")
+    site = add_site(ann)
+    expect ann.get("{site}/launch-points").body == `{"items":[],"next":null}`
+    for name in ["a", "2", "Gate", "10"] {
+      expect put_launch_point(ann, site, name, point(0, 0)).status() == 200
+    }
+
+    moved = ann.put("{site}/launch-points/10", `{"x":-10000000,"y":4649776.5}`)
+    expect moved.status() == 200 and moved.body == `{"name":"10","x":-10000000.000,"y":4649776.500}`
+    expect ann.delete("{site}/launch-points/Gate").status() == 204
+    expect ann.delete("{site}/launch-points/Gate").status() == 404
+
+    kill()
+    start([])
+    first = ann.get("{site}/launch-points?limit=1")
+    expect first.json_at("items") == "[{moved.body}]"
+    expect ann.get("{site}/launch-points?from={first.text_at("next")}").body
+      == `{"items":[{"name":"2","x":0.000,"y":0.000},{"name":"a","x":0.000,"y":0.000}],"next":null}`
+  })
+}
+
+test "a launch point needs a plain name and a place on the grid" with scenarios {
+  with_server(() => {
+    ann = sign_up("ann")
+    site = add_site(ann)
+    for name in ["a.b", "a".repeat(41)] {
+      expect put_launch_point(ann, site, name, point(0, 0)).status() == 400
+    }
+
+    for body in [`{"x":10000000.001,"y":0}`, `{"x":0,"y":0.0001}`, `{"x":0}`] {
+      expect ann.put("{site}/launch-points/Gate", body).status() == 400
+    }
+
+    expect ann.get("{site}/launch-points").int_at("items.size") == 0
+  })
+}
+
+test "the crew can list the launch points, and only managers change them" with scenarios {
+  with_server(() => {
+    (ann, eve) = (sign_up("ann"), sign_up("eve"))
+    site = add_site(ann)
+    bo = hire(ann, site, "bo", each("pilot", "technician"))
+    gate = put_launch_point(ann, site, "Gate", point(0, 0))
+    for (person, status) in [(bo, 403), (eve, 404)] {
+      expect put_launch_point(person, site, "Gate", point(1, 1)).status() == status
+      expect person.delete("{site}/launch-points/Gate").status() == status
+    }
+
+    expect eve.get("{site}/launch-points").status() == 404
+    expect bo.get("{site}/launch-points").json_at("items") == "[{gate.body}]"
+  })
+}
+
+test "a site keeps 100 launch points, even if two managers add the last at once" with scenarios {
+  with_server(() => {
+    ann = sign_up("ann")
+    site = add_site(ann)
+    bo = hire(ann, site, "bo", "manager")
+    for i in 0..99 {
+      expect put_launch_point(ann, site, "{i}", point(i, 0)).status() == 200
+    }
+
+    statuses = simulate(
+      only: [],
+      () => tasks.all(
+        () => put_launch_point(ann, site, "East", point(9, 9)).status(),
+        () => put_launch_point(bo, site, "West", point(0, 9)).status(),
+      ),
+    )
+
+    expect statuses == (200, 409) or statuses == (409, 200)
+    expect put_launch_point(ann, site, "7", point(7, 7)).status() == 200
+    expect ann.get("{site}/launch-points?limit=1000").int_at("items.size") == 100
+    expect put_launch_point(ann, add_site(ann), "Gate", point(0, 0)).status() == 200
   })
 }
 
@@ -396,6 +479,7 @@ fn set_up_customer(name: Str) -> Customer {
   technician = hire(manager, site, "{name}-technician", "technician")
   spare = hire(manager, site, "{name}-spare", "manager")
   _ = manager.put("{site}/rows/A", row_body(3).replace(`"1"`, json.quote(name)))
+  _ = put_launch_point(manager, site, name, point(0, 0))
   survey = add_survey(manager, site, name)
 
   // The picture is text, so that the test can put another name in it when it copies this upload.
@@ -443,6 +527,7 @@ test "an outsider can't tell that a site, a row, a survey or a picture exists" w
     saved = worlds.secretly(owner: ann, outsiders: [bo], () => {
       site = add_site(ann, "1")
       put_row(ann, site, "1", 1)
+      _ = put_launch_point(ann, site, "1", point(1, 1))
       upload(ann, add_survey(ann, site, "1"), area(0, 0, 2, 2), 80, "1")
     })
 
@@ -450,11 +535,12 @@ test "an outsider can't tell that a site, a row, a survey or a picture exists" w
     picture = saved.text_at("image").trim_suffix("/image")
     survey = picture.cut_text("/pictures").0
     site = survey.cut_text("/surveys").0
-    for path in [picture, survey, "{site}/rows/1", "{site}/crew/ann"] {
+    for path in [picture, survey, "{site}/rows/1", "{site}/launch-points/1", "{site}/crew/ann"] {
       expect bo.delete(path).status() == 404
     }
 
     expect bo.put("{site}/rows/1", row_body(1)).status() == 404
+    expect put_launch_point(bo, site, "1", point(1, 1)).status() == 404
     expect upload(bo, survey, area(0, 0, 2, 2), 80, "1").status() == 404
   })
 }

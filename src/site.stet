@@ -1,6 +1,7 @@
 // A solar farm, and the people who work on it.
 import json { Json }
 import server/store
+import ./ground { Point }
 
 // What people call a site, a survey or a picture.
 pub type Title = Text
@@ -26,3 +27,6 @@ pub SiteIndexes is store.Indexes<Text, Site> {
     for member_id, _ in site.crew { @member.add(member_id) }
   }
 }
+
+// Somewhere that the site's flights take off from, and come back to.
+pub data LaunchPoint { place: Point }

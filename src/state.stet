@@ -4,13 +4,14 @@ import server/private_rows { Private }
 import server/saved_state { Tx }
 import server/store
 import ./layout { Row }
-import ./site { Role, Site, SiteIndexes }
+import ./site { LaunchPoint, Role, Site, SiteIndexes }
 import ./survey { Picture, Survey }
 import ./tiles { Tile }
 
 const max_sites_per_founder = 100
 const max_crew = 500
 const max_panels_per_site = 500_000
+const max_launch_points_per_site = 100
 const max_surveys_per_site = 1_000
 const max_pictures_per_survey = 50_000
 
@@ -47,6 +48,8 @@ pub type State {
   // by site, survey and id
   pub pictures: store.Table<(Text, Text, Text), Private<Picture>, store.InMemory, PictureIndexes> =
     store.Table(),
+  // by site and the launch point's name
+  pub launch_points: store.Table<(Text, Text), Private<LaunchPoint>> = store.Table(),
 }
 
 pub State is store.Tables
@@ -77,7 +80,7 @@ pub State is saved_state.Stored {
 
   fn rules(before: State, after: State, edit tx: Tx) {
     // A new table won't compile until it's listed here.
-    State { sites, rows, surveys, pictures } = after
+    State { sites, rows, surveys, pictures, launch_points } = after
 
     by_manager = sites.all_changes(before.sites, (id, old_site, new_site) => {
       if old_site is none {
@@ -97,6 +100,14 @@ pub State is saved_state.Stored {
     kept_layout_by_manager =
       tx.keeps_rule("only a site's managers can change its layout", layout_by_manager)
     proved require kept_layout_by_manager
+
+    points_by_manager = launch_points.all_changes(before.launch_points, ((site_id, _), _, _) => {
+      before.role(site_id, tx.user_id) == :manager
+    })
+
+    kept_points_by_manager =
+      tx.keeps_rule("only a site's managers can change its launch points", points_by_manager)
+    proved require kept_points_by_manager
 
     surveys_by_manager = surveys.all_changes(before.surveys, ((site_id, _), _, _) => {
       before.role(site_id, tx.user_id) == :manager
@@ -128,6 +139,7 @@ pub State is saved_state.Stored {
         and sites.all_changes(before.sites, (_, _, _) => false)
         and rows.all_changes(before.rows, (_, _, _) => false)
         and surveys.all_changes(before.surveys, (_, _, _) => false)
+        and launch_points.all_changes(before.launch_points, (_, _, _) => false)
     })
 
     kept_alone = tx.keeps_rule("a change that adds or removes a picture does nothing else", alone)
@@ -148,6 +160,10 @@ pub State is saved_state.Stored {
       and pictures.all_changes(
         before.pictures,
         ((site_id, _, _), _, row) => is_kept_for(site_id, row),
+      )
+      and launch_points.all_changes(
+        before.launch_points,
+        ((site_id, _), _, row) => is_kept_for(site_id, row),
       )
     kept_true_owners = tx.keeps_rule("what's saved under a site belongs to it", true_owners)
     proved require kept_true_owners
@@ -176,6 +192,14 @@ pub State is saved_state.Stored {
         rows.sum_by(it => it.panels, site_id) <= max_panels_per_site
       }),
       message: "The site has too many panels.",
+    )
+
+    tx.guard_rule(
+      "a site has at most 100 launch points",
+      launch_points.all_changes(before.launch_points, ((site_id, _), _, _) => {
+        launch_points.count_under(site_id) <= max_launch_points_per_site
+      }),
+      message: "The site has too many launch points.",
     )
 
     tx.guard_rule(

@@ -1,7 +1,7 @@
 // These tests break each rule in `State.rules` on purpose. The routes never do, so nothing else
 // would notice if a rule were weakened or removed.
 import ./coverage { Sharpness, Shot }
-import ./shapes { panel, rectangle }
+import ./shapes { panel, point, rectangle }
 
 // Ann manages the site "farm", where Pat is a pilot and Tess a technician. Its survey "0" has
 // one picture.
@@ -57,10 +57,34 @@ test "only a site's managers can change its layout" {
   expect is_allowed(user, state => state.rows.put(("farm", "A"), row)) == (user == "ann")
 }
 
+fn launch_point_of(owner: Str) -> Private<LaunchPoint> {
+  Private(owner, LaunchPoint { place: point(0, 0) })
+}
+
+test "only a site's managers can change its launch points" {
+  user = each("ann", "pat", "tess", "stranger", "")
+  gate = launch_point_of("farm")
+  expect is_allowed(user, state => state.launch_points.put(("farm", "Gate"), gate))
+    == (user == "ann")
+}
+
+test "a site has at most 100 launch points" {
+  count = each(100, 101)
+  is_within = is_allowed("ann", state => {
+    for i in 0..count {
+      state.launch_points.insert(("farm", "{i}"), launch_point_of("farm"))
+    }
+  })
+
+  expect is_within == (count == 100)
+}
+
 test "what's saved under a site belongs to it" {
   row = short_row("other")
   expect not is_allowed("ann", state => state.rows.put(("farm", "A"), row))
   expect not is_allowed("ann", state => state.surveys.put(("farm", "1"), survey_of("other")))
+  gate = launch_point_of("other")
+  expect not is_allowed("ann", state => state.launch_points.put(("farm", "Gate"), gate))
   picture = picture_of("other")
   expect not is_allowed("ann", state => state.pictures.put(("farm", "0", "1"), picture))
 }
@@ -128,7 +152,7 @@ test "a change that adds or removes a picture does nothing else" {
   before.surveys.insert(("farm", "1"), survey_of("farm"))
   before.pictures.insert(("farm", "0", "1"), picture)
 
-  (row, something_else) = (short_row(), each(0..5))
+  (row, something_else) = (short_row(), each(0..6))
   broken = broken_rule(before, "ann", state => {
     state.pictures.remove(("farm", "0", "0"))
     match something_else {
@@ -136,6 +160,7 @@ test "a change that adds or removes a picture does nothing else" {
       1 => state.pictures.remove(("farm", "0", "1"))
       2 => state.rows.insert(("farm", "A"), row)
       3 => state.surveys.remove(("farm", "1"))
+      4 => state.launch_points.insert(("farm", "Gate"), launch_point_of("farm"))
       else => state.sites.put("farm", Site("Farm", "ann"))
     }
   })

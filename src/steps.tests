@@ -48,6 +48,10 @@ pub fn put_row(manager: TestClient, site: Str, name: Str, count: Int, y: Int = 0
   expect manager.put("{site}/rows/{name}", row_body(count, y)).status() == 200
 }
 
+pub fn put_launch_point(manager: TestClient, site: Str, name: Str, place: Point) -> Reply {
+  manager.put("{site}/launch-points/{name}", json.encode(place))
+}
+
 pub fn survey_body(name: Str, min_sharpness: Int) -> Text {
   json.object().put("name", name).put("min_sharpness", min_sharpness).finish()
 }
