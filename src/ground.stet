@@ -22,6 +22,24 @@ fn read_point(x: Str, y: Str) -> Point? {
   Point { x: try Coordinate.of(try Metres.read(x)), y: try Coordinate.of(try Metres.read(y)) }
 }
 
+// In square millimetres. It's exact, so it's what decides which point is nearest.
+pub fn squared_distance(from: Point, to: Point) -> i128 {
+  (east, north) = (i128(to.x.units - from.x.units), i128(to.y.units - from.y.units))
+  east * east + north * north
+}
+
+// In millimetres, rounded up.
+pub fn distance(from: Point, to: Point) -> Int {
+  squared = squared_distance(from, to)
+
+  // A float's root is only a first guess, which the loops make exact.
+  (east, north) = (F64(to.x.units - from.x.units), F64(to.y.units - from.y.units))
+  var root = (east * east + north * north).sqrt().to_int(0, 1 << 35) else panic("it's on the grid")
+  while i128(root) * root < squared { root += 1 }
+  while root > 0 and i128(root - 1) * (root - 1) >= squared { root -= 1 }
+  root
+}
+
 // Twice the area of the triangle, in square millimetres. It's positive if `point` is to the left of
 // the line from `start` to `end`, negative if it's to the right, and 0 if it's on the line.
 fn side(start: Point, end: Point, point: Point) -> i128 {

@@ -60,3 +60,13 @@ test "a line crosses a shape if it goes inside, and not if it only touches or st
     expect square.is_crossed(from, to) == crosses and square.is_crossed(to, from) == crosses
   }
 }
+
+// ## Distances
+
+expect distance(point(7, 7), point(7, 7)) == 0
+expect distance(point(0, 0), point(-40, 30)) == 50_000
+expect distance(point(0, 0), point(40, 60)) == 72_112
+expect distance(point(-10_000_000, -10_000_000), point(10_000_000, 10_000_000)) == 28_284_271_248
+
+// It's longer than 20,000 km by less than a float can tell.
+expect distance(point(-10_000_000, 0), Point { x: 10_000_000, y: 0.001 }) == 20_000_000_001
