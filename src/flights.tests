@@ -1,0 +1,69 @@
+import tasks
+import ./ground { Point }
+import ./shapes { point }
+
+// Each pass is given by its ends, and the base is at (0, 0). The first pass has the panels "0a" and
+// "0b", and so on. A flight is its length, and then each pass's panels.
+fn flights_for(lines: [(Point, Point)], range: Range) -> List<Text> {
+  passes = List.filled_by(lines.size, i => {
+    Pass { row: "A", panels: ["{i}a", "{i}b"], from: lines[i].0, to: lines[i].1 }
+  })
+
+  from(Base { name: "Gate", place: point(0, 0), passes }, range).map(flight => {
+    "{flight.length} {flight.passes.map(pass => pass.panels.join("")).join(" ")}"
+  })
+}
+
+expect flights_for([], 100) == []
+
+test "a flight may be exactly as long as the range" {
+  lines = [(point(0, 60), point(40, 60)), (point(0, 30), point(40, 30))]
+  expect flights_for(lines, 200) == ["200.000 1a1b 0b0a"]
+  expect flights_for(lines, 199.999) == ["120.000 1a1b", "172.112 0a0b"]
+}
+
+test "a tie goes to the earlier pass, and then to its first end" {
+  expect flights_for([(point(9, 0), point(5, 0)), (point(-5, 0), point(-9, 0))], 99)
+    == ["36.000 0b0a 1a1b"]
+  expect flights_for([(point(3, 4), point(-3, 4))], 99) == ["16.000 0a0b"]
+  expect flights_for([(point(3, 4), point(3, 4))], 99) == ["10.000 0a0b"]
+}
+
+test "a flight goes home if the nearest pass doesn't fit, even though another would" {
+  lines = [(point(0, 1), point(0, 8)), (point(3, 4), point(3, 4)), (point(0, 2), point(0, 2))]
+  expect flights_for([lines[0], lines[2]], 17) == ["16.000 0a0b 1a1b"]
+  expect flights_for(lines, 17) == ["16.000 0a0b", "10.606 2a2b 1a1b"]
+}
+
+// ## Many passes
+
+const many = 4_000
+
+type Crowd = grid | line | ring | heap
+
+fn Crowd.place(self, i: Int) -> Point {
+  angle = F64(i).to_radians() * 360.0 / F64(many)
+  match self {
+    :grid => point(i % 64, i / 64)
+    :line => point(i - many / 2, many / 2 - i)
+    :ring => Point { x: on_ring(angle.cos()), y: on_ring(angle.sin()) }
+    :heap => point(3, 4)
+  }
+}
+
+fn on_ring(share: F64) -> ground.Coordinate {
+  Metres.units((5_000_000.0 * share).round().to_int() else panic("it's on the grid"))
+}
+
+// A test measures CPU time in steps, so the limit means the same on any machine. With the shorter
+// range, each pass in the ring is a flight by itself.
+test "each turn tries few ends, however the passes are crowded" {
+  (crowd, range) = (each(Crowd.all), each(Range(10_000.01), Range(100_000)))
+  passes = List.filled_by(many, i => {
+    Pass { row: "A", panels: ["{i}"], from: crowd.place(i), to: crowd.place(i) }
+  })
+
+  base = Base { name: "Gate", place: point(0, 0), passes }
+  flights = tasks.isolated(limits: tasks.Limits { cpu: :total(25ms) }, () => from(base, range))
+  expect flights.sum(flight => flight.passes.size) == many
+}
