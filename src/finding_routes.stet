@@ -6,8 +6,10 @@ import server/http { Request, Response, SignedIn }
 import server/verbs { Verbs }
 import ./access { Viewer }
 import ./findings { PanelsInRow }
+import ./flight_plans
 import ./ground { Quad }
 import ./paging { Listing, Wanted }
+import ./passes { Range }
 import ./picture_routes { PictureResponse }
 import ./plans
 import ./state { database, State }
@@ -18,6 +20,7 @@ pub fn add_routes(edit router: http.Router<Text>) {
   router.with(http.Options { slow: :finish }, group => {
     group.read("GET /sites/:site/surveys/:survey/pictures/:picture", show_picture)
     group.read("GET /sites/:site/surveys/:survey/repeat-plan", show_plan)
+    group.read("GET /sites/:site/surveys/:survey/flights", show_flights)
   })
 
   router.read("GET /sites/:site/rows/:row/panels/:panel/views", list_views)
@@ -63,6 +66,21 @@ fn show_plan(caller: SignedIn<Text>, request: Request, site: Str, survey: Str) -
   database.read(request, state => {
     // It's encoded in here, where a large one doesn't hold up other requests.
     http.json_of(200, plans.for_survey(state, access.viewer_for(state, caller, site), survey))
+  })
+}
+
+data Battery is http.Query { range: Range }
+
+fn show_flights(
+  caller: SignedIn<Text>,
+  request: Request,
+  site: Str,
+  survey: Str,
+  battery: Battery,
+) -> Response {
+  database.read(request, state => {
+    viewer = access.viewer_for(state, caller, site)
+    http.json_of(200, flight_plans.for_survey(state, viewer, survey, battery.range))
   })
 }
 

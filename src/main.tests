@@ -497,6 +497,7 @@ fn set_up_customer(name: Str) -> Customer {
     "{survey}/pictures?corners={area(1, 0, 3, 2)}&sharpness=70&name={name}",
     jpeg("panels"),
   )
+  _ = technician.get("{survey}/flights?range=100")
   _ = add_survey(manager, site, "{name}, with no pictures")
   Customer {
     people: [manager, pilot, technician],
@@ -541,6 +542,7 @@ test "an outsider can't tell that a site, a row, a survey or a picture exists" w
 
     expect bo.put("{site}/rows/1", row_body(1)).status() == 404
     expect put_launch_point(bo, site, "1", point(1, 1)).status() == 404
+    expect bo.get("{survey}/flights?range=1").status() == 404
     expect upload(bo, survey, area(0, 0, 2, 2), 80, "1").status() == 404
   })
 }

@@ -122,7 +122,7 @@ fn runs_in(name: Str, row: Row, covered: Coverage) -> List<RepeatRun> {
 }
 
 // The row's missed panels, and the outlines of its covered ones.
-fn sort_out(row: Row, covered: Coverage) -> (List<Panel>, List<Quad>) {
+pub fn sort_out(row: Row, covered: Coverage) -> (List<Panel>, List<Quad>) {
   claim result.0 == missed_in(row, covered) and result.1 == covered_in(row, covered)
 
   var missed = List<Panel>(), outlines = List<Quad>()

@@ -1,12 +1,9 @@
 // The repeat plans that the server sends for rows of different shapes.
-import json { Json }
 import server/scenarios
 import ./ground { Quad }
 import ./layout { Panel }
 import ./shapes { rectangle }
-import ./steps { add_site, add_survey, sign_up, upload, with_server }
-
-data SentPanel is Json { name: Text, corners: [Point; 4] }
+import ./steps { add_site, add_survey, cover, put_panels, sign_up, with_server }
 
 // Each panel that isn't missed gets a sharp picture with exactly its corners.
 fn expect_plan(rows: [(Str, List<Panel>)], missed: [Text], expected: [RepeatRun]) {
@@ -15,13 +12,8 @@ fn expect_plan(rows: [(Str, List<Panel>)], missed: [Text], expected: [RepeatRun]
     site = add_site(ann)
     survey = add_survey(ann, site)
     for (name, panels) in rows {
-      sent = panels.map(panel => SentPanel { name: panel.name, corners: panel.outline.corners() })
-      body = json.object().put("panels", sent).finish()
-      expect ann.put("{site}/rows/{name}", body).status() == 200
-      for panel in sent.filter(it => not missed.has(it.name)) {
-        corners = panel.corners.map(corner => "{corner.x},{corner.y}").join(",")
-        expect upload(ann, survey, corners, 80).status() == 201
-      }
+      put_panels(ann, site, name, panels)
+      for panel in panels.filter(it => not missed.has(it.name)) { cover(ann, survey, panel) }
     }
 
     plan = json.decode<RepeatPlan>(ann.get("{survey}/repeat-plan").body)

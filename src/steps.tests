@@ -2,6 +2,7 @@
 import json
 import server/scenarios { Reply, TestClient, anonymous, as_user }
 import ./ground { Point }
+import ./layout { Panel }
 import ./main
 import ./shapes { panel }
 
@@ -48,6 +49,12 @@ pub fn put_row(manager: TestClient, site: Str, name: Str, count: Int, y: Int = 0
   expect manager.put("{site}/rows/{name}", row_body(count, y)).status() == 200
 }
 
+pub fn put_panels(manager: TestClient, site: Str, row: Str, panels: [Panel]) {
+  sent = panels.map(it => SentPanel { name: it.name, corners: it.outline.corners() })
+  body = json.object().put("panels", sent).finish()
+  expect manager.put("{site}/rows/{row}", body).status() == 200
+}
+
 pub fn put_launch_point(manager: TestClient, site: Str, name: Str, place: Point) -> Reply {
   manager.put("{site}/launch-points/{name}", json.encode(place))
 }
@@ -80,4 +87,10 @@ pub fn upload(
 ) -> Reply {
   path = "{survey}/pictures?corners={corners}&sharpness={sharpness}&name={name}"
   pilot.call_with_bytes("POST", path, jpeg(name))
+}
+
+// Uploads a sharp picture with exactly the panel's corners.
+pub fn cover(pilot: TestClient, survey: Str, shown: Panel) {
+  corners = shown.outline.corners().map(corner => "{corner.x},{corner.y}").join(",")
+  expect upload(pilot, survey, corners, 80).status() == 201
 }

@@ -1,0 +1,184 @@
+// The flights that the server sends.
+import tasks
+import server/scenarios { TestClient, kill, start }
+import ./ground { Point, Quad }
+import ./layout { Panel }
+import ./shapes { point, rectangle }
+import ./steps {
+  add_site, add_survey, cover, hire, put_launch_point, put_panels, sign_up, with_server,
+}
+
+data Farm { ann: TestClient, site: Text, survey: Text }
+
+// Ann's new site, and a survey of it that has no pictures.
+fn Farm.new(rows: [(Str, List<Panel>)], launch_points: [(Str, Point)]) -> Farm {
+  ann = sign_up("ann")
+  site = add_site(ann)
+  for (name, panels) in rows { put_panels(ann, site, name, panels) }
+  for (name, place) in launch_points {
+    expect put_launch_point(ann, site, name, place).status() == 200
+  }
+
+  Farm { ann, site, survey: add_survey(ann, site) }
+}
+
+// The plan in brief, as in "3 missed, 20.000 m; West 20.000 A:1,2; out B:1".
+fn Farm.plan(self, range: Str) -> Text {
+  plan = json.decode<FlightPlan>(@ann.get("{@survey}/flights?range={range}").body)
+  var parts: List<Text> = ["{plan.missed_count} missed, {plan.length} m"]
+  for flight in plan.flights {
+    named = flight.passes.map(pass => "{pass.row}:{pass.panels.join(",")}")
+    parts.push("{flight.launch_point} {flight.length} {named.join(" ")}")
+  }
+
+  for group in plan.out_of_range { parts.push("out {group.row}:{group.panels.join(",")}") }
+  parts.join("; ")
+}
+
+// A panel that's 1 m square, with its centre here.
+fn square(name: Str, x: Int, y: Int) -> Panel {
+  [a, b, c, d] = [(-500, -500), (500, -500), (500, 500), (-500, 500)].map(((east, north)) => {
+    Point { x: Metres.units(1_000 * x + east), y: Metres.units(1_000 * y + north) }
+  }) else panic("there are four")
+
+  Panel { name, outline: Quad { a, b, c, d } }
+}
+
+fn two_rows() -> Farm {
+  Farm(
+    [
+      ("A", [square("a1", 0, 60), square("a2", 40, 60)]),
+      ("B", [square("b1", 0, 30), square("b2", 40, 30)]),
+    ],
+    [("Gate", point(0, 0))],
+  )
+}
+
+test "a flight goes along one row and back along the next, if the battery lasts" with scenarios {
+  with_server(() => {
+    farm = two_rows()
+    expect farm.ann.get("{farm.survey}/flights?range=200").body
+      == `{"missed_count":4,"length":200.000,"flights":[{"launch_point":"Gate","length":200.000,`
+        + `"passes":[{"row":"B","panels":["b1","b2"],`
+        + `"from":{"x":0.000,"y":30.000},"to":{"x":40.000,"y":30.000}},`
+        + `{"row":"A","panels":["a2","a1"],`
+        + `"from":{"x":40.000,"y":60.000},"to":{"x":0.000,"y":60.000}}]}],"out_of_range":[]}`
+    expect farm.plan("199.999") == "4 missed, 292.112 m; Gate 120.000 B:b1,b2; Gate 172.112 A:a1,a2"
+  })
+}
+
+test "a short range splits passes and leaves panels out, but not in the repeat plan"
+    with scenarios {
+  with_server(() => {
+    farm = two_rows()
+    expect farm.plan("120")
+      == "4 missed, 240.000 m; Gate 120.000 B:b1,b2; Gate 120.000 A:a1; out A:a2"
+    expect farm.plan("100")
+      == "4 missed, 160.000 m; Gate 60.000 B:b1; Gate 100.000 B:b2; out A:a1,a2"
+    expect farm.plan("0.001") == "4 missed, 0.000 m; out A:a1,a2; out B:b1,b2"
+
+    repeat_plan = json.decode<plans.RepeatPlan>(farm.ann.get("{farm.survey}/repeat-plan").body)
+    expect repeat_plan.runs.map(run => run.panels.join(",")) == ["a1,a2", "b1,b2"]
+  })
+}
+
+fn three_panels() -> List<Panel> {
+  [square("p1", 10, 0), square("p2", 20, 0), square("p3", 30, 0)]
+}
+
+const from_both_ends = "3 missed, 60.000 m; East 40.000 A:p3,p2; West 20.000 A:p1"
+const from_the_west = "3 missed, 60.000 m; West 60.000 A:p1,p2,p3"
+
+test "a panel goes to the nearest launch point that the site still has" with scenarios {
+  with_server(() => {
+    farm = Farm([("A", three_panels())], [("West", point(0, 0)), ("East", point(40, 0))])
+    expect farm.plan("100") == from_both_ends
+    expect farm.ann.delete("{farm.site}/launch-points/East").status() == 204
+
+    kill()
+    start([])
+    expect farm.ann.get("{farm.site}/launch-points").json_at("items")
+      == `[{"name":"West","x":0.000,"y":0.000}]`
+    expect farm.plan("100") == from_the_west
+  })
+}
+
+test "flights that are read while the site changes describe one moment" with scenarios {
+  with_server(() => {
+    farm = Farm([("A", three_panels())], [("West", point(0, 0)), ("East", point(40, 0))])
+    (_, plan) = simulate(
+      only: [],
+      () => tasks.all(
+        () => {
+          expect farm.ann.delete("{farm.site}/launch-points/East").status() == 204
+          cover(farm.ann, farm.survey, three_panels()[2])
+        },
+        () => farm.plan("100"),
+      ),
+    )
+
+    expect [from_both_ends, from_the_west, "2 missed, 40.000 m; West 40.000 A:p1,p2"].has(plan)
+  })
+}
+
+test "a covered panel splits a pass, but only in its own survey" with scenarios {
+  with_server(() => {
+    panels = three_panels()
+    farm = Farm([("A", panels)], [("Mid", point(20, 0))])
+    cover(farm.ann, farm.survey, panels[1])
+    expect farm.plan("100") == "2 missed, 40.000 m; Mid 40.000 A:p1 A:p3"
+
+    unflown = Farm { ..farm, survey: add_survey(farm.ann, farm.site) }
+    expect unflown.plan("100") == "3 missed, 40.000 m; Mid 40.000 A:p1,p2,p3"
+
+    for at in [0, 2] { cover(farm.ann, farm.survey, panels[at]) }
+    expect farm.ann.get("{farm.survey}/flights?range=100").body
+      == `{"missed_count":0,"length":0.000,"flights":[],"out_of_range":[]}`
+  })
+}
+
+test "part of a run is split again if its own line would cross a covered panel" with scenarios {
+  with_server(() => {
+    lower = List.filled_by(4, i => Panel { name: "L{i + 1}", outline: rectangle(i, 0, i + 1, 2) })
+    upper = List.filled_by(4, i => Panel { name: "U{i + 1}", outline: rectangle(i, 2, i + 1, 4) })
+    farm = Farm(
+      [("A", lower + upper)],
+      [("West", Point { x: 0.5, y: -3 }), ("East", Point { x: 4.5, y: 4 })],
+    )
+    for at in [0, 2, 3] { cover(farm.ann, farm.survey, upper[at]) }
+
+    repeat_plan = json.decode<plans.RepeatPlan>(farm.ann.get("{farm.survey}/repeat-plan").body)
+    expect repeat_plan.runs.map(run => run.panels.join(",")) == ["L1,L2,U2,L3,L4"]
+    expect farm.plan("100") == "5 missed, 18.687 m; East 9.563 A:U2,L3 A:L4; West 9.124 A:L1,L2"
+  })
+}
+
+test "a tie between rows goes to the first name as text" with scenarios {
+  with_server(() => {
+    farm = Farm([("2", [square("1", -5, 0)]), ("10", [square("1", 5, 0)])], [("Gate", point(0, 0))])
+    expect farm.plan("20") == "2 missed, 20.000 m; Gate 20.000 10:1 2:1"
+  })
+}
+
+test "flights need a good range, and then a launch point, and are for all the crew" with scenarios {
+  with_server(() => {
+    Farm { ann, site, survey } = Farm([], [])
+    (tess, eve) = (hire(ann, site, "tess", "technician"), sign_up("eve"))
+    expect put_launch_point(eve, add_site(eve), "Gate", point(0, 0)).status() == 200
+    refusal = ann.get("{survey}/flights?range=100")
+    expect refusal.status() == 409 and refusal.text_at("error") == "no_launch_point"
+
+    for has_launch_point in [false, true] {
+      if has_launch_point { _ = put_launch_point(ann, site, "Gate", point(0, 0)) }
+      expect ann.get("{survey}/flights").status() == 400
+      for range in ["", "0", "-5", "100000.001", "1.0005", "far"] {
+        expect ann.get("{survey}/flights?range={range}").status() == 400
+      }
+
+      expect ann.get("{site}/surveys/unknown/flights?range=100").status() == 404
+      expect eve.get("{survey}/flights?range=100").status() == 404
+    }
+
+    expect tess.get("{survey}/flights?range=100000").status() == 200
+  })
+}
