@@ -9,6 +9,8 @@ type Level = Int where 0 <= it <= 3
 type Which = Int where 0 <= it <= 1
 type Length = Int where 1 <= it <= 8
 type Tiers = Int where 1 <= it <= 3
+type Pad = Int where 0 <= it <= 2
+type Battery = Int where 1 <= it <= 250
 
 // ## The ground
 
@@ -181,6 +183,8 @@ data Model {
   ground: Ground,
   rows: [ModelRow; 2] = [ModelRow { number: 0 }, ModelRow { number: 1 }],
   surveys: List<ModelSurvey>,
+  launch_points: [Spot?; 3] = [none, none, none],  // by name
+  range: Battery = 90,
 }
 
 fn ModelSurvey.covers(self, row: ModelRow, at: Int) -> Bool {
@@ -204,6 +208,9 @@ type Step =
   | set_minimum(Which, Level)
   | add_photo(Which, Shape, Level)
   | remove_oldest_photo(Which)
+  | put_launch_point(Pad, Place, Place)
+  | remove_launch_point(Pad)
+  | set_range(Battery)
   | crash
 
 fn Model.apply(edit self, client: TestClient, step: Step) {
@@ -232,6 +239,17 @@ fn Model.apply(edit self, client: TestClient, step: Step) {
       if survey.photos.is_empty() { return }
       expect client.delete("{survey.path}/pictures/{survey.photos.remove(0).id}").status() == 204
     }
+    :put_launch_point(pad, x, y) => {
+      spot = @ground.spot((x, y))
+      @launch_points[pad] = spot
+      expect client.put("{@site}/launch-points/{pad}", json.encode(spot)).status() == 200
+    }
+    :remove_launch_point(pad) => {
+      expect client.delete("{@site}/launch-points/{pad}").status()
+        == if @launch_points[pad] is none { 404 } else { 204 }
+      @launch_points[pad] = none
+    }
+    :set_range(range) => @range = range
     :crash => {
       kill()
       start([])
@@ -275,6 +293,117 @@ fn Model.plan(self, survey: ModelSurvey) -> Plan {
   plan
 }
 
+data Flight is Json { launch_point: Text, length: Metres, passes: List<Run> }
+
+data Flights is Json {
+  missed_count: Int,
+  length: Metres,
+  flights: List<Flight>,
+  out_of_range: List<Group>,
+}
+
+fn squared_gap(one: Spot, other: Spot) -> Int {
+  (one.x.units - other.x.units).pow(2) + (one.y.units - other.y.units).pow(2)
+}
+
+// The millimetres from home, through each of the stops, and home again.
+fn trip(home: Spot, stops: [Spot]) -> Int {
+  path = [home] + stops + [home]
+  List.filled_by(path.size - 1, i => squared_gap(path[i], path[i + 1])).sum(squared => {
+    if squared == 0 { 0 } else { (squared - 1).isqrt() + 1 }
+  })
+}
+
+fn Model.fits(self, home: Spot, stops: [Spot]) -> Bool { trip(home, stops) <= 1_000 * @range }
+
+// The launch point that a panel with this centre belongs to, or none if it's out of range.
+fn Model.owner(self, centre: Spot) -> Int? {
+  var best: (Int, Spot)? = none
+  for pad, spot in @launch_points {
+    home = spot else continue
+    if best is not some((_, other)) or squared_gap(home, centre) < squared_gap(other, centre) {
+      best = (pad, home)
+    }
+  }
+
+  (pad, home) = try best
+  if @fits(home, [centre]) { pad } else { none }
+}
+
+fn Model.passes(self, survey: ModelSurvey, pad: Int, home: Spot) -> List<Run> {
+  var passes = List<Run>()
+  for row in @rows {
+    order = row.in_order(@ground)
+    covered = order.filter(at => survey.covers(row, at))
+    var pass_start: Int? = none
+    for at in order.filter(it => not covered.has(it)) {
+      centre = row.centre(@ground, at)
+      if @owner(centre) != pad { continue }
+      joins = pass_start is some(first)
+        and not covered.any(other => row.passes_through(first, at, other))
+        and @fits(home, [row.centre(@ground, first), centre])
+      if not joins {
+        pass_start = at
+        passes.push(Run { row: "{row.number}", panels: [], from: centre, to: centre })
+      }
+
+      edit pass = passes[passes.size - 1]
+      pass.panels.push("{at}")
+      pass.to = centre
+    }
+  }
+
+  passes
+}
+
+fn stops_on(passes: [Run]) -> List<Spot> { passes.flat_map(pass => [pass.from, pass.to]) }
+
+// One flight's passes, which it takes from those that are left.
+fn Model.fly(self, home: Spot, edit left: List<Run>) -> List<Run> {
+  var flown = List<Run>()
+  while not left.is_empty() {
+    here = flown.last()?.to else home
+    gaps = stops_on(left).map(end => squared_gap(here, end))
+    picked = gaps.find(gaps.min() else 0) else panic("a pass is left")
+    var pass = left[picked / 2]
+    if picked % 2 == 1 {
+      pass = Run { row: pass.row, panels: pass.panels.reversed(), from: pass.to, to: pass.from }
+    }
+
+    if not @fits(home, stops_on(flown + [pass])) { break }
+    flown.push(pass)
+    _ = left.remove(picked / 2)
+  }
+
+  flown
+}
+
+fn Model.flights(self, survey: ModelSurvey) -> Flights {
+  var flights = List<Flight>(), out_of_range = List<Group>()
+  for pad, spot in @launch_points {
+    home = spot else continue
+    var left = @passes(survey, pad, home)
+    while not left.is_empty() {
+      passes = @fly(home, edit left)
+      length = Metres.units(trip(home, stops_on(passes)))
+      flights.push(Flight { launch_point: "{pad}", length, passes })
+    }
+  }
+
+  for row in @rows {
+    too_far = row.in_order(@ground).filter(at => {
+      not survey.covers(row, at) and @owner(row.centre(@ground, at)) is none
+    })
+
+    if not too_far.is_empty() {
+      out_of_range.push(Group { row: "{row.number}", panels: too_far.map(at => "{at}") })
+    }
+  }
+
+  length = Metres.units(flights.sum(flight => flight.length.units))
+  Flights { missed_count: @plan(survey).missed_count, length, flights, out_of_range }
+}
+
 fn Model.shown_in(self, survey: ModelSurvey, photo: Photo) -> Shown {
   var shows = List<Group>()
   for row in @rows {
@@ -298,6 +427,13 @@ fn Model.views(self, row: ModelRow, at: Int) -> Views {
 
 fn Model.compare(self, client: TestClient) {
   for survey in @surveys {
+    flights = client.get("{survey.path}/flights?range={@range}")
+    if @launch_points.all(spot => spot is none) {
+      expect flights.status() == 409
+    } else {
+      expect json.decode<Flights>(flights.body) == @flights(survey)
+    }
+
     expect json.decode<Plan>(client.get("{survey.path}/repeat-plan").body) == @plan(survey)
     for photo in survey.photos {
       reply = client.get("{survey.path}/pictures/{photo.id}")
@@ -313,8 +449,8 @@ fn Model.compare(self, client: TestClient) {
   }
 }
 
-// Every run begins with both rows and a few pictures, so that even a short one has much to compare.
-// One of those rows is one panel high, and the other is two.
+// Every run begins with both rows, two launch points and a few pictures, so that even a short one
+// has much to compare. One of those rows is one panel high, and the other is two.
 fn expect_agreement(ground: Ground, first: [(Which, Shape, Level)], steps: [Step]) {
   with_server(() => {
     ann = sign_up("ann")
@@ -326,6 +462,8 @@ fn expect_agreement(ground: Ground, first: [(Which, Shape, Level)], steps: [Step
     }
 
     for row in 0..2 { model.apply(ann, :put_row(row, 8, row + 1, :right)) }
+    model.apply(ann, :put_launch_point(0, 1, 4))
+    model.apply(ann, :put_launch_point(2, -2, -1))
     for (which, shape, level) in first { model.apply(ann, :add_photo(which, shape, level)) }
     model.compare(ann)
 
@@ -334,14 +472,14 @@ fn expect_agreement(ground: Ground, first: [(Which, Shape, Level)], steps: [Step
   })
 }
 
-test "plans, views and pictures agree with the model, on an upright grid" (
+test "plans, flights, views and pictures agree with the model, on an upright grid" (
   first: [(Which, Shape, Level); 6],
   steps: List<Step>,
 ) with scenarios {
   expect_agreement(Ground {}, first, steps)
 }
 
-test "plans, views and pictures agree with the model, wherever its grid lies" (
+test "plans, flights, views and pictures agree with the model, wherever its grid lies" (
   ground: Ground,
   first: [(Which, Shape, Level); 6],
   steps: List<Step>,
@@ -357,5 +495,17 @@ test "a skewed picture agrees with the model all around the compass, in UTM" wit
     Ground { origin: :utm, turn },
     [(0, Shape { x: 0, y: 0, outline }, 2), (1, Shape { x: -1, y: 1, outline }, 1)],
     [:put_row(1, 8, each(1, 2), :up_left)],
+  )
+}
+
+// The pictures cover some of the middle tiers, and there's one launch point or two.
+test "flights agree with the model at short and long ranges" with scenarios {
+  expect_agreement(
+    Ground {},
+    [
+      (0, Shape { x: 0, y: 2, outline: :square(1) }, 2),
+      (1, Shape { x: 1, y: 0, outline: :diamond(3) }, 2),
+    ],
+    [:put_row(0, 8, 3, :right), :remove_launch_point(each(0, 1)), :set_range(20 * each(1..=8))],
   )
 }
