@@ -20,6 +20,10 @@ pub fn add_routes(edit router: http.Router<Text>) {
   router.with(http.Options { slow: :finish }, group => {
     group.read("GET /sites/:site/surveys/:survey/pictures/:picture", show_picture)
     group.read("GET /sites/:site/surveys/:survey/repeat-plan", show_plan)
+  })
+
+  // If each of 500,000 panels is a flight by itself, this also needs more than the usual 256 MiB.
+  router.with(http.Options { slow: :finish, memory: 1 << 30 }, group => {
     group.read("GET /sites/:site/surveys/:survey/flights", show_flights)
   })
 
