@@ -7,6 +7,10 @@ pub data End { pass: Size, is_last: Bool, place: Point }
 
 // A pass that's just a point has only its first end, since that would win the tie.
 pub fn of(passes: [Pass]) -> List<End> {
+  claim every at in 0..passes.size {
+    any end in result { end.pass == at }
+  }
+
   var ends = List<End>()
   for at, pass in passes {
     ends.push(End { pass: at, is_last: false, place: pass.from })
@@ -32,6 +36,7 @@ const max_ungrouped = 16
 
 pub fn Tree.new(ends: [End]) -> Tree {
   require not ends.is_empty()
+  claim terminates
 
   bounds = bounds_of(ends)
   parts: Parts = if ends.size <= max_ungrouped {
@@ -41,6 +46,8 @@ pub fn Tree.new(ends: [End]) -> Tree {
     var in_order = copy ends
     in_order.sort_by_int(end => if is_wide { end.place.x.units } else { end.place.y.units })
     middle = in_order.size / 2
+
+    // allow(deep-input): each level halves the ends, so 500,000 need 15 levels
     :halves(Tree(in_order[..middle]), Tree(in_order[middle..]))
   }
 
@@ -74,12 +81,16 @@ fn Parts.lowest_rank(self) -> Int? {
 
 // Returns none if every pass has been flown. A pass that's marked as flown has to stay so.
 pub fn Tree.nearest(edit self, from: Point, is_flown: [Bool]) -> End? {
+  claim if result is some(end) { is_flown.get(end.pass) == false }
+
   var best: End? = none
   @search(from, is_flown, edit best)
   best
 }
 
 fn Tree.search(edit self, from: Point, is_flown: [Bool], edit best: End?) {
+  claim best == old best or (best is some(end) and is_flown.get(end.pass) == false)
+
   least = @least_cost(from) else return
   if best is some(end) and end.cost_from(from) <= least { return }
 

@@ -1,14 +1,21 @@
 // Strings a launch point's passes together into flights, each on one battery.
 import json { Json }
 import ./ends { End, Tree }
-import ./ground { Metres, distance }
-import ./passes { Base, Pass, Range }
+import ./ground { Metres, Point, distance }
+import ./layout { Label }
+import ./passes { Base, Pass, Range, times_named }
 
 // `length` counts the way out and the way home.
 pub data Flight is Json { launch_point: Text, length: Metres, passes: List<Pass> }
 
-// The flights are in the order flown. Each of the base's passes has to fit the range by itself.
+// The flights are in the order flown.
 pub fn from(base: Base, range: Range) -> List<Flight> {
+  proved require every pass in base.passes { passes.fits(base.place, pass.from, pass.to, range) }
+  claim every flight in result { flight.is_from(base, range) }
+  claim every row: Text, label: Label {
+    times_flown(result, row, label) == times_named(base.passes, row, label)
+  }
+
   if base.passes.is_empty() { return [] }
 
   all = ends.of(base.passes)
@@ -16,26 +23,69 @@ pub fn from(base: Base, range: Range) -> List<Flight> {
 
   // The tree could find each flight's first end too, but would try every end in a ring around the
   // base, and do so again for each flight.
-  for first in all.sorted_by(end => end.cost_from(base.place)) {
+  in_order = all.sorted_by(end => end.cost_from(base.place))
+  for done, first in in_order {
+    invariant is_flown.size == base.passes.size
+    invariant every end in in_order[..done] { is_flown.get(end.pass) == true }
+    invariant every flight in flights { flight.is_from(base, range) }
+    invariant every row: Text, label: Label {
+      times_flown(flights, row, label) == times_marked(base.passes, is_flown, row, label)
+    }
+
     if not is_flown[first.pass] {
       flights.push(fly(base, first, range, edit tree, edit is_flown))
     }
   }
 
+  prove every at in 0..is_flown.size { is_flown[at] }
   flights
 }
 
 fn fly(base: Base, first: End, range: Range, edit tree: Tree, edit is_flown: [Bool]) -> Flight {
+  proved require every pass in base.passes { passes.fits(base.place, pass.from, pass.to, range) }
+  proved require is_flown.size == base.passes.size and is_flown.get(first.pass) == false
+  claim result.is_from(base, range)
+  claim is_flown.size == base.passes.size and is_flown[first.pass]
+  claim every at in 0..is_flown.size {
+    if (old is_flown)[at] { is_flown[at] }
+  }
+
+  claim every row: Text, label: Label {
+    times_marked(base.passes, is_flown, row, label)
+      == times_marked(base.passes, old is_flown, row, label)
+        + times_named(result.passes, row, label)
+  }
+
   var flown: List<Pass> = [beginning_at(first, base.passes)]
+  proof fits_either_way(base.place, flown[0], base.passes[first.pass], range)
   var here = flown[0].to
   var length = distance(base.place, flown[0].from) + distance(flown[0].from, here)
+  proof marking_adds_its_names(base.passes, is_flown, first.pass)
   is_flown[first.pass] = true
   while tree.nearest(here, is_flown) is some(end) {
+    invariant is_flown.size == base.passes.size and is_flown[first.pass]
+    invariant every at in 0..is_flown.size {
+      if (old is_flown)[at] { is_flown[at] }
+    }
+
+    invariant not flown.is_empty() and here == flown[flown.size - 1].to
+    invariant length == length_out(base.place, flown)
+    invariant length + distance(here, base.place) <= range.units
+    invariant every pass in flown {
+      any given in base.passes { is_either_way(pass, given) }
+    }
+
+    invariant every row: Text, label: Label {
+      times_marked(base.passes, is_flown, row, label)
+        == times_marked(base.passes, old is_flown, row, label) + times_named(flown, row, label)
+    }
+
     pass = beginning_at(end, base.passes)
     longer = length + distance(here, pass.from) + distance(pass.from, pass.to)
     if longer + distance(pass.to, base.place) > range.units { break }
 
     (here, length) = (pass.to, longer)
+    proof marking_adds_its_names(base.passes, is_flown, end.pass)
     is_flown[end.pass] = true
     flown.push(pass)
   }
@@ -49,8 +99,75 @@ fn fly(base: Base, first: End, range: Range, edit tree: Tree, edit is_flown: [Bo
 
 // The pass, in the direction that it's flown from this end.
 fn beginning_at(end: End, passes: [Pass]) -> Pass {
+  claim is_either_way(result, passes[end.pass])
+  claim every row: Text, label: Label {
+    result.times_naming(row, label) == passes[end.pass].times_naming(row, label)
+  }
+
   pass = passes[end.pass]
   if not end.is_last { return pass }
 
   Pass { row: pass.row, panels: pass.panels.reversed(), from: pass.to, to: pass.from }
+}
+
+// ## The terms that the claims use
+
+// It flies some of the base's passes, and its length is right, and within the range.
+pub spec fn Flight.is_from(self, base: Base, range: Range) -> Bool {
+  @launch_point == base.name
+    and @is_round_trip(base.place)
+    and @length <= range
+    and every pass in @passes {
+      any given in base.passes { is_either_way(pass, given) }
+    }
+}
+
+// Its length is that of all its legs, from home and back.
+pub spec fn Flight.is_round_trip(self, home: Point) -> Bool {
+  @passes.last() is some(last)
+    and @length.units == length_out(home, @passes) + distance(last.to, home)
+}
+
+// From home to the end of the last pass.
+spec fn length_out(home: Point, flown: [Pass]) -> Int {
+  last = flown.last() else return 0
+  earlier = flown[..flown.size - 1]
+  start = if earlier.last() is some(pass) { pass.to } else { home }
+  length_out(home, earlier) + distance(start, last.from) + distance(last.from, last.to)
+}
+
+pub spec fn is_either_way(pass: Pass, given: Pass) -> Bool {
+  pass == given
+    or (pass.row == given.row
+      and pass.panels == given.panels.reversed()
+      and pass.from == given.to
+      and pass.to == given.from)
+}
+
+pub spec fn times_flown(flights: [Flight], row: Str, label: Label) -> Int {
+  flights.sum(flight => times_named(flight.passes, row, label))
+}
+
+// How often the passes that are marked name this panel.
+spec fn times_marked(given: [Pass], marks: [Bool], row: Str, label: Label) -> Int {
+  range_list(0, given.size).sum(at => {
+    if marks.get(at) == true { given[at].times_naming(row, label) } else { 0 }
+  })
+}
+
+proof fn marking_adds_its_names(given: [Pass], marks: [Bool], at: Int) {
+  require marks.size == given.size, marks.get(at) == false
+  claim every row: Text, label: Label {
+    times_marked(given, marks.with_item_at(at, true), row, label)
+      == times_marked(given, marks, row, label) + given[at].times_naming(row, label)
+  }
+}
+
+proof fn fits_either_way(home: Point, pass: Pass, given: Pass, range: Range) {
+  require is_either_way(pass, given), passes.fits(home, given.from, given.to, range)
+  claim passes.fits(home, pass.from, pass.to, range)
+
+  ground.is_as_far_both_ways(home, given.from)
+  ground.is_as_far_both_ways(given.from, given.to)
+  ground.is_as_far_both_ways(given.to, home)
 }

@@ -30,14 +30,32 @@ pub fn squared_distance(from: Point, to: Point) -> i128 {
 
 // In millimetres, rounded up.
 pub fn distance(from: Point, to: Point) -> Int {
+  claim 0 <= result <= 1 << 35 and result * result >= squared_distance(from, to)
+  claim result == 0 or (result - 1) * (result - 1) < squared_distance(from, to)
+  claim never panics
+  claim terminates
+
   squared = squared_distance(from, to)
 
   // A float's root is only a first guess, which the loops make exact.
   (east, north) = (F64(to.x.units - from.x.units), F64(to.y.units - from.y.units))
-  var root = (east * east + north * north).sqrt().to_int(0, 1 << 35) else panic("it's on the grid")
+  var root = (east * east + north * north).sqrt().to_int_clamped(0, 1 << 35)
   while i128(root) * root < squared { root += 1 }
   while root > 0 and i128(root - 1) * (root - 1) >= squared { root -= 1 }
   root
+}
+
+// Rounding up never makes the nearer of two points the further.
+pub proof fn nearer_is_no_further(from: Point, to: Point, other_from: Point, other_to: Point) {
+  require squared_distance(from, to) <= squared_distance(other_from, other_to)
+  claim distance(from, to) <= distance(other_from, other_to)
+}
+
+pub proof fn is_as_far_both_ways(one: Point, other: Point) {
+  claim distance(one, other) == distance(other, one)
+
+  nearer_is_no_further(one, other, other, one)
+  nearer_is_no_further(other, one, one, other)
 }
 
 // Twice the area of the triangle, in square millimetres. It's positive if `point` is to the left of
@@ -288,4 +306,8 @@ pub proof fn crosses_what_is_around(outer: Quad, inner: Quad, from: Point, to: P
     place_inside_is_left(outer.d, outer.a, inner, from, to, blend)
     place_inside_is_a_crossing(outer, from, to, blend)
   }
+}
+
+pub proof fn is_crossed_alike_both_ways(quad: Quad, from: Point, to: Point) {
+  claim quad.is_crossed(from, to) == quad.is_crossed(to, from)
 }

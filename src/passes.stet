@@ -24,15 +24,63 @@ pub fn add_row(
   range: Range,
 ) -> List<Label> {
   require not bases.is_empty()
+  proved require every base in bases {
+    every pass in base.passes { pass.row != row }
+  }
+
+  claim bases.size == (old bases).size and every i in 0..bases.size {
+    bases[i].has_grown_from((old bases)[i], row, missed, covered, range)
+  }
+
+  // Each missed panel is named once more than it was, and nothing else is.
+  claim every label: Label {
+    times_at_bases(bases, row, label) + result.count_of(label)
+      == times_at_bases(old bases, row, label) + missed.count(panel => panel.name == label)
+  }
+
+  claim every other: Text, label: Label {
+    other == row or times_at_bases(bases, other, label) == times_at_bases(old bases, other, label)
+  }
+
+  // No panel is given up that any of the bases could reach.
+  claim every label in result {
+    any panel in missed {
+      panel.name == label and every base in old bases { is_too_far(base.place, panel, range) }
+    }
+  }
 
   obstacles = Obstacles(covered)
   var out_of_range = List<Label>()
-  for panel in missed {
+  for done, panel in missed {
+    invariant bases.size == (old bases).size and every i in 0..bases.size {
+      bases[i].has_grown_from((old bases)[i], row, missed, covered, range)
+    }
+
+    invariant every label: Label {
+      times_at_bases(bases, row, label) + out_of_range.count_of(label)
+        == times_at_bases(old bases, row, label) + missed[..done].count(it => it.name == label)
+    }
+
+    invariant every other: Text, label: Label {
+      other == row or times_at_bases(bases, other, label) == times_at_bases(old bases, other, label)
+    }
+
+    invariant every label in out_of_range {
+      any it in missed {
+        it.name == label and every base in old bases { is_too_far(base.place, it, range) }
+      }
+    }
+
     centre = panel.outline.centre()
     at = nearest(bases, centre)
     if fits(bases[at].place, centre, centre, range) {
       bases[at].add(row, panel, obstacles, range)
     } else {
+      prove every base in bases { is_too_far(base.place, panel, range) } by {
+        ground.nearer_is_no_further(bases[at].place, centre, base.place, centre)
+        ground.is_as_far_both_ways(bases[at].place, centre)
+      }
+
       out_of_range.push(panel.name)
     }
   }
@@ -43,17 +91,26 @@ pub fn add_row(
 // A tie goes to the first.
 fn nearest(bases: [Base], point: Point) -> Size {
   require not bases.is_empty()
+  claim result < bases.size and every i in 0..bases.size {
+    (squared_distance(bases[result].place, point), result)
+      <= (squared_distance(bases[i].place, point), i)
+  }
 
   bases.find_min_by(base => squared_distance(base.place, point)) else panic("there are bases")
 }
 
 // Whether a battery lasts from home to `from`, along the line to `to`, and back.
-fn fits(home: Point, from: Point, to: Point, range: Range) -> Bool {
+pub fn fits(home: Point, from: Point, to: Point, range: Range) -> Bool {
   distance(home, from) + distance(from, to) + distance(to, home) <= range.units
 }
 
 // The panel joins the latest pass if it can, and otherwise starts one.
 fn Base.add(edit self, row: Str, panel: Panel, obstacles: Obstacles, range: Range) {
+  claim every name: Text, label: Label {
+    times_named(@passes, name, label)
+      == times_named(old @passes, name, label) + Int(name == row and label == panel.name)
+  }
+
   centre = panel.outline.centre()
   if @passes.last() is some(latest)
       and latest.row == row
@@ -64,5 +121,57 @@ fn Base.add(edit self, row: Str, panel: Panel, obstacles: Obstacles, range: Rang
     pass.to = centre
   } else {
     @passes.push(Pass { row, panels: [panel.name], from: centre, to: centre })
+  }
+}
+
+// ## The terms that the claims use
+
+pub spec fn Pass.times_naming(self, row: Str, label: Label) -> Int {
+  if @row == row { @panels.count_of(label) } else { 0 }
+}
+
+pub spec fn times_named(passes: [Pass], row: Str, label: Label) -> Int {
+  passes.sum(pass => pass.times_naming(row, label))
+}
+
+pub spec fn times_at_bases(bases: [Base], row: Str, label: Label) -> Int {
+  bases.sum(base => times_named(base.passes, row, label))
+}
+
+// A battery wouldn't last there and back.
+pub spec fn is_too_far(home: Point, panel: Panel, range: Range) -> Bool {
+  2 * distance(home, panel.outline.centre()) > range.units
+}
+
+// It goes from the centre of its first panel to that of its last.
+pub spec fn Pass.joins_centres(self, panels: [Panel]) -> Bool {
+  not @panels.is_empty()
+    and (any first in panels { first.name == @panels[0] and first.outline.centre() == @from })
+    and any last in panels {
+      last.name == @panels[@panels.size - 1] and last.outline.centre() == @to
+    }
+}
+
+pub spec fn Pass.keeps_clear(self, covered: [Quad]) -> Bool {
+  @panels.size < 2 or every outline in covered { not outline.is_crossed(@from, @to) }
+}
+
+// It's the same launch point, and any pass that it has gained is a good one in this row.
+pub spec fn Base.has_grown_from(
+  self,
+  earlier: Base,
+  row: Str,
+  missed: [Panel],
+  covered: [Quad],
+  range: Range,
+) -> Bool {
+  @name == earlier.name and @place == earlier.place and every pass in @passes {
+    if pass.row == row {
+      pass.joins_centres(missed)
+        and pass.keeps_clear(covered)
+        and fits(@place, pass.from, pass.to, range)
+    } else {
+      earlier.passes.has(pass)
+    }
   }
 }
