@@ -2,43 +2,318 @@
 import error
 import json { Json }
 import ./access { Viewer }
-import ./findings { PanelsInRow, coverage_of }
-import ./flights { Flight }
-import ./ground { Metres }
-import ./passes { Base, Range }
-import ./plans
+import ./coverage { Coverage }
+import ./findings { PanelsInRow, coverage_of, is_covered, row_named }
+import ./flights { Flight, times_flown }
+import ./ground { Metres, Point }
+import ./layout { Label, Row }
+import ./passes { Base, Pass, Range, is_too_far, times_at_bases }
+import ./plans { covered_in, missed_in }
 import ./state { State }
+
+part proofs/flight_plans
 
 // `length` is the total of all the flights.
 pub data FlightPlan is Json {
-  missed_count: Int = 0,
-  length: Metres = 0,
-  flights: List<Flight> = [],
-  out_of_range: List<PanelsInRow> = [],
+  missed_count: Int,
+  length: Metres,
+  flights: List<Flight>,
+  out_of_range: List<PanelsInRow>,
 }
 
 pub fn for_survey(state: State, viewer: Viewer, survey_id: Str, range: Range) -> FlightPlan {
+  claim succeeds
+    == (state.surveys.row((viewer.site_id(), survey_id)) is not none
+      and any name: Text { launch_point(state, viewer, name) is not none })
+
+  // No flight is longer than the range, counting the way out and the way home.
+  claim if succeeds {
+    every flight in result.flights {
+      launch_point(state, viewer, flight.launch_point) is some(home)
+        and flight.is_round_trip(home)
+        and flight.length <= range
+    }
+  }
+
+  // Every missed panel is named exactly once, and no covered panel is named.
+  claim if succeeds {
+    every name: Text {
+      if row_named(state, viewer, name) is some(row) and row.has_unique_names() {
+        every panel in row.panels {
+          times_flown(result.flights, name, panel.name)
+              + times_listed(result.out_of_range, name, panel.name)
+            == if is_covered(state, viewer, survey_id, panel.outline) { 0 } else { 1 }
+        }
+      }
+    }
+  }
+
+  // A pass goes between its end panels' centres, and never through a covered panel of its row.
+  claim if succeeds {
+    every flight in result.flights {
+      every pass in flight.passes {
+        row_named(state, viewer, pass.row) is some(row)
+          and pass.joins_centres(row.panels)
+          and every panel in row.panels {
+            if pass.panels.size >= 2 and is_covered(state, viewer, survey_id, panel.outline) {
+              not panel.outline.is_crossed(pass.from, pass.to)
+            }
+          }
+      }
+    }
+  }
+
+  // The pilot is never told that a panel is out of range if some launch point could reach it.
+  claim if succeeds {
+    every group in result.out_of_range {
+      row_named(state, viewer, group.row) is some(row) and every label in group.panels {
+        any panel in row.panels {
+          panel.name == label and every name: Text {
+            if launch_point(state, viewer, name) is some(home) { is_too_far(home, panel, range) }
+          }
+        }
+      }
+    }
+  }
+
   covered = coverage_of(state, viewer, survey_id)
-  var plan = FlightPlan {}, bases = bases_of(state, viewer)
+  var bases = bases_of(state, viewer)
   if bases.is_empty() {
     fail error.conflict("The site has no launch point.", code: "no_launch_point")
   }
 
-  for entry in state.rows.all().under(viewer.site_id()) {
-    (_, name) = entry.key()
-    (missed, outlines) = plans.sort_out(viewer.open(entry.value()), covered)
-    panels = passes.add_row(edit bases, name, missed, outlines, range)
-    plan.missed_count += missed.size
-    if not panels.is_empty() { plan.out_of_range.push(PanelsInRow { row: name, panels }) }
+  (missed_count, out_of_range) = share_out(state, viewer, covered, edit bases, range)
+  flown = fly_all(bases, range)
+  prove every flight in flown {
+    every pass in flight.passes {
+      row_named(state, viewer, pass.row) is some(row) and is_clear_in(pass, row, covered)
+    }
+  } by {
+    flown_passes_are_clear(state, viewer, covered, bases, flight, range)
   }
 
-  for base in bases { plan.flights.append(flights.from(base, range)) }
-  plan.length = Metres.units(plan.flights.sum(flight => flight.length.units))
-  plan
+  prove every name: Text {
+    if row_named(state, viewer, name) is some(row) and row.has_unique_names() {
+      every panel in row.panels {
+        times_missed(row, covered, panel.name) == if covered.covers(panel.outline) { 0 } else { 1 }
+      }
+    }
+  } by {
+    if row_named(state, viewer, name) is some(row) and row.has_unique_names() {
+      a_name_is_missed_at_most_once(row, covered)
+    }
+  }
+
+  length = Metres.units(flown.sum(flight => flight.length.units))
+  FlightPlan { missed_count, length, flights: flown, out_of_range }
 }
 
 // The site's launch points in the order of their names, with no passes yet.
 fn bases_of(state: State, viewer: Viewer) -> List<Base> {
+  claim every base in result {
+    launch_point(state, viewer, base.name) == base.place and base.passes.is_empty()
+  }
+
+  claim every name: Text {
+    if launch_point(state, viewer, name) is some(home) {
+      any base in result { base.place == home }
+    }
+  }
+
   points = state.launch_points.all().under(viewer.site_id()).to_list()
   points.map((((_, name), stored)) => Base { name, place: viewer.open(stored).place })
+}
+
+// Gives the bases their passes. Returns how many panels were missed, and those that are out of
+// range.
+fn share_out(
+  state: State,
+  viewer: Viewer,
+  covered: Coverage,
+  edit bases: [Base],
+  range: Range,
+) -> (Int, List<PanelsInRow>) {
+  require not bases.is_empty()
+  proved require every base in bases { base.passes.is_empty() }
+  claim are_same_points(bases, old bases)
+  claim have_good_passes(state, viewer, covered, bases, range)
+  claim every group in result.1 { is_out_of_reach(state, viewer, group, old bases, range) }
+  claim every name: Text, label: Label {
+    if row_named(state, viewer, name) is some(row) {
+      times_shared(bases, result.1, name, label) == times_missed(row, covered, label)
+    }
+  }
+
+  var missed_count = 0, out_of_range = List<PanelsInRow>()
+  for entry in state.rows.all().under(viewer.site_id()) {
+    invariant are_same_points(bases, old bases)
+    invariant have_good_passes(state, viewer, covered, bases, range)
+    invariant every group in out_of_range {
+      is_out_of_reach(state, viewer, group, old bases, range)
+    }
+
+    invariant every base in bases {
+      every pass in base.passes { not _rest.rows_left().has((viewer.site_id(), pass.row)) }
+    }
+
+    invariant every name: Text, label: Label {
+      if row_named(state, viewer, name) is some(row) {
+        times_shared(bases, out_of_range, name, label)
+          == if _rest.rows_left().has((viewer.site_id(), name)) {
+            0
+          } else {
+            times_missed(row, covered, label)
+          }
+      }
+    }
+
+    (_, row_name) = entry.key()
+    stored_row = viewer.open(entry.value())
+    prove identical(row_named(state, viewer, row_name), some(stored_row))
+    missed_count += share_row(row_name, stored_row, covered, edit bases, edit out_of_range, range)
+  }
+
+  (missed_count, out_of_range)
+}
+
+// Returns how many of the row's panels were missed.
+fn share_row(
+  name: Str,
+  row: Row,
+  covered: Coverage,
+  edit bases: [Base],
+  edit out_of_range: List<PanelsInRow>,
+  range: Range,
+) -> Int {
+  require not bases.is_empty()
+  proved require every base in bases {
+    every pass in base.passes { pass.row != name }
+  }
+
+  claim bases.size == (old bases).size and every i in 0..bases.size {
+    bases[i].has_grown_from(
+      (old bases)[i],
+      name,
+      missed_in(row, covered),
+      covered_in(row, covered),
+      range,
+    )
+  }
+
+  claim every group in out_of_range {
+    (old out_of_range).has(group)
+      or (group.row == name and are_too_far(group.panels, row, old bases, range))
+  }
+
+  claim every other: Text, label: Label {
+    times_shared(bases, out_of_range, other, label)
+      == times_shared(old bases, old out_of_range, other, label)
+        + if other == name { times_missed(row, covered, label) } else { 0 }
+  }
+
+  (missed, outlines) = plans.sort_out(row, covered)
+  panels = passes.add_row(edit bases, name, missed, outlines, range)
+  prove every panel in missed { row.panels.has(panel) }
+  prove are_too_far(panels, row, old bases, range)
+  if not panels.is_empty() { out_of_range.push(PanelsInRow { row: name, panels }) }
+  missed.size
+}
+
+fn fly_all(bases: [Base], range: Range) -> List<Flight> {
+  proved require every base in bases {
+    every pass in base.passes { passes.fits(base.place, pass.from, pass.to, range) }
+  }
+
+  claim every flight in result {
+    any base in bases { flight.is_from(base, range) }
+  }
+
+  claim every row: Text, label: Label {
+    times_flown(result, row, label) == times_at_bases(bases, row, label)
+  }
+
+  var flown = List<Flight>()
+  for done, base in bases {
+    invariant every flight in flown {
+      any it in bases { flight.is_from(it, range) }
+    }
+
+    invariant every row: Text, label: Label {
+      times_flown(flown, row, label) == times_at_bases(bases[..done], row, label)
+    }
+
+    flown.append(flights.from(base, range))
+  }
+
+  flown
+}
+
+// ## The terms that the claims use
+
+spec fn launch_point(state: State, viewer: Viewer, name: Str) -> Point? {
+  viewer.read(try state.launch_points.row((viewer.site_id(), name)))?.place
+}
+
+spec fn times_listed(groups: [PanelsInRow], row: Str, label: Label) -> Int {
+  groups.sum(group => if group.row == row { group.panels.count_of(label) } else { 0 })
+}
+
+spec fn times_shared(bases: [Base], groups: [PanelsInRow], row: Str, label: Label) -> Int {
+  times_at_bases(bases, row, label) + times_listed(groups, row, label)
+}
+
+spec fn times_missed(row: Row, covered: Coverage, label: Label) -> Int {
+  missed_in(row, covered).count(panel => panel.name == label)
+}
+
+spec fn are_same_points(bases: [Base], earlier: [Base]) -> Bool {
+  bases.size == earlier.size and every i in 0..bases.size {
+    bases[i].name == earlier[i].name and bases[i].place == earlier[i].place
+  }
+}
+
+spec fn is_good(state: State, viewer: Viewer, covered: Coverage, pass: Pass) -> Bool {
+  row_named(state, viewer, pass.row) is some(row)
+    and pass.joins_centres(missed_in(row, covered))
+    and pass.keeps_clear(covered_in(row, covered))
+}
+
+spec fn is_clear_in(pass: Pass, row: Row, covered: Coverage) -> Bool {
+  pass.joins_centres(row.panels) and every panel in row.panels {
+    if pass.panels.size >= 2 and covered.covers(panel.outline) {
+      not panel.outline.is_crossed(pass.from, pass.to)
+    }
+  }
+}
+
+spec fn have_good_passes(
+  state: State,
+  viewer: Viewer,
+  covered: Coverage,
+  bases: [Base],
+  range: Range,
+) -> Bool {
+  every base in bases {
+    every pass in base.passes {
+      is_good(state, viewer, covered, pass) and passes.fits(base.place, pass.from, pass.to, range)
+    }
+  }
+}
+
+spec fn are_too_far(labels: [Label], row: Row, bases: [Base], range: Range) -> Bool {
+  every label in labels {
+    any panel in row.panels {
+      panel.name == label and every base in bases { is_too_far(base.place, panel, range) }
+    }
+  }
+}
+
+spec fn is_out_of_reach(
+  state: State,
+  viewer: Viewer,
+  group: PanelsInRow,
+  bases: [Base],
+  range: Range,
+) -> Bool {
+  row_named(state, viewer, group.row) is some(row) and are_too_far(group.panels, row, bases, range)
 }

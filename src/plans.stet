@@ -164,11 +164,11 @@ spec fn names_each_missed_panel(
   }
 }
 
-spec fn missed_in(row: Row, covered: Coverage) -> [Panel] {
+pub spec fn missed_in(row: Row, covered: Coverage) -> [Panel] {
   row.panels.filter(panel => not covered.covers(panel.outline))
 }
 
-spec fn covered_in(row: Row, covered: Coverage) -> [Quad] {
+pub spec fn covered_in(row: Row, covered: Coverage) -> [Quad] {
   row.panels.filter(panel => covered.covers(panel.outline)).map(panel => panel.outline)
 }
 
