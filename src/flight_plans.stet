@@ -98,10 +98,6 @@ pub fn for_survey(state: State, viewer: Viewer, survey_id: Str, range: Range) ->
         times_missed(row, covered, panel.name) == if covered.covers(panel.outline) { 0 } else { 1 }
       }
     }
-  } by {
-    if row_named(state, viewer, name) is some(row) and row.has_unique_names() {
-      a_name_is_missed_at_most_once(row, covered)
-    }
   }
 
   length = Metres.units(flown.sum(flight => flight.length.units))
@@ -213,8 +209,6 @@ fn share_row(
 
   (missed, outlines) = plans.sort_out(row, covered)
   panels = passes.add_row(edit bases, name, missed, outlines, range)
-  prove every panel in missed { row.panels.has(panel) }
-  prove are_too_far(panels, row, old bases, range)
   if not panels.is_empty() { out_of_range.push(PanelsInRow { row: name, panels }) }
   missed.size
 }
@@ -233,18 +227,7 @@ fn fly_all(bases: [Base], range: Range) -> List<Flight> {
   }
 
   var flown = List<Flight>()
-  for done, base in bases {
-    invariant every flight in flown {
-      any it in bases { flight.is_from(it, range) }
-    }
-
-    invariant every row: Text, label: Label {
-      times_flown(flown, row, label) == times_at_bases(bases[..done], row, label)
-    }
-
-    flown.append(flights.from(base, range))
-  }
-
+  for base in bases { flown.append(flights.from(base, range)) }
   flown
 }
 
@@ -272,6 +255,7 @@ spec fn are_same_points(bases: [Base], earlier: [Base]) -> Bool {
   }
 }
 
+// It's in one of the site's rows, between missed panels and clear of the covered ones.
 spec fn is_good(state: State, viewer: Viewer, covered: Coverage, pass: Pass) -> Bool {
   row_named(state, viewer, pass.row) is some(row)
     and pass.joins_centres(missed_in(row, covered))

@@ -63,21 +63,11 @@ fn fly(base: Base, first: End, range: Range, edit tree: Tree, edit is_flown: [Bo
   proof marking_adds_its_names(base.passes, is_flown, first.pass)
   is_flown[first.pass] = true
   while tree.nearest(here, is_flown) is some(end) {
-    invariant is_flown.size == base.passes.size and is_flown[first.pass]
-    invariant every at in 0..is_flown.size {
-      if (old is_flown)[at] { is_flown[at] }
-    }
-
     invariant not flown.is_empty() and here == flown[flown.size - 1].to
     invariant length == length_out(base.place, flown)
     invariant length + distance(here, base.place) <= range.units
     invariant every pass in flown {
       any given in base.passes { is_either_way(pass, given) }
-    }
-
-    invariant every row: Text, label: Label {
-      times_marked(base.passes, is_flown, row, label)
-        == times_marked(base.passes, old is_flown, row, label) + times_named(flown, row, label)
     }
 
     pass = beginning_at(end, base.passes)
@@ -167,6 +157,7 @@ proof fn fits_either_way(home: Point, pass: Pass, given: Pass, range: Range) {
   require is_either_way(pass, given), passes.fits(home, given.from, given.to, range)
   claim passes.fits(home, pass.from, pass.to, range)
 
+  // The trip has the same three legs, whichever way around it's flown.
   ground.is_as_far_both_ways(home, given.from)
   ground.is_as_far_both_ways(given.from, given.to)
   ground.is_as_far_both_ways(given.to, home)

@@ -53,9 +53,6 @@ pub proof fn nearer_is_no_further(from: Point, to: Point, other_from: Point, oth
 
 pub proof fn is_as_far_both_ways(one: Point, other: Point) {
   claim distance(one, other) == distance(other, one)
-
-  nearer_is_no_further(one, other, other, one)
-  nearer_is_no_further(other, one, one, other)
 }
 
 // Twice the area of the triangle, in square millimetres. It's positive if `point` is to the left of

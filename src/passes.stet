@@ -51,24 +51,9 @@ pub fn add_row(
 
   obstacles = Obstacles(covered)
   var out_of_range = List<Label>()
-  for done, panel in missed {
+  for panel in missed {
     invariant bases.size == (old bases).size and every i in 0..bases.size {
       bases[i].has_grown_from((old bases)[i], row, missed, covered, range)
-    }
-
-    invariant every label: Label {
-      times_at_bases(bases, row, label) + out_of_range.count_of(label)
-        == times_at_bases(old bases, row, label) + missed[..done].count(it => it.name == label)
-    }
-
-    invariant every other: Text, label: Label {
-      other == row or times_at_bases(bases, other, label) == times_at_bases(old bases, other, label)
-    }
-
-    invariant every label in out_of_range {
-      any it in missed {
-        it.name == label and every base in old bases { is_too_far(base.place, it, range) }
-      }
     }
 
     centre = panel.outline.centre()

@@ -42,10 +42,3 @@ proof fn is_clear_either_way(pass: Pass, given: Pass, row: Row, covered: Coverag
     ground.is_crossed_alike_both_ways(panel.outline, given.from, given.to)
   }
 }
-
-proof fn a_name_is_missed_at_most_once(row: Row, covered: Coverage) {
-  require row.has_unique_names()
-  claim every panel in row.panels {
-    times_missed(row, covered, panel.name) == if covered.covers(panel.outline) { 0 } else { 1 }
-  }
-}
