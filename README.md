@@ -1,6 +1,6 @@
 # Solar Panel Survey Coverage
 
-An HTTP store of drone pictures of a solar farm. A manager supplies the panel layout, and pilots upload each picture with its four ground corners and a sharpness score. The service works out which panels each picture fully shows, gives technicians the best view of a panel from each survey, and groups the missed panels into runs to fly again.
+An HTTP store of drone pictures of a solar farm. A manager supplies the panel layout, and pilots upload each picture with its four ground corners and a sharpness score. The service works out which panels each picture fully shows, gives technicians the best view of a panel from each survey, groups the missed panels into runs to fly again, and plans flights over them that fit a battery.
 
     stet build
     tmp/main
@@ -39,6 +39,28 @@ A row's missed panels are taken in the row's order, and the first starts a run. 
 
 So a row may be two or more panels high, and a missed tier is one run. In a bent row, a run's line may pass beside some of its panels, so supply each straight part as a separate row.
 
+## Flights that fit a battery
+
+Give the site a place to take off from, and say how many metres one battery flies:
+
+    call -X PUT $site/launch-points/Gate --json '{"x": 1.5, "y": -9}'
+    call "$survey/flights?range=500"
+
+For the survey above, that's one flight over panels 2 and 3:
+
+    {"missed_count":2,"length":21.050,"flights":[{"launch_point":"Gate","length":21.050,"passes":[
+      {"row":"A","panels":["2","3"],"from":{"x":1.500,"y":1.000},"to":{"x":2.500,"y":1.000}}]}],
+     "out_of_range":[]}
+
+**The range must leave a reserve for climbing, turns and wind.** A flight may use all of it, and its length is only the straight legs over flat ground, each rounded up to a millimetre.
+
+1. Each missed panel belongs to the launch point nearest its centre, or the first by name of those that tie. If the trip there and back is longer than the range, the panel is listed in `out_of_range`, under its `row`.
+2. A launch point's panels in each row are grouped into straight passes, as for runs. A pass also ends where the trip out to it, along it and back would be longer than the range.
+3. A flight goes to the nearest end of any of its launch point's unflown passes, flies that pass, and picks again from there. Ties go to the first row name, then the earlier pass, then the end that's first in the row's order.
+4. If the battery wouldn't last for the picked pass and the way home, the flight goes home instead, and the next starts afresh.
+
+Flights are listed by launch point's name, and then in the order flown. A pass's `panels`, `from` and `to` are in the direction flown. The range is above 0 and at most 100,000, with up to three decimals. A site with no launch point gets 409 `no_launch_point`.
+
 ## Routes
 
 SITE stands for /sites/:site, and SURVEY for SITE/surveys/:survey. All of a site's crew can use its GET routes.
@@ -61,6 +83,7 @@ SITE stands for /sites/:site, and SURVEY for SITE/surveys/:survey. All of a site
 | GET SURVEY/pictures | | Lists the pictures |
 | GET SURVEY/pictures/:picture | | Lists the panels that it fully shows. Add /image for the picture itself |
 | GET SURVEY/repeat-plan | | Counts the covered panels, and gives the runs |
+| GET SURVEY/flights?range=R | | Plans flights over the missed panels, each at most R metres long |
 | GET SITE/rows/:row/panels/:panel/views | | Gives the best view from each survey. If that's too blurred, `is_covered` is false, and if no picture has the whole panel, `picture` is null too |
 
 - Coordinates are metres east (x) and north (y) on one flat grid, such as UTM, and not latitude and longitude. They're within 10,000 km of 0. Corners go in order, in either direction, around a convex shape. A corner on a picture's edge is inside it.
@@ -72,7 +95,8 @@ SITE stands for /sites/:site, and SURVEY for SITE/surveys/:survey. All of a site
 
 ## Known limits
 
-- **Some footprints make a plan time out.** Any convex footprint is accepted, however thin or large. On a large site, thousands of huge ones that cross at every angle can make that survey's plan end with 504 after 30 s, and other large plans are slower meanwhile. That has been seen with slivers that are kilometres long, and with footprints only 19 times as long as they're wide. Removing those pictures cures it.
+- **Some footprints make a plan time out.** Any convex footprint is accepted, however thin or large. On a large site, thousands of huge ones that cross at every angle can make that survey's plan or flights end with 504 after 30 s, and other large plans are slower meanwhile. That has been seen with slivers that are kilometres long, and with footprints only 19 times as long as they're wide. Removing those pictures cures it.
+- **The largest flight plans need memory.** If each of 500,000 panels is a flight by itself, the reply can be 140 MB, and the server needs about 600 MB in all. One such request may use up to 1 GiB.
 - **A TIFF's bytes aren't checked.** Whatever is sent as `image/tiff` is kept as one and covers panels, even if it's an error page.
 
 ## What's proved, and what's tested
@@ -82,20 +106,21 @@ Proved, for every input, taking the library's store on trust:
 - **What a picture has.** A point is in a picture exactly when it's a weighted average of the picture's corners, at any angle or skew. A picture that has a panel's four corners has the whole panel. An outline is accepted exactly when it's convex, with no three corners in a line.
 - **Covered.** A panel is covered exactly when one picture that's stored in that survey meets the survey's sharpness and contains all four of its corners. No other survey's pictures count.
 - **The repeat plan.** Every panel of every row is either covered or named in exactly one run. A run names missed panels of one row in order, and skips no missed one. `from` and `to` are the centres of its first and last panels, to within a millimetre. If it has two or more panels, its line never passes through the inside of a covered panel of that row, and nor does the line from `from` to any other of its panels. It stops only at the row's last missed panel, or where the line to the next one would pass through a covered one. The two counts are right.
+- **Flights.** A flight's length is the sum of its legs, from its launch point and back, each rounded up to a millimetre, and it's never more than the range. Every missed panel is named exactly once, in a pass or as out of range, and no covered panel is named. A pass goes from the centre of its first panel to that of its last, and if it has two or more, it never passes through the inside of a covered panel of its row. A panel is only out of range if no launch point could reach it and get back.
 - **What a line passes through.** It passes through a panel exactly when some place on it is inside the panel, and not on its outline.
 - **Views.** The best view is from that survey and shows the whole panel, and no sharper picture there does. Of two that tie, it's the one with the lower id. There's a view whenever any picture there shows the whole panel, and its `is_covered` follows the same rule as the plan.
 - **A picture's findings.** Its list has just the panels that it contains, from all the rows, and `is_sharp_enough` is right.
 - **Rows.** A row is accepted exactly when it has 1 to 2,000 panels with different names. It keeps them all, in order from west to east if the row is longer that way, and from south to north if it's longer that way.
 - **Who may join.** Only POST /join signs anyone up with a password. While the server has a join code, it does so only for a request whose `code` is exactly that.
-- **Who may change what.** No route lets anyone but a manager change a site's crew, layout or surveys, or anyone but a pilot or a manager change its pictures.
+- **Who may change what.** No route lets anyone but a manager change a site's crew, layout, launch points or surveys, or anyone but a pilot or a manager change its pictures.
 - **How pictures change.** No route alters or moves a saved picture, or leaves one without its survey. A change that adds or removes a picture does nothing else to any site. A picture that has arrived from a pilot or a manager, and isn't empty, is added to the survey that was named, and their removal takes just the picture that was named.
-- **Who may see what.** Only its crew can read a site's panels' outlines, its surveys and its pictures' details. The refusal that an outsider gets is the same whether or not the site exists.
+- **Who may see what.** Only its crew can read a site's panels' outlines, where its launch points are, its surveys and its pictures' details. The refusal that an outsider gets is the same whether or not the site exists.
 
 Where the proofs stop:
 
 - The claims on replies are about the functions that build them. Reading a request, passing its ids to those functions, paging, copying a picture's details into a reply and writing the JSON are only tested.
-- "Named in exactly one run" takes a row's names to be different. That's proved of the only function that makes a row, and isn't checked again when one is loaded.
-- Nothing says that a run's line passes over each of its panels. It may not, if the row bends or the run has panels from two tiers.
+- "Named in exactly one run" and "named exactly once" take a row's names to be different. That's proved of the only function that makes a row, and isn't checked again when one is loaded.
+- Nothing says that the line of a run or a pass goes over each of its panels. It may not, if the row bends or the panels come from two tiers.
 - They say nothing of how long a request takes, of one that panics or goes over a quota, or of the library's own refusals, such as for a full disk.
 
 Only tested:
@@ -104,11 +129,13 @@ Only tested:
 - Reading JOIN_CODE at the start, that the right code gets an account, that a refusal is the same for a taken name, that refused tries count toward the limit on sign-ups, and that the code stays out of replies and the log.
 - That a manager can demote or dismiss anyone in the crew, whatever their name.
 - The direction of a row that's equally long both ways, the order of the runs, and that ids follow the order of uploads.
+- Which launch point a panel is flown from, where a pass ends, which pass is picked next, when a flight goes home early, the order of the flights and of what's out of range, and their `missed_count` and total `length`.
+- That the largest site's flights take under 10 s, with one launch point or 100, when every panel or every second one is missed.
 - That each route turns an outsider away before it gives away anything else, such as a name or whether a survey exists. How long a reply takes isn't tested.
 - That a straight row that's one panel high has one run for each gap, and that a plan stays quick when a whole tier is missed, at any angle.
 - Callers who act at once, and the largest picture, layout and survey.
 - That a plan stays quick however much a flight's pictures overlap, at any size or angle. "Known limits" names the footprints for which it doesn't.
 
-Generated surveys also compare the server's plans, views and pictures' findings with a plain model, using skewed pictures over rows that are one to three panels high, at any angle, at UTM coordinates.
+Generated surveys also compare the server's plans, flights, views and pictures' findings with a plain model, using skewed pictures over rows that are one to three panels high, at any angle, at UTM coordinates.
 
 Checked on every change, and not proved: a site keeps a manager, and the quotas hold.
