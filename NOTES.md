@@ -2,7 +2,7 @@
 
 ## Open questions about the spec
 
-None.
+- **What should happen to a pass that fits the range, but not with its turn?** The ticket for `turn` leaves passes and `out_of_range` as they were. But a panel 50 m away, with range=100&turn=5, would then get a flight of 105 m, against rule 10, or no flight, against rule 11. Those rules are kept: a row that has such a pass is grouped again, with one turn counted in every trip. Its passes may then end sooner, and a panel is out of range if the trip there and back, plus a turn, doesn't fit. Every other row keeps the passes that it has without `turn`. Is that what's wanted? Counting the turn in every row would be simpler, but in a row that bends or has tiers, it can split a pass that fits.
 
 ## Rules that must always hold
 
@@ -18,6 +18,8 @@ None.
 10. No flight is longer than the range, counting the way out and the way home.
 11. A survey's flights name every missed panel exactly once, in a pass or as out of range, and name no covered panel.
 12. A pass of two or more panels never passes through the inside of a covered panel of its row.
+13. A flight's `length` is the sum of its rounded legs, plus `turn` for each of its passes.
+14. Leaving `turn` out is the same as `turn=0`, and then the legs alone decide the flights.
 
 ## Other rules
 
@@ -37,5 +39,5 @@ None.
 - A row's panels are put in order by their centres, whatever order they were sent in: from west to east, or from south to north if the row is longer that way. Runs go in that direction, and rows are in the order of their names as text, so "10" comes before "2".
 - Panels may overlap. A missed panel whose centre is inside a covered one of its row is then always a run by itself, since any line from there passes through that one.
 - Launch points belong to the site, so moving one changes the flights of every survey. Two may be at the same place, and then the first name gets all of their panels.
-- A request for flights is refused for a bad range first (400), then for a site or a survey that the caller can't see (404), and then for having no launch point (409), even if nothing was missed.
+- A request for flights is refused for a bad range or turn first (400), then for a site or a survey that the caller can't see (404), and then for having no launch point (409), even if nothing was missed.
 - Only a pass has to keep clear of covered panels. The legs to it and from it may cross anything.
