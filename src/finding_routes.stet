@@ -9,7 +9,7 @@ import ./findings { PanelsInRow }
 import ./flight_plans
 import ./ground { Quad }
 import ./paging { Listing, Wanted }
-import ./passes { Range }
+import ./passes { Battery, Range }
 import ./picture_routes { PictureResponse }
 import ./plans
 import ./state { database, State }
@@ -73,18 +73,19 @@ fn show_plan(caller: SignedIn<Text>, request: Request, site: Str, survey: Str) -
   })
 }
 
-data Battery is http.Query { range: Range }
+data FlightsQuery is http.Query { range: Range }
 
 fn show_flights(
   caller: SignedIn<Text>,
   request: Request,
   site: Str,
   survey: Str,
-  battery: Battery,
+  query: FlightsQuery,
 ) -> Response {
+  battery = Battery { range: query.range }
   database.read(request, state => {
     viewer = access.viewer_for(state, caller, site)
-    http.json_of(200, flight_plans.for_survey(state, viewer, survey, battery.range))
+    http.json_of(200, flight_plans.for_survey(state, viewer, survey, battery))
   })
 }
 

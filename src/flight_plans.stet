@@ -7,7 +7,7 @@ import ./findings { PanelsInRow, coverage_of, is_covered, row_named }
 import ./flights { Flight, times_flown }
 import ./ground { Metres, Point }
 import ./layout { Label, Row }
-import ./passes { Base, Pass, Range, is_too_far, times_at_bases }
+import ./passes { Base, Battery, Pass, is_too_far, times_at_bases }
 import ./plans { covered_in, missed_in }
 import ./state { State }
 
@@ -21,7 +21,7 @@ pub data FlightPlan is Json {
   out_of_range: List<PanelsInRow>,
 }
 
-pub fn for_survey(state: State, viewer: Viewer, survey_id: Str, range: Range) -> FlightPlan {
+pub fn for_survey(state: State, viewer: Viewer, survey_id: Str, battery: Battery) -> FlightPlan {
   claim succeeds
     == (state.surveys.row((viewer.site_id(), survey_id)) is not none
       and any name: Text { launch_point(state, viewer, name) is not none })
@@ -31,7 +31,7 @@ pub fn for_survey(state: State, viewer: Viewer, survey_id: Str, range: Range) ->
     every flight in result.flights {
       launch_point(state, viewer, flight.launch_point) is some(home)
         and flight.is_round_trip(home)
-        and flight.length <= range
+        and flight.length <= battery.range
     }
   }
 
@@ -69,7 +69,7 @@ pub fn for_survey(state: State, viewer: Viewer, survey_id: Str, range: Range) ->
       row_named(state, viewer, group.row) is some(row) and every label in group.panels {
         any panel in row.panels {
           panel.name == label and every name: Text {
-            if launch_point(state, viewer, name) is some(home) { is_too_far(home, panel, range) }
+            if launch_point(state, viewer, name) is some(home) { is_too_far(home, panel, battery) }
           }
         }
       }
@@ -82,14 +82,14 @@ pub fn for_survey(state: State, viewer: Viewer, survey_id: Str, range: Range) ->
     fail error.conflict("The site has no launch point.", code: "no_launch_point")
   }
 
-  (missed_count, out_of_range) = share_out(state, viewer, covered, edit bases, range)
-  flown = fly_all(bases, range)
+  (missed_count, out_of_range) = share_out(state, viewer, covered, edit bases, battery)
+  flown = fly_all(bases, battery)
   prove every flight in flown {
     every pass in flight.passes {
       row_named(state, viewer, pass.row) is some(row) and is_clear_in(pass, row, covered)
     }
   } by {
-    flown_passes_are_clear(state, viewer, covered, bases, flight, range)
+    flown_passes_are_clear(state, viewer, covered, bases, flight, battery)
   }
 
   prove every name: Text {
@@ -127,13 +127,13 @@ fn share_out(
   viewer: Viewer,
   covered: Coverage,
   edit bases: [Base],
-  range: Range,
+  battery: Battery,
 ) -> (Int, List<PanelsInRow>) {
   require not bases.is_empty()
   proved require every base in bases { base.passes.is_empty() }
   claim are_same_points(bases, old bases)
-  claim have_good_passes(state, viewer, covered, bases, range)
-  claim every group in result.1 { is_out_of_reach(state, viewer, group, old bases, range) }
+  claim have_good_passes(state, viewer, covered, bases, battery)
+  claim every group in result.1 { is_out_of_reach(state, viewer, group, old bases, battery) }
   claim every name: Text, label: Label {
     if row_named(state, viewer, name) is some(row) {
       times_shared(bases, result.1, name, label) == times_missed(row, covered, label)
@@ -143,9 +143,9 @@ fn share_out(
   var missed_count = 0, out_of_range = List<PanelsInRow>()
   for entry in state.rows.all().under(viewer.site_id()) {
     invariant are_same_points(bases, old bases)
-    invariant have_good_passes(state, viewer, covered, bases, range)
+    invariant have_good_passes(state, viewer, covered, bases, battery)
     invariant every group in out_of_range {
-      is_out_of_reach(state, viewer, group, old bases, range)
+      is_out_of_reach(state, viewer, group, old bases, battery)
     }
 
     invariant every base in bases {
@@ -166,7 +166,7 @@ fn share_out(
     (_, row_name) = entry.key()
     stored_row = viewer.open(entry.value())
     prove identical(row_named(state, viewer, row_name), some(stored_row))
-    missed_count += share_row(row_name, stored_row, covered, edit bases, edit out_of_range, range)
+    missed_count += share_row(row_name, stored_row, covered, edit bases, edit out_of_range, battery)
   }
 
   (missed_count, out_of_range)
@@ -179,7 +179,7 @@ fn share_row(
   covered: Coverage,
   edit bases: [Base],
   edit out_of_range: List<PanelsInRow>,
-  range: Range,
+  battery: Battery,
 ) -> Int {
   require not bases.is_empty()
   proved require every base in bases {
@@ -192,13 +192,13 @@ fn share_row(
       name,
       missed_in(row, covered),
       covered_in(row, covered),
-      range,
+      battery,
     )
   }
 
   claim every group in out_of_range {
     (old out_of_range).has(group)
-      or (group.row == name and are_too_far(group.panels, row, old bases, range))
+      or (group.row == name and are_too_far(group.panels, row, old bases, battery))
   }
 
   claim every other: Text, label: Label {
@@ -208,18 +208,18 @@ fn share_row(
   }
 
   (missed, outlines) = plans.sort_out(row, covered)
-  panels = passes.add_row(edit bases, name, missed, outlines, range)
+  panels = passes.add_row(edit bases, name, missed, outlines, battery)
   if not panels.is_empty() { out_of_range.push(PanelsInRow { row: name, panels }) }
   missed.size
 }
 
-fn fly_all(bases: [Base], range: Range) -> List<Flight> {
+fn fly_all(bases: [Base], battery: Battery) -> List<Flight> {
   proved require every base in bases {
-    every pass in base.passes { passes.fits(base.place, pass.from, pass.to, range) }
+    every pass in base.passes { passes.fits(base.place, pass.from, pass.to, battery) }
   }
 
   claim every flight in result {
-    any base in bases { flight.is_from(base, range) }
+    any base in bases { flight.is_from(base, battery) }
   }
 
   claim every row: Text, label: Label {
@@ -227,7 +227,7 @@ fn fly_all(bases: [Base], range: Range) -> List<Flight> {
   }
 
   var flown = List<Flight>()
-  for base in bases { flown.append(flights.from(base, range)) }
+  for base in bases { flown.append(flights.from(base, battery)) }
   flown
 }
 
@@ -275,19 +275,19 @@ spec fn have_good_passes(
   viewer: Viewer,
   covered: Coverage,
   bases: [Base],
-  range: Range,
+  battery: Battery,
 ) -> Bool {
   every base in bases {
     every pass in base.passes {
-      is_good(state, viewer, covered, pass) and passes.fits(base.place, pass.from, pass.to, range)
+      is_good(state, viewer, covered, pass) and passes.fits(base.place, pass.from, pass.to, battery)
     }
   }
 }
 
-spec fn are_too_far(labels: [Label], row: Row, bases: [Base], range: Range) -> Bool {
+spec fn are_too_far(labels: [Label], row: Row, bases: [Base], battery: Battery) -> Bool {
   every label in labels {
     any panel in row.panels {
-      panel.name == label and every base in bases { is_too_far(base.place, panel, range) }
+      panel.name == label and every base in bases { is_too_far(base.place, panel, battery) }
     }
   }
 }
@@ -297,7 +297,8 @@ spec fn is_out_of_reach(
   viewer: Viewer,
   group: PanelsInRow,
   bases: [Base],
-  range: Range,
+  battery: Battery,
 ) -> Bool {
-  row_named(state, viewer, group.row) is some(row) and are_too_far(group.panels, row, bases, range)
+  row_named(state, viewer, group.row) is some(row)
+    and are_too_far(group.panels, row, bases, battery)
 }

@@ -3,15 +3,15 @@ import json { Json }
 import ./ends { End, Tree }
 import ./ground { Metres, Point, distance }
 import ./layout { Label }
-import ./passes { Base, Pass, Range, times_named }
+import ./passes { Base, Battery, Pass, times_named }
 
 // `length` counts the way out and the way home.
 pub data Flight is Json { launch_point: Text, length: Metres, passes: List<Pass> }
 
 // The flights are in the order flown.
-pub fn from(base: Base, range: Range) -> List<Flight> {
-  proved require every pass in base.passes { passes.fits(base.place, pass.from, pass.to, range) }
-  claim every flight in result { flight.is_from(base, range) }
+pub fn from(base: Base, battery: Battery) -> List<Flight> {
+  proved require every pass in base.passes { passes.fits(base.place, pass.from, pass.to, battery) }
+  claim every flight in result { flight.is_from(base, battery) }
   claim every row: Text, label: Label {
     times_flown(result, row, label) == times_named(base.passes, row, label)
   }
@@ -27,13 +27,13 @@ pub fn from(base: Base, range: Range) -> List<Flight> {
   for done, first in in_order {
     invariant is_flown.size == base.passes.size
     invariant every end in in_order[..done] { is_flown.get(end.pass) == true }
-    invariant every flight in flights { flight.is_from(base, range) }
+    invariant every flight in flights { flight.is_from(base, battery) }
     invariant every row: Text, label: Label {
       times_flown(flights, row, label) == times_marked(base.passes, is_flown, row, label)
     }
 
     if not is_flown[first.pass] {
-      flights.push(fly(base, first, range, edit tree, edit is_flown))
+      flights.push(fly(base, first, battery, edit tree, edit is_flown))
     }
   }
 
@@ -41,10 +41,10 @@ pub fn from(base: Base, range: Range) -> List<Flight> {
   flights
 }
 
-fn fly(base: Base, first: End, range: Range, edit tree: Tree, edit is_flown: [Bool]) -> Flight {
-  proved require every pass in base.passes { passes.fits(base.place, pass.from, pass.to, range) }
+fn fly(base: Base, first: End, battery: Battery, edit tree: Tree, edit is_flown: [Bool]) -> Flight {
+  proved require every pass in base.passes { passes.fits(base.place, pass.from, pass.to, battery) }
   proved require is_flown.size == base.passes.size and is_flown.get(first.pass) == false
-  claim result.is_from(base, range)
+  claim result.is_from(base, battery)
   claim is_flown.size == base.passes.size and is_flown[first.pass]
   claim every at in 0..is_flown.size {
     if (old is_flown)[at] { is_flown[at] }
@@ -57,7 +57,7 @@ fn fly(base: Base, first: End, range: Range, edit tree: Tree, edit is_flown: [Bo
   }
 
   var flown: List<Pass> = [beginning_at(first, base.passes)]
-  proof fits_either_way(base.place, flown[0], base.passes[first.pass], range)
+  proof fits_either_way(base.place, flown[0], base.passes[first.pass], battery)
   var here = flown[0].to
   var length = distance(base.place, flown[0].from) + distance(flown[0].from, here)
   proof marking_adds_its_names(base.passes, is_flown, first.pass)
@@ -65,14 +65,14 @@ fn fly(base: Base, first: End, range: Range, edit tree: Tree, edit is_flown: [Bo
   while tree.nearest(here, is_flown) is some(end) {
     invariant not flown.is_empty() and here == flown[flown.size - 1].to
     invariant length == length_out(base.place, flown)
-    invariant length + distance(here, base.place) <= range.units
+    invariant length + distance(here, base.place) <= battery.range.units
     invariant every pass in flown {
       any given in base.passes { is_either_way(pass, given) }
     }
 
     pass = beginning_at(end, base.passes)
     longer = length + distance(here, pass.from) + distance(pass.from, pass.to)
-    if longer + distance(pass.to, base.place) > range.units { break }
+    if longer + distance(pass.to, base.place) > battery.range.units { break }
 
     (here, length) = (pass.to, longer)
     proof marking_adds_its_names(base.passes, is_flown, end.pass)
@@ -103,10 +103,10 @@ fn beginning_at(end: End, passes: [Pass]) -> Pass {
 // ## The terms that the claims use
 
 // It flies some of the base's passes, and its length is right, and within the range.
-pub spec fn Flight.is_from(self, base: Base, range: Range) -> Bool {
+pub spec fn Flight.is_from(self, base: Base, battery: Battery) -> Bool {
   @launch_point == base.name
     and @is_round_trip(base.place)
-    and @length <= range
+    and @length <= battery.range
     and every pass in @passes {
       any given in base.passes { is_either_way(pass, given) }
     }
@@ -153,9 +153,9 @@ proof fn marking_adds_its_names(given: [Pass], marks: [Bool], at: Int) {
   }
 }
 
-proof fn fits_either_way(home: Point, pass: Pass, given: Pass, range: Range) {
-  require is_either_way(pass, given), passes.fits(home, given.from, given.to, range)
-  claim passes.fits(home, pass.from, pass.to, range)
+proof fn fits_either_way(home: Point, pass: Pass, given: Pass, battery: Battery) {
+  require is_either_way(pass, given), passes.fits(home, given.from, given.to, battery)
+  claim passes.fits(home, pass.from, pass.to, battery)
 
   // The trip has the same three legs, whichever way around it's flown.
   ground.is_as_far_both_ways(home, given.from)

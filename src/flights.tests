@@ -1,5 +1,6 @@
 import tasks
 import ./ground { Point }
+import ./passes { Range }
 import ./shapes { point }
 
 // Each pass is given by its ends, and the base is at (0, 0). The first pass has the panels "0a" and
@@ -9,7 +10,7 @@ fn flights_for(lines: [(Point, Point)], range: Range) -> List<Text> {
     Pass { row: "A", panels: ["{i}a", "{i}b"], from: lines[i].0, to: lines[i].1 }
   })
 
-  from(Base { name: "Gate", place: point(0, 0), passes }, range).map(flight => {
+  from(Base { name: "Gate", place: point(0, 0), passes }, Battery { range }).map(flight => {
     "{flight.length} {flight.passes.map(pass => pass.panels.join("")).join(" ")}"
   })
 }
@@ -64,6 +65,7 @@ test "each turn tries few ends, however the passes are crowded" {
   })
 
   base = Base { name: "Gate", place: point(0, 0), passes }
-  flights = tasks.isolated(limits: tasks.Limits { cpu: :total(25ms) }, () => from(base, range))
+  battery = Battery { range }
+  flights = tasks.isolated(limits: tasks.Limits { cpu: :total(25ms) }, () => from(base, battery))
   expect flights.sum(flight => flight.passes.size) == many
 }

@@ -8,6 +8,8 @@ import ./obstacles { Obstacles }
 // How far one battery flies.
 pub type Range = Metres where 0 < it <= 100_000
 
+pub data Battery { range: Range }
+
 // `from` and `to` are the centres of the first and last panels.
 pub data Pass is Json { row: Text, panels: List<Label>, from: Point, to: Point }
 
@@ -21,7 +23,7 @@ pub fn add_row(
   row: Str,
   missed: [Panel],
   covered: [Quad],
-  range: Range,
+  battery: Battery,
 ) -> List<Label> {
   require not bases.is_empty()
   proved require every base in bases {
@@ -29,7 +31,7 @@ pub fn add_row(
   }
 
   claim bases.size == (old bases).size and every i in 0..bases.size {
-    bases[i].has_grown_from((old bases)[i], row, missed, covered, range)
+    bases[i].has_grown_from((old bases)[i], row, missed, covered, battery)
   }
 
   // Each missed panel is named once more than it was, and nothing else is.
@@ -45,7 +47,7 @@ pub fn add_row(
   // No panel is given up that any of the bases could reach.
   claim every label in result {
     any panel in missed {
-      panel.name == label and every base in old bases { is_too_far(base.place, panel, range) }
+      panel.name == label and every base in old bases { is_too_far(base.place, panel, battery) }
     }
   }
 
@@ -53,15 +55,15 @@ pub fn add_row(
   var out_of_range = List<Label>()
   for panel in missed {
     invariant bases.size == (old bases).size and every i in 0..bases.size {
-      bases[i].has_grown_from((old bases)[i], row, missed, covered, range)
+      bases[i].has_grown_from((old bases)[i], row, missed, covered, battery)
     }
 
     centre = panel.outline.centre()
     at = nearest(bases, centre)
-    if fits(bases[at].place, centre, centre, range) {
-      bases[at].add(row, panel, obstacles, range)
+    if fits(bases[at].place, centre, centre, battery) {
+      bases[at].add(row, panel, obstacles, battery)
     } else {
-      prove every base in bases { is_too_far(base.place, panel, range) } by {
+      prove every base in bases { is_too_far(base.place, panel, battery) } by {
         ground.nearer_is_no_further(bases[at].place, centre, base.place, centre)
         ground.is_as_far_both_ways(bases[at].place, centre)
       }
@@ -85,12 +87,12 @@ fn nearest(bases: [Base], point: Point) -> Size {
 }
 
 // Whether a battery lasts from home to `from`, along the line to `to`, and back.
-pub fn fits(home: Point, from: Point, to: Point, range: Range) -> Bool {
-  distance(home, from) + distance(from, to) + distance(to, home) <= range.units
+pub fn fits(home: Point, from: Point, to: Point, battery: Battery) -> Bool {
+  distance(home, from) + distance(from, to) + distance(to, home) <= battery.range.units
 }
 
 // The panel joins the latest pass if it can, and otherwise starts one.
-fn Base.add(edit self, row: Str, panel: Panel, obstacles: Obstacles, range: Range) {
+fn Base.add(edit self, row: Str, panel: Panel, obstacles: Obstacles, battery: Battery) {
   claim every name: Text, label: Label {
     times_named(@passes, name, label)
       == times_named(old @passes, name, label) + Int(name == row and label == panel.name)
@@ -99,7 +101,7 @@ fn Base.add(edit self, row: Str, panel: Panel, obstacles: Obstacles, range: Rang
   centre = panel.outline.centre()
   if @passes.last() is some(latest)
       and latest.row == row
-      and fits(@place, latest.from, centre, range)
+      and fits(@place, latest.from, centre, battery)
       and not obstacles.block(latest.from, centre) {
     edit pass = @passes[@passes.size - 1]
     pass.panels.push(panel.name)
@@ -124,8 +126,8 @@ pub spec fn times_at_bases(bases: [Base], row: Str, label: Label) -> Int {
 }
 
 // A battery wouldn't last there and back.
-pub spec fn is_too_far(home: Point, panel: Panel, range: Range) -> Bool {
-  2 * distance(home, panel.outline.centre()) > range.units
+pub spec fn is_too_far(home: Point, panel: Panel, battery: Battery) -> Bool {
+  2 * distance(home, panel.outline.centre()) > battery.range.units
 }
 
 // It goes from the centre of its first panel to that of its last.
@@ -148,13 +150,13 @@ pub spec fn Base.has_grown_from(
   row: Str,
   missed: [Panel],
   covered: [Quad],
-  range: Range,
+  battery: Battery,
 ) -> Bool {
   @name == earlier.name and @place == earlier.place and every pass in @passes {
     if pass.row == row {
       pass.joins_centres(missed)
         and pass.keeps_clear(covered)
-        and fits(@place, pass.from, pass.to, range)
+        and fits(@place, pass.from, pass.to, battery)
     } else {
       earlier.passes.has(pass)
     }

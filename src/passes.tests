@@ -8,7 +8,7 @@ fn passes_for(pattern: Str, places: [Metres], range: Range) -> Text {
   positions = List.filled_by(pattern.size, at => at)
   missed = positions.filter(at => pattern[at] == '.').map(at => panel("{at}", at, 0))
   covered = positions.filter(at => pattern[at] == '#').map(at => panel("{at}", at, 0).outline)
-  out_of_range = add_row(edit bases, "A", missed, covered, range)
+  out_of_range = add_row(edit bases, "A", missed, covered, Battery { range })
   by_base = bases.map(base => base.passes.map(pass => pass.panels.join("")).join(" "))
   "{by_base.join("|")}|{out_of_range.join("")}"
 }
@@ -38,8 +38,9 @@ test "the nearest base is judged exactly, and not by the rounded distance" {
 
 test "a pass stays in one row" {
   var bases = [Base { name: "Gate", place: point(0, 0) }]
-  expect add_row(edit bases, "A", [panel("1", 0, 0), panel("2", 1, 0)], [], 100) == []
-  expect add_row(edit bases, "B", [panel("1", 2, 0)], [], 100) == []
+  battery = Battery { range: 100 }
+  expect add_row(edit bases, "A", [panel("1", 0, 0), panel("2", 1, 0)], [], battery) == []
+  expect add_row(edit bases, "B", [panel("1", 2, 0)], [], battery) == []
   expect bases[0].passes == [
     Pass { row: "A", panels: ["1", "2"], from: Point { x: 0.5, y: 1 }, to: Point { x: 1.5, y: 1 } },
     Pass { row: "B", panels: ["1"], from: Point { x: 2.5, y: 1 }, to: Point { x: 2.5, y: 1 } },

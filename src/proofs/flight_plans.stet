@@ -7,10 +7,10 @@ proof fn flown_passes_are_clear(
   covered: Coverage,
   bases: [Base],
   flight: Flight,
-  range: Range,
+  battery: Battery,
 ) {
-  require have_good_passes(state, viewer, covered, bases, range)
-  require any base in bases { flight.is_from(base, range) }
+  require have_good_passes(state, viewer, covered, bases, battery)
+  require any base in bases { flight.is_from(base, battery) }
   claim every pass in flight.passes {
     row_named(state, viewer, pass.row) is some(row) and is_clear_in(pass, row, covered)
   }
