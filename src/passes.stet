@@ -8,7 +8,10 @@ import ./obstacles { Obstacles }
 // How far one battery flies.
 pub type Range = Metres where 0 < it <= 100_000
 
-pub data Battery { range: Range }
+// What the turn before each pass uses of a battery, as metres of flight.
+pub type Turn = Metres where 0 <= it <= 1_000
+
+pub data Battery { range: Range, turn: Turn = 0 }
 
 // `from` and `to` are the centres of the first and last panels.
 pub data Pass is Json { row: Text, panels: List<Label>, from: Point, to: Point }
@@ -51,6 +54,41 @@ pub fn add_row(
     }
   }
 
+  if battery.turn > 0 {
+    // A turn only changes the row's passes if it makes one of them too long to fly. Counting it
+    // from the start could split one that fits, since a trip can get shorter as its pass grows.
+    counts: List<Size> = bases.map(base => base.passes.size)
+    out_of_range = group_row(edit bases, row, missed, covered, Battery { ..battery, turn: 0 })
+    if new_passes_fit(bases, counts, battery) { return out_of_range }
+
+    for at, count in counts { bases[at].passes.truncate(count) }
+  }
+
+  group_row(edit bases, row, missed, covered, battery)
+}
+
+// `counts` says how many passes each base had before the new ones.
+fn new_passes_fit(bases: [Base], counts: [Size], battery: Battery) -> Bool {
+  for at, base in bases {
+    for pass in base.passes[counts[at]..] {
+      if not fits(base.place, pass.from, pass.to, battery) { return false }
+    }
+  }
+
+  true
+}
+
+// Adds the row's passes, with a turn counted in every trip. Returns the panels that are out of
+// range.
+fn group_row(
+  edit bases: [Base],
+  row: Str,
+  missed: [Panel],
+  covered: [Quad],
+  battery: Battery,
+) -> List<Label> {
+  require not bases.is_empty()
+
   obstacles = Obstacles(covered)
   var out_of_range = List<Label>()
   for panel in missed {
@@ -86,9 +124,10 @@ fn nearest(bases: [Base], point: Point) -> Size {
   bases.find_min_by(base => squared_distance(base.place, point)) else panic("there are bases")
 }
 
-// Whether a battery lasts from home to `from`, along the line to `to`, and back.
+// Whether a battery lasts from home to `from`, through a turn, along the line to `to`, and back.
 pub fn fits(home: Point, from: Point, to: Point, battery: Battery) -> Bool {
-  distance(home, from) + distance(from, to) + distance(to, home) <= battery.range.units
+  distance(home, from) + battery.turn.units + distance(from, to) + distance(to, home)
+    <= battery.range.units
 }
 
 // The panel joins the latest pass if it can, and otherwise starts one.
@@ -125,9 +164,9 @@ pub spec fn times_at_bases(bases: [Base], row: Str, label: Label) -> Int {
   bases.sum(base => times_named(base.passes, row, label))
 }
 
-// A battery wouldn't last there and back.
+// A battery wouldn't last there, through a turn, and back.
 pub spec fn is_too_far(home: Point, panel: Panel, battery: Battery) -> Bool {
-  2 * distance(home, panel.outline.centre()) > battery.range.units
+  2 * distance(home, panel.outline.centre()) + battery.turn.units > battery.range.units
 }
 
 // It goes from the centre of its first panel to that of its last.
