@@ -9,7 +9,7 @@ import ./findings { PanelsInRow }
 import ./flight_plans
 import ./ground { Quad }
 import ./paging { Listing, Wanted }
-import ./passes { Battery, Range }
+import ./passes { Battery, Range, Turn }
 import ./picture_routes { PictureResponse }
 import ./plans
 import ./state { database, State }
@@ -73,7 +73,7 @@ fn show_plan(caller: SignedIn<Text>, request: Request, site: Str, survey: Str) -
   })
 }
 
-data FlightsQuery is http.Query { range: Range }
+data FlightsQuery is http.Query { range: Range, turn: Turn = 0 }
 
 fn show_flights(
   caller: SignedIn<Text>,
@@ -82,7 +82,7 @@ fn show_flights(
   survey: Str,
   query: FlightsQuery,
 ) -> Response {
-  battery = Battery { range: query.range }
+  battery = Battery { range: query.range, turn: query.turn }
   database.read(request, state => {
     viewer = access.viewer_for(state, caller, site)
     http.json_of(200, flight_plans.for_survey(state, viewer, survey, battery))

@@ -26,11 +26,11 @@ pub fn for_survey(state: State, viewer: Viewer, survey_id: Str, battery: Battery
     == (state.surveys.row((viewer.site_id(), survey_id)) is not none
       and any name: Text { launch_point(state, viewer, name) is not none })
 
-  // No flight is longer than the range, counting the way out and the way home.
+  // No flight is longer than the range, counting the way out, the way home and its turns.
   claim if succeeds {
     every flight in result.flights {
       launch_point(state, viewer, flight.launch_point) is some(home)
-        and flight.is_round_trip(home)
+        and flight.is_round_trip(home, battery.turn)
         and flight.length <= battery.range
     }
   }

@@ -23,8 +23,10 @@ fn Farm.new(rows: [(Str, List<Panel>)], launch_points: [(Str, Point)]) -> Farm {
 }
 
 // The plan in brief, as in "3 missed, 20.000 m; West 20.000 A:1,2; out B:1".
-fn Farm.plan(self, range: Str) -> Text {
-  plan = json.decode<FlightPlan>(@ann.get("{@survey}/flights?range={range}").body)
+fn Farm.plan(self, range: Str, turn: Str? = none) -> Text {
+  var path = "{@survey}/flights?range={range}"
+  if turn is some(metres) { path.add("&turn={metres}") }
+  plan = json.decode<FlightPlan>(@ann.get(path).body)
   var parts: List<Text> = ["{plan.missed_count} missed, {plan.length} m"]
   for flight in plan.flights {
     named = flight.passes.map(pass => "{pass.row}:{pass.panels.join(",")}")
@@ -180,5 +182,92 @@ test "flights need a good range, and then a launch point, and are for all the cr
     }
 
     expect tess.get("{survey}/flights?range=100000").status() == 200
+  })
+}
+
+// ## Turns
+
+test "turns count toward a flight's length, and can send it home sooner" with scenarios {
+  with_server(() => {
+    farm = two_rows()
+    expect farm.plan("220", turn: "10") == "4 missed, 220.000 m; Gate 220.000 B:b1,b2 A:a2,a1"
+    expect farm.plan("219.999", turn: "10")
+      == "4 missed, 312.112 m; Gate 130.000 B:b1,b2; Gate 182.112 A:a1,a2"
+    expect farm.plan("100000", turn: "1000")
+      == "4 missed, 2200.000 m; Gate 2200.000 B:b1,b2 A:a2,a1"
+  })
+}
+
+test "a turn isn't saved, and one of 0 is the same as none" with scenarios {
+  with_server(() => {
+    farm = two_rows()
+    repeat_plan = farm.ann.get("{farm.survey}/repeat-plan").body
+    expect farm.plan("200", turn: "0.001")
+      == "4 missed, 292.114 m; Gate 120.001 B:b1,b2; Gate 172.113 A:a1,a2"
+    expect farm.plan("200") == "4 missed, 200.000 m; Gate 200.000 B:b1,b2 A:a2,a1"
+    expect farm.ann.get("{farm.survey}/flights?range=200&turn=0").body
+      == farm.ann.get("{farm.survey}/flights?range=200").body
+    expect farm.ann.get("{farm.survey}/repeat-plan").body == repeat_plan
+  })
+}
+
+test "a pass has one turn, whether it has one panel or several" with scenarios {
+  with_server(() => {
+    panels = three_panels()
+    farm = Farm([("A", panels)], [("Mid", point(20, 0))])
+    cover(farm.ann, farm.survey, panels[1])
+    expect farm.plan("45", turn: "2.5") == "2 missed, 45.000 m; Mid 45.000 A:p1 A:p3"
+    expect farm.plan("44.999", turn: "2.5")
+      == "2 missed, 45.000 m; Mid 22.500 A:p1; Mid 22.500 A:p3"
+
+    second = Farm { ..farm, survey: add_survey(farm.ann, farm.site) }
+    expect second.plan("45", turn: "2.5") == "3 missed, 42.500 m; Mid 42.500 A:p1,p2,p3"
+
+    for panel in panels { cover(second.ann, second.survey, panel) }
+    expect second.plan("45", turn: "2.5") == "0 missed, 0.000 m"
+  })
+}
+
+test "the total has every launch point's turns, and none for a panel out of range" with scenarios {
+  with_server(() => {
+    farm = Farm(
+      [("A", three_panels() + [square("p4", 500, 0)])],
+      [("West", point(0, 0)), ("East", point(40, 0))],
+    )
+    expect farm.plan("100", turn: "5")
+      == "4 missed, 70.000 m; East 45.000 A:p3,p2; West 25.000 A:p1; out A:p4"
+  })
+}
+
+test "the first pass's turn never takes a flight past the range" with scenarios {
+  with_server(() => {
+    farm = two_rows()
+    expect farm.plan("125", turn: "5")
+      == "4 missed, 250.000 m; Gate 125.000 B:b1,b2; Gate 125.000 A:a1; out A:a2"
+    expect farm.plan("124.999", turn: "5")
+      == "4 missed, 170.000 m; Gate 65.000 B:b1; Gate 105.000 B:b2; out A:a1,a2"
+    expect farm.plan("100", turn: "5")
+      == "4 missed, 65.000 m; Gate 65.000 B:b1; out A:a1,a2; out B:b2"
+    expect farm.plan("200", turn: "1000") == "4 missed, 0.000 m; out A:a1,a2; out B:b1,b2"
+  })
+}
+
+test "a bad turn is refused at the same point as a bad range" with scenarios {
+  with_server(() => {
+    Farm { ann, site, survey } = Farm([], [])
+    eve = sign_up("eve")
+    refusal = ann.get("{survey}/flights?range=100&turn=5")
+    expect refusal.status() == 409 and refusal.text_at("error") == "no_launch_point"
+
+    for has_launch_point in [false, true] {
+      if has_launch_point { _ = put_launch_point(ann, site, "Gate", point(0, 0)) }
+      for turn in ["-1", "1000.001", "0.0005", "wide", ""] {
+        expect ann.get("{survey}/flights?range=100&turn={turn}").status() == 400
+        expect ann.get("{site}/surveys/unknown/flights?range=100&turn={turn}").status() == 400
+        expect eve.get("{survey}/flights?range=100&turn={turn}").status() == 400
+      }
+
+      expect eve.get("{survey}/flights?range=100&turn=5").status() == 404
+    }
   })
 }

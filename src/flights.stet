@@ -3,9 +3,9 @@ import json { Json }
 import ./ends { End, Tree }
 import ./ground { Metres, Point, distance }
 import ./layout { Label }
-import ./passes { Base, Battery, Pass, times_named }
+import ./passes { Base, Battery, Pass, Turn, times_named }
 
-// `length` counts the way out and the way home.
+// `length` counts the way out, the way home and a turn for each pass.
 pub data Flight is Json { launch_point: Text, length: Metres, passes: List<Pass> }
 
 // The flights are in the order flown.
@@ -59,19 +59,20 @@ fn fly(base: Base, first: End, battery: Battery, edit tree: Tree, edit is_flown:
   var flown: List<Pass> = [beginning_at(first, base.passes)]
   proof fits_either_way(base.place, flown[0], base.passes[first.pass], battery)
   var here = flown[0].to
-  var length = distance(base.place, flown[0].from) + distance(flown[0].from, here)
+  var length =
+    distance(base.place, flown[0].from) + battery.turn.units + distance(flown[0].from, here)
   proof marking_adds_its_names(base.passes, is_flown, first.pass)
   is_flown[first.pass] = true
   while tree.nearest(here, is_flown) is some(end) {
     invariant not flown.is_empty() and here == flown[flown.size - 1].to
-    invariant length == length_out(base.place, flown)
+    invariant length == length_out(base.place, flown) + flown.size * battery.turn.units
     invariant length + distance(here, base.place) <= battery.range.units
     invariant every pass in flown {
       any given in base.passes { is_either_way(pass, given) }
     }
 
     pass = beginning_at(end, base.passes)
-    longer = length + distance(here, pass.from) + distance(pass.from, pass.to)
+    longer = length + distance(here, pass.from) + battery.turn.units + distance(pass.from, pass.to)
     if longer + distance(pass.to, base.place) > battery.range.units { break }
 
     (here, length) = (pass.to, longer)
@@ -105,20 +106,21 @@ fn beginning_at(end: End, passes: [Pass]) -> Pass {
 // It flies some of the base's passes, and its length is right, and within the range.
 pub spec fn Flight.is_from(self, base: Base, battery: Battery) -> Bool {
   @launch_point == base.name
-    and @is_round_trip(base.place)
+    and @is_round_trip(base.place, battery.turn)
     and @length <= battery.range
     and every pass in @passes {
       any given in base.passes { is_either_way(pass, given) }
     }
 }
 
-// Its length is that of all its legs, from home and back.
-pub spec fn Flight.is_round_trip(self, home: Point) -> Bool {
+// Its length is that of all its legs, from home and back, plus a turn for each pass.
+pub spec fn Flight.is_round_trip(self, home: Point, turn: Turn) -> Bool {
   @passes.last() is some(last)
-    and @length.units == length_out(home, @passes) + distance(last.to, home)
+    and @length.units
+      == length_out(home, @passes) + distance(last.to, home) + @passes.size * turn.units
 }
 
-// From home to the end of the last pass.
+// The legs from home to the end of the last pass.
 spec fn length_out(home: Point, flown: [Pass]) -> Int {
   last = flown.last() else return 0
   earlier = flown[..flown.size - 1]
