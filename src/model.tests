@@ -11,6 +11,7 @@ type Length = Int where 1 <= it <= 8
 type Tiers = Int where 1 <= it <= 3
 type Pad = Int where 0 <= it <= 2
 type Battery = Int where 1 <= it <= 250
+type TurnCost = Int where 0 <= it <= 40
 
 // ## The ground
 
@@ -185,6 +186,7 @@ data Model {
   surveys: List<ModelSurvey>,
   launch_points: [Spot?; 3] = [none, none, none],  // by name
   range: Battery = 90,
+  turn_cost: TurnCost = 0,
 }
 
 fn ModelSurvey.covers(self, row: ModelRow, at: Int) -> Bool {
@@ -211,6 +213,7 @@ type Step =
   | put_launch_point(Pad, Place, Place)
   | remove_launch_point(Pad)
   | set_range(Battery)
+  | set_turn_cost(TurnCost)
   | crash
 
 fn Model.apply(edit self, client: TestClient, step: Step) {
@@ -250,6 +253,7 @@ fn Model.apply(edit self, client: TestClient, step: Step) {
       @launch_points[pad] = none
     }
     :set_range(range) => @range = range
+    :set_turn_cost(cost) => @turn_cost = cost
     :crash => {
       kill()
       start([])
@@ -314,10 +318,13 @@ fn trip(home: Spot, stops: [Spot]) -> Int {
   })
 }
 
-fn Model.fits(self, home: Spot, stops: [Spot]) -> Bool { trip(home, stops) <= 1_000 * @range }
+// `turning` is the metres that the trip's turns cost.
+fn Model.fits(self, home: Spot, stops: [Spot], turning: Int) -> Bool {
+  trip(home, stops) <= 1_000 * (@range - turning)
+}
 
 // The launch point that a panel with this centre belongs to, or none if it's out of range.
-fn Model.owner(self, centre: Spot) -> Int? {
+fn Model.owner(self, centre: Spot, turning: Int) -> Int? {
   var best: (Int, Spot)? = none
   for pad, spot in @launch_points {
     home = spot else continue
@@ -327,33 +334,43 @@ fn Model.owner(self, centre: Spot) -> Int? {
   }
 
   (pad, home) = try best
-  if @fits(home, [centre]) { pad } else { none }
+  if @fits(home, [centre], turning) { pad } else { none }
 }
 
-fn Model.passes(self, survey: ModelSurvey, pad: Int, home: Spot) -> List<Run> {
-  var passes = List<Run>()
-  for row in @rows {
-    order = row.in_order(@ground)
-    covered = order.filter(at => survey.covers(row, at))
-    var pass_start: Int? = none
-    for at in order.filter(it => not covered.has(it)) {
-      centre = row.centre(@ground, at)
-      if @owner(centre) != pad { continue }
-      joins = pass_start is some(first)
-        and not covered.any(other => row.passes_through(first, at, other))
-        and @fits(home, [row.centre(@ground, first), centre])
-      if not joins {
-        pass_start = at
-        passes.push(Run { row: "{row.number}", panels: [], from: centre, to: centre })
-      }
-
-      edit pass = passes[passes.size - 1]
-      pass.panels.push("{at}")
-      pass.to = centre
+fn Model.passes(self, survey: ModelSurvey, row: ModelRow, pad: Int, turning: Int) -> List<Run> {
+  home = @launch_points[pad] else return []
+  order = row.in_order(@ground)
+  covered = order.filter(at => survey.covers(row, at))
+  var passes = List<Run>(), pass_start: Int? = none
+  for at in order.filter(it => not covered.has(it)) {
+    centre = row.centre(@ground, at)
+    if @owner(centre, turning) != pad { continue }
+    joins = pass_start is some(first)
+      and not covered.any(other => row.passes_through(first, at, other))
+      and @fits(home, [row.centre(@ground, first), centre], turning)
+    if not joins {
+      pass_start = at
+      passes.push(Run { row: "{row.number}", panels: [], from: centre, to: centre })
     }
+
+    edit pass = passes[passes.size - 1]
+    pass.panels.push("{at}")
+    pass.to = centre
   }
 
   passes
+}
+
+// The metres that a row's passes leave for a turn: none, unless one of them couldn't then be flown.
+fn Model.allowance(self, survey: ModelSurvey, row: ModelRow) -> Int {
+  for pad, spot in @launch_points {
+    home = spot else continue
+    for pass in @passes(survey, row, pad, 0) {
+      if not @fits(home, [pass.from, pass.to], @turn_cost) { return @turn_cost }
+    }
+  }
+
+  0
 }
 
 fn stops_on(passes: [Run]) -> List<Spot> { passes.flat_map(pass => [pass.from, pass.to]) }
@@ -370,7 +387,7 @@ fn Model.fly(self, home: Spot, edit left: List<Run>) -> List<Run> {
       pass = Run { row: pass.row, panels: pass.panels.reversed(), from: pass.to, to: pass.from }
     }
 
-    if not @fits(home, stops_on(flown + [pass])) { break }
+    if not @fits(home, stops_on(flown + [pass]), (flown.size + 1) * @turn_cost) { break }
     flown.push(pass)
     _ = left.remove(picked / 2)
   }
@@ -382,17 +399,18 @@ fn Model.flights(self, survey: ModelSurvey) -> Flights {
   var flights = List<Flight>(), out_of_range = List<Group>()
   for pad, spot in @launch_points {
     home = spot else continue
-    var left = @passes(survey, pad, home)
+    var left = @rows.flat_map(row => @passes(survey, row, pad, @allowance(survey, row)))
     while not left.is_empty() {
       passes = @fly(home, edit left)
-      length = Metres.units(trip(home, stops_on(passes)))
+      length = Metres.units(trip(home, stops_on(passes)) + 1_000 * passes.size * @turn_cost)
       flights.push(Flight { launch_point: "{pad}", length, passes })
     }
   }
 
   for row in @rows {
+    turning = @allowance(survey, row)
     too_far = row.in_order(@ground).filter(at => {
-      not survey.covers(row, at) and @owner(row.centre(@ground, at)) is none
+      not survey.covers(row, at) and @owner(row.centre(@ground, at), turning) is none
     })
 
     if not too_far.is_empty() {
@@ -426,8 +444,9 @@ fn Model.views(self, row: ModelRow, at: Int) -> Views {
 }
 
 fn Model.compare(self, client: TestClient) {
+  query = if @turn_cost == 0 { "range={@range}" } else { "range={@range}&turn={@turn_cost}" }
   for survey in @surveys {
-    flights = client.get("{survey.path}/flights?range={@range}")
+    flights = client.get("{survey.path}/flights?{query}")
     if @launch_points.all(spot => spot is none) {
       expect flights.status() == 409
     } else {
@@ -507,5 +526,14 @@ test "flights agree with the model at short and long ranges" with scenarios {
       (1, Shape { x: 1, y: 0, outline: :diamond(3) }, 2),
     ],
     [:put_row(0, 8, 3, :right), :remove_launch_point(each(0, 1)), :set_range(20 * each(1..=8))],
+  )
+}
+
+// The turns make some rows' passes too long, and not others'.
+test "flights agree with the model when turns are cheap or dear" with scenarios {
+  expect_agreement(
+    Ground {},
+    [(0, Shape { x: 0, y: 2, outline: :square(1) }, 2)],
+    [:put_row(0, 8, 3, :right), :set_range(15 * each(2..=7)), :set_turn_cost(each(1, 7, 25))],
   )
 }
