@@ -1,5 +1,5 @@
 // Plans the flights over the largest site, which has to take under 10 s, with one launch point and
-// with 100.
+// with 100, and with turns or without.
 import exec
 import json { Json }
 import tasks
@@ -19,6 +19,13 @@ fn put_launch_point(api: web.Client, site: Str, number: Int, x: Int, y: Int) {
   })
 }
 
+fn timed_flights(api: web.Client, what: Str, path: Url) -> Flights {
+  started = Clock.monotonic()
+  plan = timed_get<Flights>(api, what, path)
+  if Clock.monotonic() - started > 10s { panic("the flights took too long") }
+  plan
+}
+
 // Every panel is in range, and every `step`th one of each row is missed. Returns the passes' count.
 fn check_flights(
   api: web.Client,
@@ -26,11 +33,11 @@ fn check_flights(
   site: Str,
   survey: Str,
   range: Int,
+  turn: Metres,
   step: Size,
 ) -> Int {
-  started = Clock.monotonic()
-  plan = timed_get<Flights>(api, what, "/sites/{site}/surveys/{survey}/flights?range={range}")
-  if Clock.monotonic() - started > 10s { panic("the flights took too long") }
+  path: Url = "/sites/{site}/surveys/{survey}/flights?range={range}&turn={turn}"
+  plan = timed_flights(api, what, path)
 
   var times_named = List.filled(row_count * row_length, 0)
   for flight in plan.flights {
@@ -51,6 +58,9 @@ fn check_flights(
 
 fn number_in(name: Str) -> Int { name.to_int() else panic("the names are numbers") }
 
+// Each is a range and a turn.
+const batteries: List<(Int, Metres)> = [(5_000, 0), (100_000, 0), (5_000, 250), (100_000, 1_000)]
+
 fn check_straight_rows(api: web.Client) {
   site = server.add_site(api)
   for row in 0..row_count { put_row(api, site, row) }
@@ -66,10 +76,10 @@ fn check_straight_rows(api: web.Client) {
       put_launch_point(api, site, i, 200 * (i % 10), 125 * (i / 10))
     }
 
-    for range in [5_000, 100_000] {
-      what = "{range} m from {count}"
-      _ = check_flights(api, "every panel, {what}", site, unflown, range, 1)
-      pass_count = check_flights(api, "every second panel, {what}", site, striped, range, 2)
+    for (range, turn) in batteries {
+      what = "{range} m with turns of {turn} from {count}"
+      _ = check_flights(api, "every panel, {what}", site, unflown, range, turn, 1)
+      pass_count = check_flights(api, "every second panel, {what}", site, striped, range, turn, 2)
       if pass_count != 250_000 { panic("a pass crosses a covered panel") }
     }
   }
@@ -87,8 +97,17 @@ fn check_ring(api: web.Client) {
   }
 
   put_launch_point(api, site, 0, 0, 0)
-  pass_count = check_flights(api, "a ring", site, server.add_survey(api, site), 100_000, 1)
-  if pass_count != 500_000 { panic("a pass is too long") }
+  survey = server.add_survey(api, site)
+  for turn in [Metres(0), Metres(0.5)] {
+    pass_count = check_flights(api, "a ring with turns of {turn}", site, survey, 100_000, turn, 1)
+    if pass_count != 500_000 { panic("a pass is too long") }
+  }
+
+  // No pass fits with this turn, so every row is grouped twice.
+  path: Url = "/sites/{site}/surveys/{survey}/flights?range=100000&turn=1000"
+  plan = timed_flights(api, "a ring that turns put out of range", path)
+  is_right = plan.flights.is_empty() and plan.out_of_range.sum(it => it.panels.size) == 500_000
+  if not is_right { panic("a panel that's too far isn't out of range") }
 }
 
 fn on_ring(share: F64) -> Int {
