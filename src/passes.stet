@@ -62,6 +62,7 @@ pub fn add_row(
     if new_passes_fit(bases, counts, battery) { return out_of_range }
 
     for at, count in counts { bases[at].passes.truncate(count) }
+    prove identical(bases, old bases)
   }
 
   group_row(edit bases, row, missed, covered, battery)
@@ -69,6 +70,15 @@ pub fn add_row(
 
 // `counts` says how many passes each base had before the new ones.
 fn new_passes_fit(bases: [Base], counts: [Size], battery: Battery) -> Bool {
+  require counts.size == bases.size
+  claim if result {
+    every at, base in bases {
+      every i, pass in base.passes {
+        i < counts[at] or fits(base.place, pass.from, pass.to, battery)
+      }
+    }
+  }
+
   for at, base in bases {
     for pass in base.passes[counts[at]..] {
       if not fits(base.place, pass.from, pass.to, battery) { return false }
@@ -88,6 +98,29 @@ fn group_row(
   battery: Battery,
 ) -> List<Label> {
   require not bases.is_empty()
+  proved require every base in bases {
+    every pass in base.passes { pass.row != row }
+  }
+
+  claim bases.size == (old bases).size and every i in 0..bases.size {
+    bases[i].has_grown_from((old bases)[i], row, missed, covered, battery)
+      and bases[i].begins_with((old bases)[i])
+  }
+
+  claim every label: Label {
+    times_at_bases(bases, row, label) + result.count_of(label)
+      == times_at_bases(old bases, row, label) + missed.count(panel => panel.name == label)
+  }
+
+  claim every other: Text, label: Label {
+    other == row or times_at_bases(bases, other, label) == times_at_bases(old bases, other, label)
+  }
+
+  claim every label in result {
+    any panel in missed {
+      panel.name == label and every base in old bases { is_too_far(base.place, panel, battery) }
+    }
+  }
 
   obstacles = Obstacles(covered)
   var out_of_range = List<Label>()
@@ -95,6 +128,8 @@ fn group_row(
     invariant bases.size == (old bases).size and every i in 0..bases.size {
       bases[i].has_grown_from((old bases)[i], row, missed, covered, battery)
     }
+
+    invariant every i in 0..bases.size { bases[i].begins_with((old bases)[i]) }
 
     centre = panel.outline.centre()
     at = nearest(bases, centre)
@@ -180,6 +215,11 @@ pub spec fn Pass.joins_centres(self, panels: [Panel]) -> Bool {
 
 pub spec fn Pass.keeps_clear(self, covered: [Quad]) -> Bool {
   @panels.size < 2 or every outline in covered { not outline.is_crossed(@from, @to) }
+}
+
+// The passes that it had earlier are unchanged, and still come first.
+spec fn Base.begins_with(self, earlier: Base) -> Bool {
+  earlier.passes.size <= @passes.size and every i, pass in earlier.passes { @passes[i] == pass }
 }
 
 // It's the same launch point, and any pass that it has gained is a good one in this row.
