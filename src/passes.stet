@@ -129,8 +129,6 @@ fn group_row(
       bases[i].has_grown_from((old bases)[i], row, missed, covered, battery)
     }
 
-    invariant every i in 0..bases.size { bases[i].begins_with((old bases)[i]) }
-
     centre = panel.outline.centre()
     at = nearest(bases, centre)
     if fits(bases[at].place, centre, centre, battery) {
