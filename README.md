@@ -52,12 +52,20 @@ For the survey above, that's one flight over panels 2 and 3:
       {"row":"A","panels":["2","3"],"from":{"x":1.500,"y":1.000},"to":{"x":2.500,"y":1.000}}]}],
      "out_of_range":[]}
 
-**The range must leave a reserve for climbing, turns and wind.** A flight may use all of it, and its length is only the straight legs over flat ground, each rounded up to a millimetre.
+Before each pass the drone brakes, turns and lines up. To count that, give what one turn uses of the battery, as metres of flight:
+
+    call "$survey/flights?range=500&turn=15"
+
+That flight's `length` is then 36.050. Every pass adds a turn, even a flight's first or one over a single panel, and going home adds none. `turn` is from 0 to 1,000, with up to three decimals. It's 0 if it's left out, and isn't saved.
+
+**The range must still leave a reserve for climbing and wind.** A flight may use all of it, and its length is only its turns and the straight legs over flat ground, each rounded up to a millimetre.
 
 1. Each missed panel belongs to the launch point nearest its centre, or the first by name of those that tie. If the trip there and back is longer than the range, the panel is listed in `out_of_range`, under its `row`.
 2. A launch point's panels in each row are grouped into straight passes, as for runs. A pass also ends where the trip out to it, along it and back would be longer than the range.
 3. A flight goes to the nearest end of any of its launch point's unflown passes, flies that pass, and picks again from there. Ties go to the first row name, then the earlier pass, then the end that's first in the row's order.
-4. If the battery wouldn't last for the picked pass and the way home, the flight goes home instead, and the next starts afresh.
+4. If the battery that's left after the legs and turns so far wouldn't last for the picked pass, its turn and the way home, the flight goes home instead, and the next starts afresh.
+
+If one of a row's passes is too long to fly with its turn, even by itself, steps 1 and 2 are done again for that row, with a turn added to each trip. So `turn` can end a pass sooner, or put a panel out of range.
 
 Flights are listed by launch point's name, and then in the order flown. A pass's `panels`, `from` and `to` are in the direction flown. The range is above 0 and at most 100,000, with up to three decimals. A site with no launch point gets 409 `no_launch_point`.
 
@@ -83,7 +91,7 @@ SITE stands for /sites/:site, and SURVEY for SITE/surveys/:survey. All of a site
 | GET SURVEY/pictures | | Lists the pictures |
 | GET SURVEY/pictures/:picture | | Lists the panels that it fully shows. Add /image for the picture itself |
 | GET SURVEY/repeat-plan | | Counts the covered panels, and gives the runs |
-| GET SURVEY/flights?range=R | | Plans flights over the missed panels, each at most R metres long |
+| GET SURVEY/flights?range=R | | Plans flights over the missed panels, each at most R metres long. An optional `turn=T` counts T metres for each pass |
 | GET SITE/rows/:row/panels/:panel/views | | Gives the best view from each survey. If that's too blurred, `is_covered` is false, and if no picture has the whole panel, `picture` is null too |
 
 - Coordinates are metres east (x) and north (y) on one flat grid, such as UTM, and not latitude and longitude. They're within 10,000 km of 0. Corners go in order, in either direction, around a convex shape. A corner on a picture's edge is inside it.
@@ -106,7 +114,7 @@ Proved, for every input, taking the library's store on trust:
 - **What a picture has.** A point is in a picture exactly when it's a weighted average of the picture's corners, at any angle or skew. A picture that has a panel's four corners has the whole panel. An outline is accepted exactly when it's convex, with no three corners in a line.
 - **Covered.** A panel is covered exactly when one picture that's stored in that survey meets the survey's sharpness and contains all four of its corners. No other survey's pictures count.
 - **The repeat plan.** Every panel of every row is either covered or named in exactly one run. A run names missed panels of one row in order, and skips no missed one. `from` and `to` are the centres of its first and last panels, to within a millimetre. If it has two or more panels, its line never passes through the inside of a covered panel of that row, and nor does the line from `from` to any other of its panels. It stops only at the row's last missed panel, or where the line to the next one would pass through a covered one. The two counts are right.
-- **Flights.** A flight's length is the sum of its legs, from its launch point and back, each rounded up to a millimetre, and it's never more than the range. Every missed panel is named exactly once, in a pass or as out of range, and no covered panel is named. A pass goes from the centre of its first panel to that of its last, and if it has two or more, it never passes through the inside of a covered panel of its row. A panel is only out of range if no launch point could reach it and get back.
+- **Flights.** A flight's length is the sum of its legs, from its launch point and back, each rounded up to a millimetre, plus one turn for each of its passes, and it's never more than the range. Every missed panel is named exactly once, in a pass or as out of range, and no covered panel is named. A pass goes from the centre of its first panel to that of its last, and if it has two or more, it never passes through the inside of a covered panel of its row. A panel is only out of range if no launch point could reach it, turn and get back.
 - **What a line passes through.** It passes through a panel exactly when some place on it is inside the panel, and not on its outline.
 - **Views.** The best view is from that survey and shows the whole panel, and no sharper picture there does. Of two that tie, it's the one with the lower id. There's a view whenever any picture there shows the whole panel, and its `is_covered` follows the same rule as the plan.
 - **A picture's findings.** Its list has just the panels that it contains, from all the rows, and `is_sharp_enough` is right.
@@ -129,8 +137,9 @@ Only tested:
 - Reading JOIN_CODE at the start, that the right code gets an account, that a refusal is the same for a taken name, that refused tries count toward the limit on sign-ups, and that the code stays out of replies and the log.
 - That a manager can demote or dismiss anyone in the crew, whatever their name.
 - The direction of a row that's equally long both ways, the order of the runs, and that ids follow the order of uploads.
-- Which launch point a panel is flown from, where a pass ends, which pass is picked next, when a flight goes home early, the order of the flights and of what's out of range, and their `missed_count` and total `length`.
-- That the largest site's flights take under 10 s, with one launch point or 100, when every panel or every second one is missed.
+- Which launch point a panel is flown from, where a pass ends, that a row keeps its passes if they all fit with a turn, which pass is picked next, when a flight goes home early, the order of the flights and of what's out of range, and their `missed_count` and total `length`.
+- That leaving `turn` out gives the same reply as `turn=0`.
+- That the largest site's flights take under 10 s, with turns or without, from one launch point or 100, when every panel or every second one is missed.
 - That each route turns an outsider away before it gives away anything else, such as a name or whether a survey exists. How long a reply takes isn't tested.
 - That a straight row that's one panel high has one run for each gap, and that a plan stays quick when a whole tier is missed, at any angle.
 - Callers who act at once, and the largest picture, layout and survey.
