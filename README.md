@@ -37,7 +37,7 @@ Use any JPEG as heat.jpg. The picture has all of panel 1 and half of panel 2, so
 
 A row's missed panels are taken in the row's order, and the first starts a run. Each later one joins the latest run, unless the straight line from that run's `from` to the panel's centre passes through the inside of a covered panel of the same row. Then it starts a new run. A line may touch an edge or a corner, and other rows' panels make no difference.
 
-So a row may be two or more panels high, and a missed tier is one run. In a bent row, a run's line may pass beside some of its panels, so supply each straight part as a separate row.
+So a row may be two or more panels high. In a straight row, a missed tier is one run if the other tiers are covered. With panels missed in several tiers, there may be many short runs, or one that goes diagonally and passes beside some of its panels. A run's line can also pass beside its panels in a bent row, so supply each straight part as a separate row.
 
 ## Flights that fit a battery
 
@@ -109,27 +109,31 @@ SITE stands for /sites/:site, and SURVEY for SITE/surveys/:survey. All of a site
 
 ## What's proved, and what's tested
 
-Proved, for every input, taking the library's store on trust:
+Proved, for every input, taking the library's store and sign-in on trust:
 
-- **What a picture has.** A point is in a picture exactly when it's a weighted average of the picture's corners, at any angle or skew. A picture that has a panel's four corners has the whole panel. An outline is accepted exactly when it's convex, with no three corners in a line.
+- **What a picture has.** A point is in a picture exactly when it's within its outline or on it, at any angle or skew. A picture that has a panel's four corners has the whole panel. An outline is accepted exactly when it's convex, with no three corners in a line.
 - **Covered.** A panel is covered exactly when one picture that's stored in that survey meets the survey's sharpness and contains all four of its corners. No other survey's pictures count.
-- **The repeat plan.** Every panel of every row is either covered or named in exactly one run. A run names missed panels of one row in order, and skips no missed one. `from` and `to` are the centres of its first and last panels, to within a millimetre. If it has two or more panels, its line never passes through the inside of a covered panel of that row, and nor does the line from `from` to any other of its panels. It stops only at the row's last missed panel, or where the line to the next one would pass through a covered one. The two counts are right.
-- **Flights.** A flight's length is the sum of its legs, from its launch point and back, each rounded up to a millimetre, plus one turn for each of its passes, and it's never more than the range. Every missed panel is named exactly once, in a pass or as out of range, and no covered panel is named. A pass goes from the centre of its first panel to that of its last, and if it has two or more, it never passes through the inside of a covered panel of its row. A panel is only out of range if no launch point could reach it, turn and get back.
-- **What a line passes through.** It passes through a panel exactly when some place on it is inside the panel, and not on its outline.
+- **The repeat plan.** Every panel of every row is either covered or named in exactly one run, and the two counts are right.
+- **Runs.** A run names missed panels of one row in order, and skips no missed one. `from` and `to` are the centres of its first and last panels, to within a millimetre. The line from `from` to any later panel of the run never passes through a covered panel of that row. A run ends only at the row's last missed panel, or where the line to the next one would pass through a covered one.
+- **A flight's length.** It's the sum of the flight's legs, from its launch point and back, each rounded up to a millimetre, plus one turn for each pass. It's never more than the range.
+- **A flight plan's panels.** Every missed panel is named exactly once, in a pass or as out of range, and no covered panel is named. A panel is only out of range if no launch point could reach it, turn and get back.
+- **Passes.** A pass goes from the centre of its first panel to that of its last. If it has two or more, it never passes through a covered panel of its row.
+- **What a line passes through.** It passes through a panel exactly when some place on it is inside the panel. Touching the outline doesn't count.
 - **Views.** The best view is from that survey and shows the whole panel, and no sharper picture there does. Of two that tie, it's the one with the lower id. There's a view whenever any picture there shows the whole panel, and its `is_covered` follows the same rule as the plan.
-- **A picture's findings.** Its list has just the panels that it contains, from all the rows, and `is_sharp_enough` is right.
-- **Rows.** A row is accepted exactly when it has 1 to 2,000 panels with different names. It keeps them all, in order from west to east if the row is longer that way, and from south to north if it's longer that way.
+- **The panels that a picture shows.** Its list has all the panels that it contains, from every row, and no others. Its `is_sharp_enough` is right.
+- **Rows.** Well-formed panels make a row exactly when there are 1 to 2,000 of them, with different names. The row keeps them all, in order from west to east if their centres spread further that way, and from south to north if they spread further that way.
 - **Who may join.** Only POST /join signs anyone up with a password. While the server has a join code, it does so only for a request whose `code` is exactly that.
 - **Who may change what.** No route lets anyone but a manager change a site's crew, layout, launch points or surveys, or anyone but a pilot or a manager change its pictures.
-- **How pictures change.** No route alters or moves a saved picture, or leaves one without its survey. A change that adds or removes a picture does nothing else to any site. A picture that has arrived from a pilot or a manager, and isn't empty, is added to the survey that was named, and their removal takes just the picture that was named.
-- **Who may see what.** Only its crew can read a site's panels' outlines, where its launch points are, its surveys and its pictures' details. The refusal that an outsider gets is the same whether or not the site exists.
+- **How pictures change.** No route alters or moves a saved picture, or leaves one without its survey. A change that adds or removes a picture does nothing else to any site. Once a pilot's or a manager's file has been received, and isn't empty, it's added to the survey that was named. A removal takes just the picture that was named.
+- **Who may see what.** Only a site's crew can read its panels, where its launch points are, its surveys and its pictures' details. The check that turns an outsider away gives the same refusal whether or not the site exists. That every route makes that check first is only tested, and so is keeping the site's name, its crew, and the names of its rows and launch points from outsiders.
 
 Where the proofs stop:
 
-- The claims on replies are about the functions that build them. Reading a request, passing its ids to those functions, paging, copying a picture's details into a reply and writing the JSON are only tested.
-- "Named in exactly one run" and "named exactly once" take a row's names to be different. That's proved of the only function that makes a row, and isn't checked again when one is loaded.
-- Nothing says that the line of a run or a pass goes over each of its panels. It may not, if the row bends or the panels come from two tiers.
-- They say nothing of how long a request takes, of one that panics or goes over a quota, or of the library's own refusals, such as for a full disk.
+- **Nothing says that a run or a pass goes over each panel that it names.** It may not, if the row bends or the panels come from several tiers.
+- The proofs start from what's stored, and from a request that has already been read. It's only tested that ids, corners, scores, the range and the turn are used as they were sent, and that a layout, a survey or a launch point is saved as it was sent. So are receiving a file and checking its type, paging, copying a picture's details into a reply, and writing the JSON.
+- The proofs and the code share the formula for the distance between two points, so that formula is only tested.
+- "Exactly one run" and "exactly once" rely on a row's panels having different names. That's proved when the row is made, and isn't checked again when it's loaded.
+- The proofs don't say that a request gets its answer. It may still time out, panic, go over a quota or be refused by the library, as for a full disk.
 
 Only tested:
 
@@ -137,10 +141,10 @@ Only tested:
 - Reading JOIN_CODE at the start, that the right code gets an account, that a refusal is the same for a taken name, that refused tries count toward the limit on sign-ups, and that the code stays out of replies and the log.
 - That a manager can demote or dismiss anyone in the crew, whatever their name.
 - The direction of a row that's equally long both ways, the order of the runs, and that ids follow the order of uploads.
-- Which launch point a panel is flown from, where a pass ends, that a row keeps its passes if they all fit with a turn, which pass is picked next, when a flight goes home early, the order of the flights and of what's out of range, and their `missed_count` and total `length`.
+- Which launch point a panel is flown from, where a pass ends, which panels it names between its ends and in what order, that a row keeps its passes if they all fit with a turn, which pass is picked next, when a flight goes home early, the order of the flights and of what's out of range, and their `missed_count` and total `length`.
 - That leaving `turn` out gives the same reply as `turn=0`.
 - That the largest site's flights take under 10 s, with turns or without, from one launch point or 100, when every panel or every second one is missed.
-- That each route turns an outsider away before it gives away anything else, such as a name or whether a survey exists. How long a reply takes isn't tested.
+- That an outsider can't tell from a reply whether a site, a row, a survey or a picture exists. Whether they could tell from its timing isn't tested.
 - That a straight row that's one panel high has one run for each gap, and that a plan stays quick when a whole tier is missed, at any angle.
 - Callers who act at once, and the largest picture, layout and survey.
 - That a plan stays quick however much a flight's pictures overlap, at any size or angle. "Known limits" names the footprints for which it doesn't.
