@@ -5,11 +5,12 @@ import server/access_test { Customer }
 import server/request_search
 import server/scenarios { Reply, TestClient, anonymous, as_user, kill, start }
 import server/two_worlds
+import ./layout { Panel }
 import ./plans { RepeatPlan }
-import ./shapes { point }
+import ./shapes { panel, point, rectangle }
 import ./steps {
-  add_site, add_survey, area, hire, jpeg, log_in, put_launch_point, put_row, row_body, set_role,
-  sign_up, survey_body, upload, with_server,
+  add_site, add_survey, area, hire, jpeg, log_in, put_launch_point, put_panels, put_row, row_body,
+  set_role, sign_up, survey_body, upload, with_server,
 }
 
 // ## Sites
@@ -314,6 +315,42 @@ test "an upload needs a picture, a convex footprint and a score" with scenarios 
 
     image = sends_tiff.call_with_bytes("POST", path, "II*").text_at("image")
     expect ann.get(image).header("content-type") == "image/tiff"
+  })
+}
+
+test "a picture with a mistyped corner is refused, and covers nothing" with scenarios {
+  with_server(() => {
+    ann = sign_up("ann")
+    site = add_site(ann)
+    survey = add_survey(ann, site)
+    for row in 0..20 {
+      panels = List.filled_by(500, k => panel("{k}", 500_000 + k, 5_000_000 + 5 * row))
+      put_panels(ann, site, "{row}", panels)
+    }
+
+    mistyped = "500000,4999999,5000200,4999999,500020,5000015,500000,5000015"
+    refusal = upload(ann, survey, mistyped, 80)
+    expect refusal.status() == 400 and refusal.text_at("field") == "corners"
+    expect refusal.text_at("message").contains("500 m")
+    expect ann.get("{survey}/pictures").int_at("items.size") == 0
+    expect ann.get("{survey}/repeat-plan").int_at("covered_count") == 0
+
+    expect upload(ann, survey, mistyped.replace("5000200", "500020"), 80).status() == 201
+    expect ann.get("{survey}/repeat-plan").int_at("covered_count") == 60
+  })
+}
+
+test "a picture's corners may be exactly 500 m apart, and a panel's any distance" with scenarios {
+  with_server(() => {
+    ann = sign_up("ann")
+    site = add_site(ann)
+    survey = add_survey(ann, site)
+    pilot = ann.with_header("content-type", each("image/jpeg", "image/tiff"))
+    expect upload(pilot, survey, "0,0,300,0,300,400,0,400", 80).status() == 201
+    expect upload(pilot, survey, "0,0,300,0,300,400.001,0,400.001", 80).status() == 400
+    expect upload(pilot, survey, "0,0,500,0,251,1,249,1", 80).status() == 201
+    expect upload(pilot, survey, "0,0,500.001,0,251,1,249,1", 80).status() == 400
+    put_panels(ann, site, "A", [Panel { name: "1", outline: rectangle(0, 0, 600, 2) }])
   })
 }
 
