@@ -340,6 +340,23 @@ test "a picture with a mistyped corner is refused, and covers nothing" with scen
   })
 }
 
+// Some of these slips also put a dent in the outline, or make it cross itself.
+test "an extra digit anywhere in a picture's UTM corners is refused" with scenarios {
+  with_server(() => {
+    ann = sign_up("ann")
+    survey = add_survey(ann, add_site(ann))
+    right = area(500_000, 649_776, 500_020, 649_792)
+    for at, byte in right.bytes {
+      if byte == ',' { continue }
+      refusal = upload(ann, survey, "{right[..at + 1]}0{right[at + 1..]}", 80)
+      expect refusal.status() == 400 and refusal.text_at("field") == "corners"
+      expect refusal.text_at("message").contains("500 m")
+    }
+
+    expect ann.get("{survey}/pictures").int_at("items.size") == 0
+  })
+}
+
 test "a picture's corners may be exactly 500 m apart, and a panel's any distance" with scenarios {
   with_server(() => {
     ann = sign_up("ann")

@@ -3,6 +3,8 @@ import server/attachments
 import server/private_rows { Private }
 import server/saved_state { Tx }
 import server/store
+import ./access
+import ./coverage
 import ./layout { Row }
 import ./site { LaunchPoint, Role, Site, SiteIndexes }
 import ./survey { Picture, Survey }
@@ -125,6 +127,15 @@ pub State is saved_state.Stored {
       tx.keeps_rule("only a site's pilots and managers can change its pictures", pictures_by_pilot)
     proved require kept_pictures_by_pilot
 
+    // This only looks at what changed, so larger pictures that are already saved stay.
+    small_enough = pictures.all_changes(before.pictures, ((site_id, _, _), _, picture) => {
+      picture is not some(added) or is_small_enough(before, tx, site_id, added)
+    })
+
+    kept_small_enough =
+      tx.keeps_rule("a new picture's corners are within 500 m of each other", small_enough)
+    proved require kept_small_enough
+
     // To correct a picture's corners or its score, a pilot removes it and uploads it again.
     as_uploaded = pictures.all_changes(before.pictures, (_, old_picture, new_picture) => {
       old_picture is none or new_picture is none
@@ -222,4 +233,11 @@ pub State is saved_state.Stored {
 
 fn is_kept_for<T>(site_id: Str, stored: Private<T>?) -> Bool {
   stored is none or stored?.owner == site_id
+}
+
+// It looks inside the picture as the person who's adding it.
+fn is_small_enough(state: State, tx: Tx, site_id: Str, added: Private<Picture>) -> Bool {
+  viewer = access.writer_for(state, tx, site_id, :handle_pictures) catch _ { return false }
+  viewer.read(added) is some(picture)
+    and coverage.fits_one_picture(picture.shot.footprint.corners())
 }

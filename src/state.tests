@@ -139,6 +139,22 @@ test "only a site's pilots and managers can change its pictures" {
   expect is_allowed(user, state => state.pictures.remove(("farm", "0", "0"))) == may
 }
 
+test "a new picture's corners are within 500 m of each other" {
+  (rule, width) = ("a new picture's corners are within 500 m of each other", each(499, 500))
+  picture = picture_of("farm", width)
+  broken = broken_rule(farm(), "pat", state => state.pictures.insert(("farm", "0", "1"), picture))
+  expect broken == if width == 499 { none } else { rule }
+}
+
+test "a larger picture that's already saved stops nothing, and can be removed" {
+  var before = farm()
+  before.pictures.put(("farm", "0", "0"), picture_of("farm", width: 2_000))
+  small = picture_of("farm")
+  expect broken_rule(before, "pat", state => state.pictures.insert(("farm", "0", "1"), small))
+    is none
+  expect broken_rule(before, "pat", state => state.pictures.remove(("farm", "0", "0"))) is none
+}
+
 test "a saved picture is never altered" {
   altered = each(picture_of("farm", width: 10), picture_of("farm", sharpness: 51))
   expect broken_rule(farm(), "ann", state => state.pictures.put(("farm", "0", "0"), altered))
