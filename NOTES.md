@@ -20,6 +20,7 @@
 12. A pass of two or more panels never passes through the inside of a covered panel of its row.
 13. A flight's `length` is the sum of its rounded legs, plus `turn` for each of its passes.
 14. Leaving `turn` out is the same as `turn=0`, and then the legs alone decide the flights.
+15. No picture is accepted with two corners more than 500 m apart. Larger ones that were saved before that limit are kept, and count like any other.
 
 ## Other rules
 
@@ -31,7 +32,8 @@
 - An account whose name is an email address can't be added to a crew, since nothing confirms that the address is theirs. It can still make a site, and that site's managers can change its role or take it out.
 - Accounts and sites can't be deleted.
 - A survey can be deleted only once it has no pictures.
-- The service trusts a pilot's corners and score. JPEG and PNG are recognized by their first bytes.
+- Corners that are too far apart are refused for that, even if their shape isn't convex either.
+- Within that limit, the service trusts a pilot's corners and score. JPEG and PNG are recognized by their first bytes.
 - The manager sets the sharpness that each survey needs, on whatever scale the pilots use. Higher is sharper, and a score that equals the minimum is enough.
 - The best view is the sharpest picture that shows the whole panel, and the earliest upload of those that tie.
 - A run in the repeat plan has no greatest length, and the runs aren't in an order to fly. The flights have both.

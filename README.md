@@ -95,6 +95,7 @@ SITE stands for /sites/:site, and SURVEY for SITE/surveys/:survey. All of a site
 | GET SITE/rows/:row/panels/:panel/views | | Gives the best view from each survey. If that's too blurred, `is_covered` is false, and if no picture has the whole panel, `picture` is null too |
 
 - Coordinates are metres east (x) and north (y) on one flat grid, such as UTM, and not latitude and longitude. They're within 10,000 km of 0. Corners go in order, in either direction, around a convex shape. A corner on a picture's edge is inside it.
+- No two of a picture's corners may be more than 500 m apart, or the upload gets 400. That catches a slip such as an extra digit in a UTM coordinate. **A smaller slip is still trusted,** and can cover panels that nobody photographed. Larger pictures that were saved before this limit count as they always did, and panels have no such limit.
 - Coordinates and scores may have three decimals. More are refused, and never rounded.
 - The name of a row, a panel or a launch point has up to 40 letters, digits, hyphens or underscores. A panel's name is unique in its row.
 - A picture is a JPEG, a PNG, or a TIFF that's sent with `Content-Type: image/tiff`. To retry an upload without saving it twice, give it an `Idempotency-Key` header.
@@ -112,6 +113,7 @@ SITE stands for /sites/:site, and SURVEY for SITE/surveys/:survey. All of a site
 Proved, for every input, taking the library's store and sign-in on trust:
 
 - **What a picture has.** A point is in a picture exactly when it's within its outline or on it, at any angle or skew. A picture that has a panel's four corners has the whole panel. An outline is accepted exactly when it's convex, with no three corners in a line.
+- **A new picture's size.** No route saves one with two corners more than 500 m apart, so it never covers two places that are further apart than that in x or in y. Corners that are within the limit, and go around a convex shape, pass the upload's check.
 - **Covered.** A panel is covered exactly when one picture that's stored in that survey meets the survey's sharpness and contains all four of its corners. No other survey's pictures count.
 - **The repeat plan.** Every panel of every row is either covered or named in exactly one run, and the two counts are right.
 - **Runs.** A run names missed panels of one row in order, and skips no missed one. `from` and `to` are the centres of its first and last panels, to within a millimetre. The line from `from` to any later panel of the run never passes through a covered panel of that row. A run ends only at the row's last missed panel, or where the line to the next one would pass through a covered one.

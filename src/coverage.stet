@@ -14,8 +14,10 @@ pub fn Shot.is_sharp_enough(self, min_sharpness: Sharpness) -> Bool { @sharpness
 // In millimetres.
 const max_footprint_span = 500_000
 
-// Corners that are too far apart are taken for a typing slip. This limits new pictures, and isn't a
-// rule of `Shot`, since larger ones that were saved before there was a limit still have to load.
+// The limit isn't on `Shot` itself, since larger pictures from before there was one still count.
+pub type NewShot = Shot where fits_one_picture(it.footprint.corners())
+
+// Corners that are further apart than this are taken for a slip in typing them.
 pub fn fits_one_picture(corners: [Point; 4]) -> Bool {
   claim result == every one in corners, other in corners { is_within_500_m(one, other) }
 

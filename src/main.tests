@@ -506,7 +506,7 @@ test "a technician gets the sharpest whole view from each survey" with scenarios
     _ = add_survey(ann, site, "June")
     _ = upload(ann, april, area(0, 0, 3, 2), 60, "sharp")
     _ = upload(ann, april, area(0, 0, 3, 1), 99, "part")
-    _ = upload(ann, april, area(-900, -900, 900, 900), 80, "sharpest")
+    _ = upload(ann, april, area(-175, -175, 175, 175), 80, "sharpest")
     _ = upload(ann, april, area(1, 0, 2, 2), 80, "as-sharp-but-later")
     _ = upload(ann, may, area(0, 0, 3, 2), 49, "blurred")
 

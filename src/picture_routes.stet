@@ -8,7 +8,7 @@ import server/rules
 import server/saved_state { Tx }
 import server/verbs { Verbs }
 import ./access
-import ./coverage { Sharpness, Shot }
+import ./coverage { NewShot, Sharpness, Shot }
 import ./ground { Point, Quad }
 import ./paging { Listing, Wanted }
 import ./site { Title }
@@ -48,7 +48,11 @@ pub fn describe(site: Str, survey: Str, id: Str, picture: Picture) -> PictureRes
 // An upload's body is the picture itself, so what's known about it goes in the query.
 data Details is http.Query { corners: Text, sharpness: Sharpness, name: Title? }
 
-fn Details.shot(self) -> Shot {
+fn Details.shot(self) -> NewShot {
+  claim succeeds
+    == (ground.read_corners(@corners) is some([a, b, c, d])
+      and coverage.fits_one_picture([a, b, c, d])
+      and Quad.through(a, b, c, d) is not none)
   claim if succeeds {
     ground.read_corners(@corners) is some([a, b, c, d])
       and Quad.through(a, b, c, d) == result.footprint
@@ -60,6 +64,12 @@ fn Details.shot(self) -> Shot {
     ground.read_corners(@corners),
     "must be x,y,x,y,x,y,x,y in metres, with at most three decimals, and within 10,000 km of 0",
   )
+
+  // This comes first, since a corner that's far off may well spoil the shape too.
+  if not coverage.fits_one_picture([a, b, c, d]) {
+    fail error.with_field(error.bad_request("must all be within 500 m of each other"), "corners")
+  }
+
   footprint =
     error.check_field("corners", Quad.through(a, b, c, d), "must go in order around a convex shape")
   Shot { footprint, sharpness: @sharpness }

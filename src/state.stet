@@ -237,6 +237,13 @@ fn is_kept_for<T>(site_id: Str, stored: Private<T>?) -> Bool {
 
 // It looks inside the picture as the person who's adding it.
 fn is_small_enough(state: State, tx: Tx, site_id: Str, added: Private<Picture>) -> Bool {
+  claim every picture: Picture {
+    if added == Private(site_id, picture)
+        and state.role(site_id, tx.user_id) is some(:manager | :pilot) {
+      result == coverage.fits_one_picture(picture.shot.footprint.corners())
+    }
+  }
+
   viewer = access.writer_for(state, tx, site_id, :handle_pictures) catch _ { return false }
   viewer.read(added) is some(picture)
     and coverage.fits_one_picture(picture.shot.footprint.corners())

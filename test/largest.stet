@@ -4,7 +4,7 @@ import exec
 import json { Json }
 import tasks
 import web
-import ./support/farm { Group, Plan, put_row, row_count, timed_get }
+import ./support/farm { Group, Plan, area, put_row, row_count, timed_get }
 import ./support/server
 
 const pictures_per_row = 200
@@ -16,10 +16,18 @@ data Views is Json { items: List<View> }
 // Each picture misses one panel in ten, and overlaps the rows on either side.
 fn fly_row(api: web.Client, site: Str, survey: Str, row: Int) {
   for i in 0..pictures_per_row {
-    (west, east, south, north) = (i * 10, i * 10 + 9, row * 5 - 10, row * 5 + 12)
-    corners = "{west},{south},{east},{south},{east},{north},{west},{north}"
+    corners = area(i * 10, row * 5 - 10, i * 10 + 9, row * 5 + 12)
     _ = server.upload(api, site, survey, corners, "II*")
   }
+}
+
+// It shows 400 panels in each of 50 rows, so 25 of them take in the whole site. It's then removed.
+fn check_large_picture(api: web.Client, site: Str, survey: Str, west: Int, south: Int) {
+  id = server.upload(api, site, survey, area(west, south, west + 400, south + 250), "II*")
+  path: Url = "/sites/{site}/surveys/{survey}/pictures/{id}"
+  shown = timed_get<Shown>(api, "a large picture", path)
+  if shown.shows.sum(row => row.panels.size) != 20_000 { panic("the picture's panels are wrong") }
+  _ = api.request(path, web.Request { method: "DELETE" })
 }
 
 fn main() {
@@ -35,16 +43,9 @@ fn main() {
     panic("the first plan is wrong")
   }
 
-  whole = server.upload(api, site, survey, "0,0,2000,0,2000,1250,0,1250", "II*")
-  shown = timed_get<Shown>(
-    api,
-    "a picture of everything",
-    "/sites/{site}/surveys/{survey}/pictures/{whole}",
-  )
-  if shown.shows.sum(row => row.panels.size) != 500_000 { panic("the picture's panels are wrong") }
-  _ = api.request("/sites/{site}/surveys/{survey}/pictures/{whole}", web.Request {
-    method: "DELETE",
-  })
+  for i in 0..25 {
+    check_large_picture(api, site, survey, 400 * (i % 5), 250 * (i / 5))
+  }
 
   _ = tasks.map_index(25, pilot => {
     for row in pilot..row_count by 25 { fly_row(api, site, survey, row) }

@@ -4,7 +4,7 @@ import exec
 import json { Json }
 import tasks
 import web
-import ./support/farm { Group, put_panels, put_row, row_count, row_length, timed_get }
+import ./support/farm { Group, area, put_panels, put_row, row_count, row_length, timed_get }
 import ./support/server
 
 type Metres = Decimal(3)
@@ -67,7 +67,9 @@ fn check_straight_rows(api: web.Client) {
   (unflown, striped) = (server.add_survey(api, site), server.add_survey(api, site))
   _ = tasks.map_index(25, pilot => {
     for x in 2 * pilot + 1..row_length by 50 {
-      _ = server.upload(api, site, striped, "{x},0,{x + 1},0,{x + 1},1250,{x},1250", "II*")
+      for y in 0..1_250 by 420 {
+        _ = server.upload(api, site, striped, area(x, y, x + 1, y + 420), "II*")
+      }
     }
   })
 

@@ -38,6 +38,11 @@ pub fn put_panels(
   })
 }
 
+// The corners of a rectangle, as an upload gives them.
+pub fn area(west: Int, south: Int, east: Int, north: Int) -> Text {
+  "{west},{south},{east},{south},{east},{north},{west},{north}"
+}
+
 pub fn timed_get<T: Json + Owned>(api: web.Client, what: Str, path: Url) -> T {
   started = Clock.monotonic()
   reply = api.request(path, web.Request { max_body: 200 << 20 })
