@@ -16,10 +16,13 @@ pub fn start() -> exec.Child {
 data Joined is Json { token: Text }
 data Made is Json { id: Text }
 
-pub fn sign_up() -> web.Client {
+pub fn sign_up() -> web.Client { ann_by("/join") }
+pub fn log_in() -> web.Client { ann_by("/login") }
+
+fn ann_by(route: Url) -> web.Client {
   url = settings.url("URL") else panic("URL isn't set")
   var api = web.Client { site: web.site(url), timeout: 60s }
-  token = api.post_json<Joined>("/join", `{"name":"ann","password":"a long password"}`).token
+  token = api.post_json<Joined>(route, `{"name":"ann","password":"a long password"}`).token
   api.auth = web.bearer_from_secret(copy token, url)
   api
 }

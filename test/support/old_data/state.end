@@ -1,0 +1,2 @@
+
+835536280 6373 11 2 4341
