@@ -1,6 +1,6 @@
 // The flights that the server sends.
 import tasks
-import server/scenarios { TestClient, kill, start }
+import server/scenarios { TestClient, anonymous, kill, start }
 import ./ground { Point, Quad }
 import ./layout { Panel }
 import ./shapes { point, rectangle }
@@ -269,5 +269,31 @@ test "a bad turn is refused at the same point as a bad range" with scenarios {
 
       expect eve.get("{survey}/flights?range=100&turn=5").status() == 404
     }
+  })
+}
+
+// ## Names in the query
+
+fn one_panel() -> Farm { Farm([("A", [square("1", 0, 30)])], [("Gate", point(0, 0))]) }
+
+test "a misspelt turn is refused by name, at the same point as a bad range" with scenarios {
+  with_server(() => {
+    Farm { ann, site, survey } = one_panel()
+    for query in ["range=100&turn=5", "turn=5&range=100"] {
+      expect ann.get("{survey}/flights?{query}").json_at("length") == "65.000"
+    }
+
+    expect ann.get("{survey}/flights?range=100").json_at("length") == "60.000"
+    for (query, name) in [("turns=5", "turns"), ("Turn=5", "Turn"), ("turn=5&wind=3", "wind")] {
+      refusal = ann.get("{survey}/flights?range=100&{query}")
+      expect refusal.status() == 400 and refusal.text_at("message").contains(name)
+    }
+
+    expect ann.delete("{site}/launch-points/Gate").status() == 204
+    expect ann.get("{survey}/flights?range=100&turns=5").status() == 400
+    expect ann.get("{site}/surveys/unknown/flights?range=100&turns=5").status() == 400
+    expect sign_up("eve").get("{survey}/flights?range=100&turns=5").status() == 400
+    expect anonymous().get("{survey}/flights?range=100&turns=5").status() == 401
+    expect ann.get("{survey}/repeat-plan?wind=3").status() == 200
   })
 }
