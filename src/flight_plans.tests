@@ -297,3 +297,45 @@ test "a misspelt turn is refused by name, at the same point as a bad range" with
     expect ann.get("{survey}/repeat-plan?wind=3").status() == 200
   })
 }
+
+// What a name may be made of: each is as it's sent, and then as it reads.
+const name_parts: [(Str, Str)] = [
+  ("turn", "turn"),
+  ("%74urn", "turn"),
+  ("TURN", "TURN"),
+  ("range", "range"),
+  ("limit", "limit"),
+  ("s", "s"),
+  ("+", " "),
+  ("?", "?"),
+  (";", ";"),
+  ("%26", "&"),
+  ("%3D", "="),
+  ("%5B%5D", "[]"),
+  ("%00", "\u{0}"),
+  ("%C3%A9", "é"),
+  ("%zz", "%zz"),
+]
+
+type NamePart = Int where 0 <= it < name_parts.size
+type NameParts = List<NamePart> where it.size <= 3
+
+test "whatever a turn is called, the flights count it or the request is refused" (
+  names: [NameParts; 8],
+  comes_first: Bool,
+) with scenarios {
+  with_server(() => {
+    farm = one_panel()
+    for parts in names {
+      (sent, name) =
+        (parts.map(at => name_parts[at].0).join(""), parts.map(at => name_parts[at].1).join(""))
+      query = if comes_first { "{sent}=5&range=100" } else { "range=100&{sent}=5" }
+      reply = farm.ann.get("{farm.survey}/flights?{query}")
+      if name == "turn" {
+        expect reply.json_at("length") == "65.000"
+      } else {
+        expect reply.status() == 400 and reply.text_at("message").contains(name)
+      }
+    }
+  })
+}
