@@ -41,5 +41,5 @@
 - A row's panels are put in order by their centres, whatever order they were sent in: from west to east, or from south to north if the row is longer that way. Runs go in that direction, and rows are in the order of their names as text, so "10" comes before "2".
 - Panels may overlap. A missed panel whose centre is inside a covered one of its row is then always a run by itself, since any line from there passes through that one.
 - Launch points belong to the site, so moving one changes the flights of every survey. Two may be at the same place, and then the first name gets all of their panels.
-- A request for flights is refused for a bad range or turn first (400), then for a site or a survey that the caller can't see (404), and then for having no launch point (409), even if nothing was missed.
+- A request for flights is refused for a bad range or turn first (400), then for any other name in its query (400), then for a site or a survey that the caller can't see (404), and then for having no launch point (409), even if nothing was missed.
 - Only a pass has to keep clear of covered panels. The legs to it and from it may cross anything.

@@ -56,7 +56,7 @@ Before each pass the drone brakes, turns and lines up. To count that, give what 
 
     call "$survey/flights?range=500&turn=15"
 
-That flight's `length` is then 36.050. Every pass adds a turn, even a flight's first or one over a single panel, and going home adds none. `turn` is from 0 to 1,000, with up to three decimals. It's 0 if it's left out, and isn't saved.
+That flight's `length` is then 36.050. Every pass adds a turn, even a flight's first or one over a single panel, and going home adds none. `turn` is from 0 to 1,000, with up to three decimals. It's 0 if it's left out, and isn't saved. So that a misspelt one isn't ignored, any name in this query but exactly `range` or `turn` gets 400 `unknown_name`.
 
 **The range must still leave a reserve for climbing and wind.** A flight may use all of it, and its length is only its turns and the straight legs over flat ground, each rounded up to a millimetre.
 
@@ -144,7 +144,7 @@ Only tested:
 - That a manager can demote or dismiss anyone in the crew, whatever their name.
 - The direction of a row that's equally long both ways, the order of the runs, and that ids follow the order of uploads.
 - Which launch point a panel is flown from, where a pass ends, which panels it names between its ends and in what order, that a row keeps its passes if they all fit with a turn, which pass is picked next, when a flight goes home early, the order of the flights and of what's out of range, and their `missed_count` and total `length`.
-- That leaving `turn` out gives the same reply as `turn=0`.
+- That leaving `turn` out gives the same reply as `turn=0`, and that any other name in the flights' query is refused.
 - That the largest site's flights take under 10 s, with turns or without, from one launch point or 100, when every panel or every second one is missed.
 - That an outsider can't tell from a reply whether a site, a row, a survey or a picture exists. Whether they could tell from its timing isn't tested.
 - That a straight row that's one panel high has one run for each gap, and that a plan stays quick when a whole tier is missed, at any angle.

@@ -2,6 +2,7 @@
 import error
 import format { Flat }
 import json { Json }
+import url
 import server/http { Request, Response, SignedIn }
 import server/verbs { Verbs }
 import ./access { Viewer }
@@ -75,6 +76,18 @@ fn show_plan(caller: SignedIn<Text>, request: Request, site: Str, survey: Str) -
 
 data FlightsQuery is http.Query { range: Range, turn: Turn = 0 }
 
+// The library ignores unknown names, but a misspelt `turn` would give flights that are too long.
+fn refuse_unknown_names(request: Request) {
+  query = request.target().cut('?').1 else return
+  for param in url.parse_query(query) {
+    if param.name is not "range" | "turn" {
+      unknown =
+        error.bad_request("isn't known here, so use only range and turn", code: "unknown_name")
+      fail error.with_field(unknown, param.name)
+    }
+  }
+}
+
 fn show_flights(
   caller: SignedIn<Text>,
   request: Request,
@@ -82,6 +95,7 @@ fn show_flights(
   survey: Str,
   query: FlightsQuery,
 ) -> Response {
+  refuse_unknown_names(request)
   battery = Battery { range: query.range, turn: query.turn }
   database.read(request, state => {
     viewer = access.viewer_for(state, caller, site)
