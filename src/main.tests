@@ -390,6 +390,24 @@ test "a TIFF is accepted however its content type is written" with scenarios {
   })
 }
 
+test "a TIFF that's sent without its content type is told what it needs" with scenarios {
+  with_server(() => {
+    ann = sign_up("ann")
+    survey = add_survey(ann, add_site(ann))
+    (path, tiff) = ("{survey}/pictures?corners={area(0, 0, 9, 9)}&sharpness=80", "II*\u{0}panels")
+    refusal = ann.with_header("content-type", "application/octet-stream")
+      .call_with_bytes("POST", path, tiff)
+    expect refusal.status() == 415 and refusal.text_at("error") == "bad_type"
+    for words in ["JPEG", "PNG", "Content-Type: image/tiff"] {
+      expect refusal.text_at("message").contains(words)
+    }
+
+    expect ann.get("{survey}/pictures").int_at("items.size") == 0
+    saved = ann.with_header("content-type", "image/tiff").call_with_bytes("POST", path, tiff)
+    expect saved.status() == 201
+  })
+}
+
 test "a survey is never removed from under an upload" with scenarios {
   with_server(() => {
     ann = sign_up("ann")
