@@ -408,6 +408,33 @@ test "a TIFF that's sent without its content type is told what it needs" with sc
   })
 }
 
+test "a pilot who does what each refusal says gets any TIFF accepted" with scenarios {
+  with_server(() => {
+    ann = sign_up("ann")
+    path = "{add_survey(ann, add_site(ann))}/pictures?corners={area(0, 0, 9, 9)}&sharpness=80"
+
+    // These are both byte orders, of a TIFF and of a BigTIFF.
+    for tiff in ["II*\u{0}", "MM\u{0}*", "II+\u{0}", "MM\u{0}+"] {
+      for media_type in ["", "image/tif", "image/jpeg", "application/x-www-form-urlencoded"] {
+        refusal = ann.with_header("content-type", media_type).call_with_bytes("POST", path, tiff)
+        advised = refusal.text_at("message").cut_text("Content-Type: ").1 else "no advice"
+        retry = ann.with_header("content-type", advised).call_with_bytes("POST", path, tiff)
+        expect retry.status() == 201
+      }
+    }
+
+    // The content type wouldn't cure these, so they need other advice.
+    for (name, value) in [
+      ("content-encoding", "gzip"),
+      ("content-type", "multipart/form-data; boundary=a"),
+    ] {
+      refusal = ann.with_header(name, value).call_with_bytes("POST", path, "II*\u{0}")
+      expect refusal.status() == 415
+      expect refusal.text_at("message") == "send the unencoded file as the whole body"
+    }
+  })
+}
+
 test "a survey is never removed from under an upload" with scenarios {
   with_server(() => {
     ann = sign_up("ann")
