@@ -115,8 +115,21 @@ fn upload(
         picture = Picture { name: details.name, shot, file, media_type: file_type.media_type }
         save(edit state, edit tx, site, survey, picture)
       },
-    )
+    ) catch e {
+      fail with_tiff_advice(e)
+    }
   }
+}
+
+// The library doesn't know that we take TIFFs. It also sends 415 for a body that's compressed or in
+// a form, and only its words tell the two apart.
+fn with_tiff_advice(take failure: error.Error) -> error.Error {
+  if failure.reason != "the file has to be a JPEG or PNG" { return failure }
+  error.new(
+    415,
+    "the file has to be a JPEG or PNG, or a TIFF that's sent with Content-Type: image/tiff",
+    code: "bad_type",
+  )
 }
 
 // Returns whose quota the file counts against, which is the site's.
