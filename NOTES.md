@@ -2,7 +2,7 @@
 
 ## Open questions about the spec
 
-- **What should happen to a pass that fits the range, but not with its turn?** The ticket for `turn` leaves passes and `out_of_range` as they were. But a panel 50 m away, with range=100&turn=5, would then get a flight of 105 m, against rule 10, or no flight, against rule 11. Those rules are kept: a row that has such a pass is grouped again, with one turn counted in every trip. Its passes may then end sooner, and a panel is out of range if the trip there and back, plus a turn, doesn't fit. Every other row keeps the passes that it has without `turn`. Is that what's wanted? Counting the turn in every row would be simpler, but in a row that bends or has tiers, it can split a pass that fits.
+None.
 
 ## Rules that must always hold
 
@@ -21,6 +21,8 @@
 13. A flight's `length` is the sum of its rounded legs, plus `turn` for each of its passes.
 14. Leaving `turn` out is the same as `turn=0`, and then the legs alone decide the flights.
 15. No picture is accepted with two corners more than 500 m apart. Larger ones that were saved before that limit are kept, and count like any other.
+16. Someone who isn't a site's manager can change its crew only by leaving it.
+17. Once a password is changed, neither the old one nor an earlier token gets in, even after a crash.
 
 ## Other rules
 
@@ -28,7 +30,7 @@
 - One address gets 600 sign-ups at once, and then one every 6 s. A try without the right code counts as one, and a try that has it but fails, as for a taken name, doesn't. Past the limit even the right code gets 429, so a guesser holds up others who share their address.
 - A site always keeps at least one manager.
 - Someone who isn't in a site's crew gets 404 for everything in it. Someone whose role doesn't allow a change gets 403.
-- A manager adds people without asking them, and only a manager can take them out again.
+- A manager adds people without asking them, and may add them again after they leave.
 - An account whose name is an email address can't be added to a crew, since nothing confirms that the address is theirs. It can still make a site, and that site's managers can change its role or take it out.
 - Accounts and sites can't be deleted.
 - A survey can be deleted only once it has no pictures.
@@ -42,4 +44,5 @@
 - Panels may overlap. A missed panel whose centre is inside a covered one of its row is then always a run by itself, since any line from there passes through that one.
 - Launch points belong to the site, so moving one changes the flights of every survey. Two may be at the same place, and then the first name gets all of their panels.
 - A request for flights is refused for a bad range or turn first (400), then for any other name in its query (400), then for a site or a survey that the caller can't see (404), and then for having no launch point (409), even if nothing was missed.
+- A row keeps the passes that it has without `turn`, unless one of them doesn't fit with its turn. Only that row is then grouped again.
 - Only a pass has to keep clear of covered panels. The legs to it and from it may cross anything.
