@@ -78,7 +78,8 @@ SITE stands for /sites/:site, and SURVEY for SITE/surveys/:survey. All of a site
 | POST /join, /login | anyone | Takes `name` and `password`, and returns a bearer `token`. POST /logout ends it. If JOIN_CODE is set, /join takes `code` too |
 | POST, GET /sites | signed in | Makes a site from a `name`, with you as its manager, or lists yours |
 | GET SITE/crew | | Lists the crew |
-| PUT, DELETE SITE/crew/:name | manager | Gives an account the `role` manager, pilot or technician, or removes it |
+| PUT SITE/crew/:name | manager | Gives an account the `role` manager, pilot or technician |
+| DELETE SITE/crew/:name | manager, or that person | Takes them out of the crew, so anyone can leave. Their pictures stay. The last manager gets 409 |
 | GET SITE/rows, SITE/rows/:row | | Lists the rows, or one row's panels |
 | PUT, DELETE SITE/rows/:row | manager | Sets a row's `panels`, or removes the row |
 | GET SITE/launch-points | | Lists the places to take off from, in the order of their names |
@@ -125,7 +126,7 @@ Proved, for every input, taking the library's store and sign-in on trust:
 - **The panels that a picture shows.** Its list has all the panels that it contains, from every row, and no others. Its `is_sharp_enough` is right.
 - **Rows.** Well-formed panels make a row exactly when there are 1 to 2,000 of them, with different names. The row keeps them all, in order from west to east if their centres spread further that way, and from south to north if they spread further that way.
 - **Who may join.** Only POST /join signs anyone up with a password. While the server has a join code, it does so only for a request whose `code` is exactly that.
-- **Who may change what.** No route lets anyone but a manager change a site's crew, layout, launch points or surveys, or anyone but a pilot or a manager change its pictures.
+- **Who may change what.** No route lets anyone but a manager change a site's crew, layout, launch points or surveys, or anyone but a pilot or a manager change its pictures. The one exception is that anyone in a crew may take themselves out of it, in a change that alters nothing else about the site.
 - **How pictures change.** No route alters or moves a saved picture, or leaves one without its survey. A change that adds or removes a picture does nothing else to any site. Once a pilot's or a manager's file has been received, and isn't empty, it's added to the survey that was named. A removal takes just the picture that was named.
 - **Who may see what.** Only a site's crew can read its panels, where its launch points are, its surveys and its pictures' details. The check that turns an outsider away gives the same refusal whether or not the site exists. That every route makes that check first is only tested, and so is keeping the site's name, its crew, and the names of its rows and launch points from outsiders.
 
@@ -141,7 +142,7 @@ Only tested:
 
 - That an accepted picture's bytes survive a crash, a power loss or a disk fault. Each single fault that the simulator knows is tried on one upload, on two at once and on a removal.
 - Reading JOIN_CODE at the start, that the right code gets an account, that a refusal is the same for a taken name, that refused tries count toward the limit on sign-ups, and that the code stays out of replies and the log.
-- That a manager can demote or dismiss anyone in the crew, whatever their name.
+- That a manager can demote or dismiss anyone in the crew, and that anyone but the last manager can leave it, whatever their name.
 - The direction of a row that's equally long both ways, the order of the runs, and that ids follow the order of uploads.
 - Which launch point a panel is flown from, where a pass ends, which panels it names between its ends and in what order, that a row keeps its passes if they all fit with a turn, which pass is picked next, when a flight goes home early, the order of the flights and of what's out of range, and their `missed_count` and total `length`.
 - That leaving `turn` out gives the same reply as `turn=0`, and that any other name in the flights' query is refused.

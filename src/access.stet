@@ -21,11 +21,12 @@ pub fn viewer_for(state: State, caller: http.SignedIn<Text>, site_id: Str) -> Vi
   Viewer { reader: private_rows.read_as(site_id) }
 }
 
-pub type Action = manage | handle_pictures
+pub type Action = manage | handle_pictures | leave
 
 table may(role: Role, action: Action) -> Bool {
   :manager | _                => true
   :pilot   | :handle_pictures => true
+  _        | :leave           => true
   _        | _                => false
 }
 

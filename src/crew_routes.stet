@@ -55,7 +55,9 @@ fn dismiss(caller: SignedIn<Text>, request: Request, site: Str, name: Str) -> Re
 
 // With no role, it takes the person out of the crew.
 fn change_role(edit state: State, edit tx: Tx, site_id: Str, name: Str, role: Role?) {
-  var changed = access.site(state, access.writer_for(state, tx, site_id, :manage))
+  is_leaving = role is none and tx.members.any_by_name(name)?.id == tx.user_id
+  action: access.Action = if is_leaving { :leave } else { :manage }
+  var changed = access.site(state, access.writer_for(state, tx, site_id, action))
   account = account_named(tx.members, changed, name) else fail error.new(
     404,
     "No account has that name, or the name is an email address.",

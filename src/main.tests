@@ -52,6 +52,72 @@ test "the crew can see the site until they're dismissed, and only managers chang
   })
 }
 
+test "anyone in the crew can leave it, but for the last manager" with scenarios {
+  with_server(() => {
+    ann = sign_up("ann")
+    site = add_site(ann)
+    (pat, tess) = (hire(ann, site, "pat", "pilot"), hire(ann, site, "tess", "technician"))
+    survey = add_survey(ann, site)
+    image = upload(pat, survey, area(0, 0, 9, 9), 80).text_at("image")
+    for name in ["tess", "ann", "nobody"] {
+      expect pat.delete("{site}/crew/{name}").status() == 403
+    }
+
+    for role in ["manager", "pilot", "technician"] {
+      expect set_role(pat, site, "pat", role).status() == 403
+    }
+
+    expect pat.delete("{site}/crew/pat").status() == 204
+    expect pat.get("/sites").int_at("items.size") == 0
+    expect pat.get("{site}/crew").status() == 404 and pat.get(image).status() == 404
+    expect upload(pat, survey, area(0, 0, 9, 9), 80).status() == 404
+    expect pat.delete("{site}/crew/pat").status() == 404
+    expect ann.get(image).bytes() == jpeg("a")
+
+    expect tess.delete("{site}/crew/tess").status() == 204
+    expect ann.delete("{site}/crew/ann").status() == 409
+    expect ann.get("{site}/crew").json_at("items") == `[{"name":"ann","role":"manager"}]`
+    expect set_role(ann, site, "pat", "pilot").status() == 204
+    expect upload(pat, survey, area(0, 0, 9, 9), 80).status() == 201
+  })
+}
+
+test "a pilot who has left can't get an old reply by repeating its key" with scenarios {
+  with_server(() => {
+    ann = sign_up("ann")
+    site = add_site(ann)
+    (pat, survey) = (hire(ann, site, "pat", "pilot"), add_survey(ann, site))
+    repeater = pat.with_header("idempotency-key", "first")
+    expect upload(repeater, survey, area(0, 0, 9, 9), 80).status() == 201
+    expect pat.delete("{site}/crew/Pat").status() == 204
+    expect upload(repeater, survey, area(0, 0, 9, 9), 80).text_at("error") == "already_done"
+  })
+}
+
+test "when a pilot leaves just as he's handed the site, it keeps a manager" with scenarios {
+  with_server(() => {
+    ann = sign_up("ann")
+    site = add_site(ann)
+    pat = hire(ann, site, "pat", "pilot")
+    statuses = simulate(
+      only: [],
+      () => tasks.all(
+        () => pat.delete("{site}/crew/pat").status(),
+        () => {
+          expect set_role(ann, site, "pat", "manager").status() == 204
+          ann.delete("{site}/crew/ann").status()
+        },
+      ),
+    )
+
+    // If he went first, she has added him again.
+    expect statuses is (204, 204) | (204, 409) | (409, 204)
+    (stayer, name) = if statuses.1 == 409 { (ann, "ann") } else { (pat, "pat") }
+    expect stayer.get("{site}/crew").json_at("items")
+      == "[\{\"name\":\"{name}\",\"role\":\"manager\"}]"
+  })
+}
+
 test "a founder whose name is an email address can be dismissed" with scenarios {
   with_server(() => {
     eve = sign_up("eve@example.com")
@@ -71,8 +137,9 @@ const name_parts: [Str] = ["eve", "@", "Example.com", "É", " ", ".", "/", "%2F"
 type NamePart = Int where 0 <= it < name_parts.size
 type NameParts = List<NamePart> where 1 <= it.size <= 4
 
-test "whatever a person is called, a manager can demote and dismiss them by their listed name" (
+test "whatever a person is called, their listed name serves to demote them, dismiss them or leave" (
   parts: NameParts,
+  leaves: Bool,
 ) with scenarios {
   with_server(() => {
     name = parts.map(part => name_parts[part]).join("")
@@ -86,7 +153,8 @@ test "whatever a person is called, a manager can demote and dismiss them by thei
     listed = ann.get("{site}/crew").text_at("items.0.name").percent_encode()
     expect set_role(ann, site, listed, "technician").status() == 204
     expect founder.get("/sites").text_at("items.0.role") == "technician"
-    expect ann.delete("{site}/crew/{listed}").status() == 204
+    remover = if leaves { founder } else { ann }
+    expect remover.delete("{site}/crew/{listed}").status() == 204
     expect founder.get("{site}/rows").status() == 404
   })
 }

@@ -89,10 +89,14 @@ pub State is saved_state.Stored {
         new_site?.founder == tx.user_id
       } else {
         before.role(id, tx.user_id) == :manager
+          or (old_site is some(was)
+            and new_site is some(now)
+            and has_only_left(tx.user_id, was, now))
       }
     })
 
-    kept_by_manager = tx.keeps_rule("only a site's managers can change it", by_manager)
+    kept_by_manager =
+      tx.keeps_rule("only a site's managers can change it, except by leaving", by_manager)
     proved require kept_by_manager
 
     layout_by_manager = rows.all_changes(before.rows, ((site_id, _), _, _) => {
@@ -229,6 +233,15 @@ pub State is saved_state.Stored {
       message: "The survey has too many pictures.",
     )
   }
+}
+
+// This member has gone from the crew, and nothing else about the site is different.
+fn has_only_left(member_id: Str, was: Site, now: Site) -> Bool {
+  was.crew.has(member_id)
+    and not now.crew.has(member_id)
+    and was.crew.all((id, role) => id == member_id or now.crew.get(id) == role)
+    and now.crew.all((id, _) => was.crew.has(id))
+    and now == Site { ..was, crew: now.crew }
 }
 
 fn is_kept_for<T>(site_id: Str, stored: Private<T>?) -> Bool {

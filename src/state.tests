@@ -34,6 +34,29 @@ test "only a site's managers can change it" {
   expect is_allowed(user, state => state.sites.put("new", Site("New", "pat"))) == (user == "pat")
 }
 
+test "anyone else in the crew can leave it, and can change nothing more" {
+  (user, something_else) = (each("pat", "tess"), each(0..7))
+  other = if user == "pat" { "tess" } else { "pat" }
+  var site = farm().sites.get("farm") else panic("the farm is there")
+  _ = site.crew.swap_remove(user)
+  match something_else {
+    0 => {}
+    1 => _ = site.crew.swap_remove(other)
+    2 => site.crew[other] = :manager
+    3 => site.crew["stranger"] = :pilot
+    4 => site.crew[user] = :manager
+    5 => site.name = "Mine"
+    else => site.founder = user
+  }
+
+  expect is_allowed(user, state => state.sites.put("farm", site)) == (something_else == 0)
+  for someone_else in [other, "stranger"] {
+    expect not is_allowed(someone_else, state => state.sites.put("farm", site))
+  }
+
+  expect not is_allowed(user, state => state.sites.remove("farm"))
+}
+
 test "a member founds at most 100 sites" {
   count = each(100, 101)
   is_within = is_allowed("pat", state => {
