@@ -28,6 +28,8 @@ None.
 
 - While JOIN_CODE is set, the code is checked before the name and the password. A body that can't be read, or whose `code` isn't text, counts as having none.
 - One address gets 600 sign-ups at once, and then one every 6 s. A try without the right code counts as one, and a try that has it but fails, as for a taken name, doesn't. Past the limit even the right code gets 429, so a guesser holds up others who share their address.
+- An account gets ten wrong guesses at its old password, and then one every 30 s. Past that even the right one gets 429, so someone with a stolen token can hold up its owner's change.
+- A new password is checked before the old one, so if both are bad the reply is 400. It may be the same as the old one, which still ends the earlier tokens.
 - A site always keeps at least one manager.
 - Someone who isn't in a site's crew gets 404 for everything in it. Someone whose role doesn't allow a change gets 403.
 - A manager adds people without asking them, and may add them again after they leave.

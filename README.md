@@ -76,6 +76,7 @@ SITE stands for /sites/:site, and SURVEY for SITE/surveys/:survey. All of a site
 | Route | Who | What it does |
 |-|-|-|
 | POST /join, /login | anyone | Takes `name` and `password`, and returns a bearer `token`. POST /logout ends it. If JOIN_CODE is set, /join takes `code` too |
+| POST /password | signed in | Takes `old_password` and `new_password`, and replies as /login does. All of the account's earlier tokens stop working. A wrong old password gets 403 `bad_password`, and a new one that /join would refuse gets 400 |
 | POST, GET /sites | signed in | Makes a site from a `name`, with you as its manager, or lists yours |
 | GET SITE/crew | | Lists the crew |
 | PUT SITE/crew/:name | manager | Gives an account the `role` manager, pilot or technician |
@@ -142,6 +143,7 @@ Only tested:
 
 - That an accepted picture's bytes survive a crash, a power loss or a disk fault. Each single fault that the simulator knows is tried on one upload, on two at once and on a removal.
 - Reading JOIN_CODE at the start, that the right code gets an account, that a refusal is the same for a taken name, that refused tries count toward the limit on sign-ups, and that the code stays out of replies and the log.
+- Changing a password: that the old one and the earlier tokens then stop working, even after a crash or for an upload that's under way, that guesses are limited, and that /join and /password refuse the same passwords. Each single fault that the simulator knows is tried on one change.
 - That a manager can demote or dismiss anyone in the crew, and that anyone but the last manager can leave it, whatever their name.
 - The direction of a row that's equally long both ways, the order of the runs, and that ids follow the order of uploads.
 - Which launch point a panel is flown from, where a pass ends, which panels it names between its ends and in what order, that a row keeps its passes if they all fit with a turn, which pass is picked next, when a flight goes home early, the order of the flights and of what's out of range, and their `missed_count` and total `length`.

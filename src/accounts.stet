@@ -1,6 +1,7 @@
-// Signing up, logging in and logging out.
+// Signing up, logging in and out, and changing a password.
 import error
 import settings { Given }
+import unicode
 import server/account
 import server/http { Anyone, NoLimit, Request, Response, SignedIn }
 import server/members
@@ -16,6 +17,7 @@ pub fn add_routes(edit router: http.Router<Text>) {
   router.with(members.slow, group => {
     group.write("POST /join", join)
     group.write("POST /login", log_in)
+    group.write("POST /password", change_password)
   })
 }
 
@@ -68,6 +70,32 @@ fn has_code(request: Request, code: JoinCode) -> Bool {
 // server/members limits the rate of this itself.
 fn log_in(_: Anyone<NoLimit>, request: Request) -> Response {
   members.log_in_by_name(request, database)
+}
+
+// server/members limits guesses at the old password, and ends every session in the same change that
+// saves the new one.
+fn change_password(caller: SignedIn<Text>, request: Request) -> Response {
+  old_password = account.password_in(request, "old_password")
+  new_password = account.password_in(request, "new_password")
+  error.check(
+    not is_own_name(request, caller),
+    "the password can't be the name that you sign in with",
+    code: "bad_password",
+  )
+  members.new_password(request, caller, old_password, new_password, database, (_, member) => {
+    member.to_response()
+  })
+}
+
+// The library refuses such a password at /join, but not when it's changed. One that has a NUL can't
+// be read as text, and isn't a name either.
+fn is_own_name(request: Request, caller: SignedIn<Text>) -> Bool {
+  password = account.text_in(request, "new_password") catch error.Error { status: 400, .. } {
+    return false
+  }
+
+  member = database.members().get(caller.id) else panic("an account is never removed")
+  unicode.name_key(password) == unicode.name_key(member.name)
 }
 
 fn log_out(caller: SignedIn<Text>, request: Request) -> Response {

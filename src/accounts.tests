@@ -1,10 +1,11 @@
-// Signing up, with and without JOIN_CODE.
+// Signing up, with and without JOIN_CODE, and changing a password.
 import json
 import tasks
 import server/scenarios {
-  Reply, anonymous, as_user, checkpoint, count_writes_containing, kill, start, wait,
+  Reply, TestClient, anonymous, as_user, checkpoint, count_writes_containing, kill, power_loss,
+  start, wait,
 }
-import ./steps { sign_up, with_server }
+import ./steps { add_site, add_survey, area, send_passwords, sign_up, upload, with_server }
 
 const code = "sunny-hilltop-2027"
 
@@ -19,9 +20,12 @@ fn join_as(name: Str, sent_code: Str? = none) -> Reply {
   anonymous().post("/join", body.finish())
 }
 
-fn can_log_in(name: Str) -> Bool {
-  body = json.object().put("name", name).put("password", "{name} password").finish()
-  status = anonymous().post("/login", body).status()
+fn credentials(name: Str, password: Str) -> Text {
+  json.object().put("name", name).put("password", password).finish()
+}
+
+fn can_log_in(name: Str, password: Str? = none) -> Bool {
+  status = anonymous().post("/login", credentials(name, password else "{name} password")).status()
   expect status is 200 | 401
   status == 200
 }
@@ -180,5 +184,158 @@ test "refused tries and sign-ups share one limit, even when they come at once" w
 
     wait(6s)
     expect join_as("bob", code).status() == 200 and join_as("cy", code).status() == 429
+  })
+}
+
+// ## Changing a password
+
+const fresh = "another long one"
+
+fn is_signed_in(person: TestClient) -> Bool {
+  status = person.get("/sites").status()
+  expect status is 200 | 401
+  status == 200
+}
+
+test "a new password ends the account's earlier tokens, and keeps its sites" with scenarios {
+  with_server(() => {
+    (first, second, pat) = (sign_up("ann"), steps.log_in("ann"), sign_up("pat"))
+    _ = add_site(first)
+    since = checkpoint()
+    join_code = each("", code)
+    restart_with(join_code)
+
+    wrong = send_passwords(first, "pat password", fresh)
+    expect wrong.status() == 403 and wrong.text_at("error") == "bad_password"
+    expect send_passwords(first, "ann password", "short").status() == 400
+    expect first.post("/password", `{"new_password":"another long one"}`).status() == 400
+    expect send_passwords(anonymous(), "ann password", fresh).status() == 401
+    expect is_signed_in(first) and is_signed_in(second) and can_log_in("ann")
+
+    changed = send_passwords(first, "ann password", fresh)
+    expect changed.status() == 200 and not is_signed_in(first) and not is_signed_in(second)
+    wait(5s)  // The log is written a little later.
+    expect since.places_reached(fresh) == [] and count_writes_containing(fresh) == 0
+
+    restart_with(join_code)
+    expect not is_signed_in(first) and not is_signed_in(second) and is_signed_in(pat)
+    expect as_user("ann").with_login(changed).get("/sites").text_at("items.0.role") == "manager"
+    expect not can_log_in("ann")
+    login = anonymous().post("/login", credentials("ann", fresh))
+    expect login.body.replace(login.text_at("token"), changed.text_at("token")) == changed.body
+  })
+}
+
+test "a new password is refused just if /join would refuse it" with scenarios {
+  with_server(() => {
+    name = "Zoë Strauß"
+    weak: List<Text> = ["", "7 chars", "ééééééé", "password", "12345678", "        "]
+    like_the_name: List<Text> = [
+      name,
+      "ZOË STRAUSS",
+      " zoe\u{308} strauß\n",
+      "Zoe Strauß",
+      "{name}\u{0}",
+    ]
+    long: List<Text> = ["ab ".repeat(1_365) + "c", "ab ".repeat(1_365) + "cd", "é ".repeat(2_000)]
+    passwords = weak + like_the_name + long
+    password = passwords[each(0..passwords.size)]
+
+    joined = anonymous().post("/join", credentials(name, password))
+    if joined.status() == 200 {
+      zoe = as_user("zoe").with_login(joined)
+      expect send_passwords(zoe, password, password).status() == 200 and not is_signed_in(zoe)
+    } else {
+      zoe = as_user("zoe").with_login(join_as(name))
+      refusal = send_passwords(zoe, "{name} password", password)
+      expect refusal.status() == 400 and refusal.body == joined.body
+      expect is_signed_in(zoe) and can_log_in(name)
+    }
+  })
+}
+
+test "a stolen token gets ten guesses at the password, and then one every 30 s" with scenarios {
+  with_server(() => {
+    thief = sign_up("ann")
+    for i in 0..10 {
+      expect send_passwords(thief, "guess {i}", fresh).status() == 403
+    }
+
+    expect send_passwords(thief, "ann password", fresh).status() == 429
+
+    wait(30s)
+    statuses = tasks.map_index(10, i => send_passwords(thief, "guess {i}", fresh).status())
+    expect statuses.count(it => it == 403) == 1 and statuses.count(it => it == 429) == 9
+    expect is_signed_in(thief) and can_log_in("ann")
+
+    wait(30s)
+    expect send_passwords(thief, "ann password", fresh).status() == 200
+  })
+}
+
+test "of two changes at once only one is made, and a login meanwhile doesn't outlast it"
+    with scenarios {
+  with_server(() => {
+    (ann, thief) = (sign_up("ann"), steps.log_in("ann"))
+    (hers, theirs, login) = simulate(
+      only: [],
+      () => tasks.all(
+        () => send_passwords(ann, "ann password", fresh),
+        () => send_passwords(thief, "ann password", "the thief's own"),
+        () => anonymous().post("/login", credentials("ann", "ann password")),
+      ),
+    )
+
+    expect (hers.status() == 200) != (theirs.status() == 200)
+    for (reply, password) in [(hers, fresh), (theirs, "the thief's own")] {
+      expect can_log_in("ann", password) == (reply.status() == 200)
+      if reply.status() == 200 { expect is_signed_in(as_user("ann").with_login(reply)) }
+    }
+
+    expect not is_signed_in(ann) and not is_signed_in(thief) and not can_log_in("ann")
+    if login.status() == 200 { expect not is_signed_in(as_user("ann").with_login(login)) }
+  })
+}
+
+test "an upload that's under way, or a repeated request, doesn't get an earlier token in"
+    with scenarios {
+  with_server(() => {
+    _ = sign_up("ann")
+    repeater = anonymous().with_header("idempotency-key", "login")
+    thief = as_user("thief").with_login(repeater.post("/login", credentials("ann", "ann password")))
+    survey = add_survey(thief, add_site(thief))
+    changer = steps.log_in("ann").with_header("idempotency-key", "change")
+
+    // A short upload is refused as it's saved. A long one is cut off when its token is next
+    // checked.
+    (duration, status) = each((2s, 401), (60s, 504))
+    (uploaded, changed) = tasks.all(
+      () => upload(thief.with_slow_body(duration), survey, area(0, 0, 9, 9), 80),
+      () => {
+        wait(1s)
+        send_passwords(changer, "ann password", fresh)
+      },
+    )
+
+    expect uploaded.status() == status
+    expect as_user("ann").with_login(changed).get("{survey}/pictures").int_at("items.size") == 0
+    expect repeater.post("/login", credentials("ann", "ann password")).status() == 401
+    expect send_passwords(changer, "ann password", fresh).status() == 401
+  })
+}
+
+test "whatever fails, the old password and its tokens end together, and for good" with scenarios {
+  with_server(() => {
+    (first, second) = (sign_up("ann"), steps.log_in("ann"))
+    reply = simulate(() => send_passwords(first, "ann password", fresh))
+
+    power_loss()
+    start([])
+    is_changed = can_log_in("ann", fresh)
+    expect can_log_in("ann") == not is_changed
+    expect is_signed_in(first) == not is_changed and is_signed_in(second) == not is_changed
+    if reply.end is :status(200) {
+      expect is_changed and is_signed_in(as_user("ann").with_login(reply))
+    }
   })
 }

@@ -10,7 +10,7 @@ import ./plans { RepeatPlan }
 import ./shapes { panel, point, rectangle }
 import ./steps {
   add_site, add_survey, area, hire, jpeg, log_in, put_launch_point, put_panels, put_row, row_body,
-  set_role, sign_up, survey_body, upload, with_server,
+  send_passwords, set_role, sign_up, survey_body, upload, with_server,
 }
 
 // ## Sites
@@ -640,7 +640,8 @@ test "a technician gets the sharpest whole view from each survey" with scenarios
 // ## Every route
 
 fn set_up_customer(name: Str) -> Customer {
-  manager = sign_up(name)
+  changed = send_passwords(sign_up(name), "{name} password", "{name} password")
+  manager = as_user(name).with_login(changed)
   site = add_site(manager, name)
   pilot = hire(manager, site, "{name}-pilot", "pilot")
   technician = hire(manager, site, "{name}-technician", "technician")
@@ -711,6 +712,7 @@ test "an outsider can't tell that a site, a row, a survey or a picture exists" w
     expect put_launch_point(bo, site, "1", point(1, 1)).status() == 404
     expect bo.get("{survey}/flights?range=1").status() == 404
     expect upload(bo, survey, area(0, 0, 2, 2), 80, "1").status() == 404
+    expect send_passwords(bo, "ann password", "another long one").status() == 403
   })
 }
 

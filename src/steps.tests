@@ -17,6 +17,11 @@ pub fn log_in(name: Str) -> TestClient {
     .with_login(anonymous().post("/login", "name={name}&password={name}+password", :form))
 }
 
+pub fn send_passwords(person: TestClient, old_password: Str, new_password: Str) -> Reply {
+  body = json.object().put("old_password", old_password).put("new_password", new_password)
+  person.post("/password", body.finish())
+}
+
 // Returns the new site's path.
 pub fn add_site(manager: TestClient, name: Str = "Hilltop") -> Text {
   id = manager.post("/sites", json.object().put("name", name).finish()).text_at("id")
