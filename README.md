@@ -100,15 +100,26 @@ SITE stands for /sites/:site, and SURVEY for SITE/surveys/:survey. All of a site
 - No two of a picture's corners may be more than 500 m apart, or the upload gets 400. That catches a slip such as an extra digit in a UTM coordinate. **A smaller slip is still trusted,** and can cover panels that nobody photographed. Larger pictures that were saved before this limit count as they always did, and panels have no such limit.
 - Coordinates and scores may have three decimals. More are refused, and never rounded.
 - The name of a row, a panel or a launch point has up to 40 letters, digits, hyphens or underscores. A panel's name is unique in its row.
-- A picture is a JPEG, a PNG, or a TIFF that's sent with `Content-Type: image/tiff`. To retry an upload without saving it twice, give it an `Idempotency-Key` header.
+- A picture is a JPEG, a PNG, or a TIFF that's sent with `Content-Type: image/tiff`. To retry an upload without saving it twice, give it an `Idempotency-Key` header. To send a removed picture again, use a new key: for a day, the old one gets the first reply again, and saves nothing.
 - A list has `items` and `next`. Pass `next` as `?from=` for the following page, and `?limit=` for up to 1,000 items.
 - A picture may have 100 MiB, a row 2,000 panels and a survey 50,000 pictures. A site may have 500,000 panels, 100 launch points, 1,000 surveys, 500 people, and a million pictures or 1 TiB of them. An account may make 100 sites.
 
+## Backups
+
+Everything is in the data folder, with the pictures' files in data/blobs. Stop the server with Ctrl-C or SIGTERM, wait for it to exit, and copy the whole folder:
+
+    cp -a data /another/disk/data-2027-01-09
+
+Then start it again. A copy that's made while it runs may not hold together. Keep backups off the machine, and keep them private, since they have every site's data and the passwords' hashes.
+
+To restore one, stop the server, move the data folder aside, copy the backup to where it was, and start the server. Whatever happened after the backup is undone. **That brings back old passwords, their tokens and people who had left a crew,** so repeat those changes at once.
+
 ## Known limits
 
-- **Some footprints make a plan time out.** Any convex footprint is accepted, however thin or large. On a large site, thousands of huge ones that cross at every angle can make that survey's plan or flights end with 504 after 30 s, and other large plans are slower meanwhile. That has been seen with slivers that are kilometres long, and with footprints only 19 times as long as they're wide. Removing those pictures cures it.
+- **Some footprints make a plan slow, or time out.** A convex footprint is accepted however thin it is. On the largest site, 50,000 that were 499 m by 1 m and crossed at every angle made that survey's plan take 16 s, and other large plans are slower meanwhile. Thousands that are kilometres long, from before the 500 m limit, can make a plan or flights end with 504 after 30 s, even if they're only 19 times as long as they're wide. Removing those pictures cures it.
 - **The largest flight plans need memory.** If each of 500,000 panels is a flight by itself, the reply can be 140 MB, and the server needs about 600 MB in all. One such request may use up to 1 GiB.
 - **A TIFF's bytes aren't checked.** Whatever is sent as `image/tiff` is kept as one and covers panels, even if it's an error page.
+- **A broken picture still covers panels, until it's removed.** That goes for a JPEG or a PNG that was cut short before it was sent, since only its first bytes are checked. It also goes for a picture whose file is later lost or damaged, which you only find out when you download it.
 
 ## What's proved, and what's tested
 
@@ -151,6 +162,7 @@ Only tested:
 - That the largest site's flights take under 10 s, with turns or without, from one launch point or 100, when every panel or every second one is missed.
 - That an outsider can't tell from a reply whether a site, a row, a survey or a picture exists. Whether they could tell from its timing isn't tested.
 - That a straight row that's one panel high has one run for each gap, and that a plan stays quick when a whole tier is missed, at any angle.
+- That a picture from before the 500 m limit still loads, downloads, covers its panel and can be removed, on data that the older program wrote.
 - Callers who act at once, and the largest picture, layout and survey.
 - That a plan stays quick however much a flight's pictures overlap, at any size or angle. "Known limits" names the footprints for which it doesn't.
 

@@ -1,5 +1,7 @@
 # Reviews
 
+The owner has answered the questions in both reviews of 2027-01-09. README.md and NOTES.md say what holds now.
+
 ## 2027-01-09, of d3cd1bd
 
 **No bug found.**
