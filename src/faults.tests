@@ -3,7 +3,7 @@
 import sim { FaultKind }
 import tasks
 import server/scenarios { Reply, TestClient, power_loss, start, wait }
-import ./steps { add_site, add_survey, area, jpeg, sign_up, upload, with_server }
+import ./steps { Farm, add_site, add_survey, area, jpeg, sign_up, upload, with_server }
 
 fn upload_once(pilot: TestClient, survey: Str, i: Int) -> Reply {
   upload(pilot.with_header("idempotency-key", "key-{i}"), survey, area(0, 0, 9, 9), 80, "{i}")
@@ -12,8 +12,7 @@ fn upload_once(pilot: TestClient, survey: Str, i: Int) -> Reply {
 // `send` makes upload `i` for each `i` below `count`, and returns their replies.
 fn expect_uploads_kept(count: Int, send: fn(TestClient, Str) -> List<Reply>) {
   with_server(() => {
-    ann = sign_up("ann")
-    survey = add_survey(ann, add_site(ann))
+    Farm { ann, survey, .. } = Farm()
     for i, reply in send(ann, survey) {
       if reply.end is :status(201) {
         expect ann.get(reply.text_at("image")).bytes() == jpeg("{i}")
@@ -69,8 +68,7 @@ test "two uploads at once are kept through any other fault" with scenarios {
 
 test "whatever fails, removing a picture leaves its twin, which has the same bytes" with scenarios {
   with_server(() => {
-    ann = sign_up("ann")
-    survey = add_survey(ann, add_site(ann))
+    Farm { ann, survey, .. } = Farm()
     (kept, twin) =
       (upload(ann, survey, area(0, 0, 9, 9), 80), upload(ann, survey, area(0, 0, 9, 9), 80))
     removal = simulate(() => ann.delete("{survey}/pictures/{twin.text_at("id")}"))

@@ -5,21 +5,7 @@ import ./ground { Point, Quad }
 import ./layout { Panel }
 import ./shapes { point, rectangle }
 import ./steps {
-  add_site, add_survey, cover, hire, put_launch_point, put_panels, sign_up, with_server,
-}
-
-data Farm { ann: TestClient, site: Text, survey: Text }
-
-// Ann's new site, and a survey of it that has no pictures.
-fn Farm.new(rows: [(Str, List<Panel>)], launch_points: [(Str, Point)]) -> Farm {
-  ann = sign_up("ann")
-  site = add_site(ann)
-  for (name, panels) in rows { put_panels(ann, site, name, panels) }
-  for (name, place) in launch_points {
-    expect put_launch_point(ann, site, name, place).status() == 200
-  }
-
-  Farm { ann, site, survey: add_survey(ann, site) }
+  Farm, add_site, add_survey, cover, hire, put_launch_point, put_panels, sign_up, with_server,
 }
 
 // The plan in brief, as in "3 missed, 20.000 m; West 20.000 A:1,2; out B:1".
@@ -164,7 +150,7 @@ test "a tie between rows goes to the first name as text" with scenarios {
 
 test "flights need a good range, and then a launch point, and are for all the crew" with scenarios {
   with_server(() => {
-    Farm { ann, site, survey } = Farm([], [])
+    Farm { ann, site, survey } = Farm()
     (tess, eve) = (hire(ann, site, "tess", "technician"), sign_up("eve"))
     expect put_launch_point(eve, add_site(eve), "Gate", point(0, 0)).status() == 200
     refusal = ann.get("{survey}/flights?range=100")
@@ -254,7 +240,7 @@ test "the first pass's turn never takes a flight past the range" with scenarios 
 
 test "a bad turn is refused at the same point as a bad range" with scenarios {
   with_server(() => {
-    Farm { ann, site, survey } = Farm([], [])
+    Farm { ann, site, survey } = Farm()
     eve = sign_up("eve")
     refusal = ann.get("{survey}/flights?range=100&turn=5")
     expect refusal.status() == 409 and refusal.text_at("error") == "no_launch_point"

@@ -9,8 +9,8 @@ import ./layout { Panel }
 import ./plans { RepeatPlan }
 import ./shapes { panel, point, rectangle }
 import ./steps {
-  add_site, add_survey, area, hire, jpeg, log_in, put_launch_point, put_panels, put_row, row_body,
-  send_passwords, set_role, sign_up, survey_body, upload, with_server,
+  Farm, add_site, add_survey, area, hire, jpeg, log_in, put_launch_point, put_panels, put_row,
+  row_body, send_passwords, set_role, sign_up, survey_body, upload, with_server,
 }
 
 // ## Sites
@@ -36,8 +36,7 @@ test "a site survives a crash, and is listed only for its crew" with scenarios {
 test "the crew can see the site until they're dismissed, and only managers change it"
     with scenarios {
   with_server(() => {
-    ann = sign_up("ann")
-    site = add_site(ann)
+    Farm { ann, site, .. } = Farm()
     role = each("pilot", "technician")
     bo = hire(ann, site, "bo", role)
     expect bo.get("/sites").text_at("items.0.role") == role
@@ -54,10 +53,8 @@ test "the crew can see the site until they're dismissed, and only managers chang
 
 test "anyone in the crew can leave it, but for the last manager" with scenarios {
   with_server(() => {
-    ann = sign_up("ann")
-    site = add_site(ann)
+    Farm { ann, site, survey } = Farm()
     (pat, tess) = (hire(ann, site, "pat", "pilot"), hire(ann, site, "tess", "technician"))
-    survey = add_survey(ann, site)
     image = upload(pat, survey, area(0, 0, 9, 9), 80).text_at("image")
     for name in ["tess", "ann", "nobody"] {
       expect pat.delete("{site}/crew/{name}").status() == 403
@@ -84,9 +81,8 @@ test "anyone in the crew can leave it, but for the last manager" with scenarios 
 
 test "a pilot who has left can't get an old reply by repeating its key" with scenarios {
   with_server(() => {
-    ann = sign_up("ann")
-    site = add_site(ann)
-    (pat, survey) = (hire(ann, site, "pat", "pilot"), add_survey(ann, site))
+    Farm { ann, site, survey } = Farm()
+    pat = hire(ann, site, "pat", "pilot")
     repeater = pat.with_header("idempotency-key", "first")
     expect upload(repeater, survey, area(0, 0, 9, 9), 80).status() == 201
     expect pat.delete("{site}/crew/Pat").status() == 204
@@ -96,8 +92,7 @@ test "a pilot who has left can't get an old reply by repeating its key" with sce
 
 test "when a pilot leaves just as he's handed the site, it keeps a manager" with scenarios {
   with_server(() => {
-    ann = sign_up("ann")
-    site = add_site(ann)
+    Farm { ann, site, .. } = Farm()
     pat = hire(ann, site, "pat", "pilot")
     statuses = simulate(
       only: [],
@@ -161,8 +156,7 @@ test "whatever a person is called, their listed name serves to demote them, dism
 
 test "when two managers step down at once, one has to stay" with scenarios {
   with_server(() => {
-    ann = sign_up("ann")
-    site = add_site(ann)
+    Farm { ann, site, .. } = Farm()
     bo = hire(ann, site, "bo", "manager")
     statuses = simulate(
       only: [],
@@ -180,8 +174,7 @@ test "when two managers step down at once, one has to stay" with scenarios {
 
 test "a row can be supplied, replaced and removed" with scenarios {
   with_server(() => {
-    ann = sign_up("ann")
-    site = add_site(ann)
+    Farm { ann, site, .. } = Farm()
     put_row(ann, site, "A", 3)
     put_row(ann, site, "B", 2, y: 5)
     put_row(ann, site, "A", 4)
@@ -199,8 +192,7 @@ test "a row can be supplied, replaced and removed" with scenarios {
 
 test "a bad row is refused, and the old one stays" with scenarios {
   with_server(() => {
-    ann = sign_up("ann")
-    site = add_site(ann)
+    Farm { ann, site, .. } = Farm()
     put_row(ann, site, "A", 2)
     good = row_body(2)
     bad_rows = [
@@ -225,8 +217,7 @@ test "a bad row is refused, and the old one stays" with scenarios {
 test "launch points can be made, moved and removed, and are listed by name after a crash"
     with scenarios {
   with_server(() => {
-    ann = sign_up("ann")
-    site = add_site(ann)
+    Farm { ann, site, .. } = Farm()
     expect ann.get("{site}/launch-points").body == `{"items":[],"next":null}`
     for name in ["a", "2", "Gate", "10"] {
       expect put_launch_point(ann, site, name, point(0, 0)).status() == 200
@@ -248,8 +239,7 @@ test "launch points can be made, moved and removed, and are listed by name after
 
 test "a launch point needs a plain name and a place on the grid" with scenarios {
   with_server(() => {
-    ann = sign_up("ann")
-    site = add_site(ann)
+    Farm { ann, site, .. } = Farm()
     for name in ["a.b", "a".repeat(41)] {
       expect put_launch_point(ann, site, name, point(0, 0)).status() == 400
     }
@@ -264,8 +254,8 @@ test "a launch point needs a plain name and a place on the grid" with scenarios 
 
 test "the crew can list the launch points, and only managers change them" with scenarios {
   with_server(() => {
-    (ann, eve) = (sign_up("ann"), sign_up("eve"))
-    site = add_site(ann)
+    Farm { ann, site, .. } = Farm()
+    eve = sign_up("eve")
     bo = hire(ann, site, "bo", each("pilot", "technician"))
     gate = put_launch_point(ann, site, "Gate", point(0, 0))
     for (person, status) in [(bo, 403), (eve, 404)] {
@@ -280,8 +270,7 @@ test "the crew can list the launch points, and only managers change them" with s
 
 test "a site keeps 100 launch points, even if two managers add the last at once" with scenarios {
   with_server(() => {
-    ann = sign_up("ann")
-    site = add_site(ann)
+    Farm { ann, site, .. } = Farm()
     bo = hire(ann, site, "bo", "manager")
     for i in 0..99 {
       expect put_launch_point(ann, site, "{i}", point(i, 0)).status() == 200
@@ -306,9 +295,8 @@ test "a site keeps 100 launch points, even if two managers add the last at once"
 
 test "surveys are listed newest first, and can be revised and removed" with scenarios {
   with_server(() => {
-    ann = sign_up("ann")
-    site = add_site(ann)
-    (may, june) = (add_survey(ann, site, "May"), add_survey(ann, site, "June"))
+    Farm { ann, site, survey: may } = Farm()
+    june = add_survey(ann, site, "June")
     expect ann.put(may, survey_body("Late May", 70)).status() == 200
     expect ann.put(may, survey_body("May", -1)).status() == 400
     expect ann.post("{site}/surveys", `{"name":"July"}`).status() == 400
@@ -328,10 +316,8 @@ test "surveys are listed newest first, and can be revised and removed" with scen
 
 test "a pilot's picture comes back byte for byte, until it's removed" with scenarios {
   with_server(() => {
-    ann = sign_up("ann")
-    site = add_site(ann)
+    Farm { ann, site, survey } = Farm()
     (pat, tess) = (hire(ann, site, "pat", "pilot"), hire(ann, site, "tess", "technician"))
-    survey = add_survey(ann, site)
     expect upload(tess, survey, area(0, 0, 9, 9), 80).status() == 403
     saved = upload(pat, survey, area(0, 0, 9, 9), 80, "DJI_0001.JPG")
     expect saved.status() == 201 and saved.text_at("name") == "DJI_0001.JPG"
@@ -350,8 +336,7 @@ test "a pilot's picture comes back byte for byte, until it's removed" with scena
 
 test "a picture's corners and score come back to the last decimal, after a crash" with scenarios {
   with_server(() => {
-    ann = sign_up("ann")
-    survey = add_survey(ann, add_site(ann))
+    Farm { ann, survey, .. } = Farm()
     corners = "500000.001,4649776.5,500031,4649781.25,500027.75,4649803,499996,4649794.999"
     path = "{survey}/pictures?corners={corners}&sharpness=49.999"
     id = ann.call_with_bytes("POST", path, jpeg("panels")).text_at("id")
@@ -369,8 +354,7 @@ test "a picture's corners and score come back to the last decimal, after a crash
 
 test "an upload needs a picture, a convex footprint and a score" with scenarios {
   with_server(() => {
-    ann = sign_up("ann")
-    survey = add_survey(ann, add_site(ann))
+    Farm { ann, survey, .. } = Farm()
     expect upload(ann, survey, "0,0,9,0,0,9,9,9", 80).text_at("field") == "corners"
     expect upload(ann, survey, "0,0,9,0,9,9", 80).text_at("field") == "corners"
     expect upload(ann, survey, area(0, 0, 9, 9), -1).text_at("field") == "sharpness"
@@ -388,9 +372,7 @@ test "an upload needs a picture, a convex footprint and a score" with scenarios 
 
 test "a picture with a mistyped corner is refused, and covers nothing" with scenarios {
   with_server(() => {
-    ann = sign_up("ann")
-    site = add_site(ann)
-    survey = add_survey(ann, site)
+    Farm { ann, site, survey } = Farm()
     for row in 0..20 {
       panels = List.filled_by(500, k => panel("{k}", 500_000 + k, 5_000_000 + 5 * row))
       put_panels(ann, site, "{row}", panels)
@@ -411,8 +393,7 @@ test "a picture with a mistyped corner is refused, and covers nothing" with scen
 // Some of these slips also put a dent in the outline, or make it cross itself.
 test "an extra digit anywhere in a picture's UTM corners is refused" with scenarios {
   with_server(() => {
-    ann = sign_up("ann")
-    survey = add_survey(ann, add_site(ann))
+    Farm { ann, survey, .. } = Farm()
     right = area(500_000, 649_776, 500_020, 649_792)
     for at, byte in right.bytes {
       if byte == ',' { continue }
@@ -427,9 +408,7 @@ test "an extra digit anywhere in a picture's UTM corners is refused" with scenar
 
 test "a picture's corners may be exactly 500 m apart, and a panel's any distance" with scenarios {
   with_server(() => {
-    ann = sign_up("ann")
-    site = add_site(ann)
-    survey = add_survey(ann, site)
+    Farm { ann, site, survey } = Farm()
     pilot = ann.with_header("content-type", each("image/jpeg", "image/tiff"))
     expect upload(pilot, survey, "0,0,300,0,300,400,0,400", 80).status() == 201
     expect upload(pilot, survey, "0,0,300,0,300,400.001,0,400.001", 80).status() == 400
@@ -441,8 +420,8 @@ test "a picture's corners may be exactly 500 m apart, and a panel's any distance
 
 test "a TIFF is accepted however its content type is written" with scenarios {
   with_server(() => {
-    ann = sign_up("ann")
-    path = "{add_survey(ann, add_site(ann))}/pictures?corners={area(0, 0, 9, 9)}&sharpness=80"
+    Farm { ann, survey, .. } = Farm()
+    path = "{survey}/pictures?corners={area(0, 0, 9, 9)}&sharpness=80"
     for media_type in ["image/tiff; application=geotiff", "Image/TIFF", "image/tiff ;a=b"] {
       saved = ann.with_header("content-type", media_type).call_with_bytes("POST", path, "II*")
       expect saved.status() == 201
@@ -460,8 +439,7 @@ test "a TIFF is accepted however its content type is written" with scenarios {
 
 test "a TIFF that's sent without its content type is told what it needs" with scenarios {
   with_server(() => {
-    ann = sign_up("ann")
-    survey = add_survey(ann, add_site(ann))
+    Farm { ann, survey, .. } = Farm()
     (path, tiff) = ("{survey}/pictures?corners={area(0, 0, 9, 9)}&sharpness=80", "II*\u{0}panels")
     refusal = ann.with_header("content-type", "application/octet-stream")
       .call_with_bytes("POST", path, tiff)
@@ -478,8 +456,8 @@ test "a TIFF that's sent without its content type is told what it needs" with sc
 
 test "a pilot who does what each refusal says gets any TIFF accepted" with scenarios {
   with_server(() => {
-    ann = sign_up("ann")
-    path = "{add_survey(ann, add_site(ann))}/pictures?corners={area(0, 0, 9, 9)}&sharpness=80"
+    Farm { ann, survey, .. } = Farm()
+    path = "{survey}/pictures?corners={area(0, 0, 9, 9)}&sharpness=80"
 
     // These are both byte orders, of a TIFF and of a BigTIFF.
     for tiff in ["II*\u{0}", "MM\u{0}*", "II+\u{0}", "MM\u{0}+"] {
@@ -505,8 +483,7 @@ test "a pilot who does what each refusal says gets any TIFF accepted" with scena
 
 test "a survey is never removed from under an upload" with scenarios {
   with_server(() => {
-    ann = sign_up("ann")
-    survey = add_survey(ann, add_site(ann))
+    Farm { ann, survey, .. } = Farm()
     statuses = simulate(
       only: [],
       () => tasks.all(
@@ -521,9 +498,7 @@ test "a survey is never removed from under an upload" with scenarios {
 
 test "a picture lists the panels that it fully shows" with scenarios {
   with_server(() => {
-    ann = sign_up("ann")
-    site = add_site(ann)
-    survey = add_survey(ann, site)
+    Farm { ann, site, survey } = Farm()
     id = upload(ann, survey, "0,0,4,0,3,8,2,8", 49).text_at("id")
     expect ann.get("{survey}/pictures/{id}").json_at("shows") == "[]"
 
@@ -548,9 +523,7 @@ fn runs_of(client: TestClient, survey: Str) -> Text {
 
 test "missed panels are grouped into runs along their rows" with scenarios {
   with_server(() => {
-    ann = sign_up("ann")
-    site = add_site(ann)
-    survey = add_survey(ann, site)
+    Farm { ann, site, survey } = Farm()
     expect ann.get("{survey}/repeat-plan").body == `{"covered_count":0,"missed_count":0,"runs":[]}`
     put_row(ann, site, "A", 6)
     put_row(ann, site, "B", 3, y: 5)
@@ -571,10 +544,10 @@ test "missed panels are grouped into runs along their rows" with scenarios {
 
 test "pictures from another survey, or another site, never fill a gap" with scenarios {
   with_server(() => {
-    ann = sign_up("ann")
-    (site, other_site) = (add_site(ann), add_site(ann))
+    Farm { ann, site, survey: april } = Farm()
+    other_site = add_site(ann)
     put_row(ann, site, "A", 2)
-    (april, may, june) = (add_survey(ann, site), add_survey(ann, site), add_survey(ann, site))
+    (may, june) = (add_survey(ann, site), add_survey(ann, site))
     for other in [april, june, add_survey(ann, other_site)] {
       expect upload(ann, other, area(0, 0, 9, 9), 99).status() == 201
     }
@@ -587,11 +560,9 @@ test "pictures from another survey, or another site, never fill a gap" with scen
 test "a plan that's read while two pilots upload shows each picture wholly or not at all"
     with scenarios {
   with_server(() => {
-    ann = sign_up("ann")
-    site = add_site(ann)
+    Farm { ann, site, survey } = Farm()
     pat = hire(ann, site, "pat", "pilot")
     put_row(ann, site, "A", 5)
-    survey = add_survey(ann, site)
     (west, east, runs) = simulate(
       only: [],
       () => tasks.all(

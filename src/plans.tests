@@ -3,16 +3,13 @@ import server/scenarios
 import ./ground { Quad }
 import ./layout { Panel }
 import ./shapes { rectangle }
-import ./steps { add_site, add_survey, cover, put_panels, sign_up, with_server }
+import ./steps { Farm, cover, with_server }
 
 // Each panel that isn't missed gets a sharp picture with exactly its corners.
 fn expect_plan(rows: [(Str, List<Panel>)], missed: [Text], expected: [RepeatRun]) {
   with_server(() => {
-    ann = sign_up("ann")
-    site = add_site(ann)
-    survey = add_survey(ann, site)
-    for (name, panels) in rows {
-      put_panels(ann, site, name, panels)
+    Farm { ann, survey, .. } = Farm(rows)
+    for (_, panels) in rows {
       for panel in panels.filter(it => not missed.has(it.name)) { cover(ann, survey, panel) }
     }
 

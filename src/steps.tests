@@ -8,6 +8,21 @@ import ./shapes { panel }
 
 pub fn with_server(scenario: fn()) { scenarios.run(main.main, scenario) }
 
+// Where most scenes begin. Ann manages the site, and `site` and `survey` are paths.
+pub data Farm { ann: TestClient, site: Text, survey: Text }
+
+// Ann's new site, and a survey of it that has no pictures.
+pub fn Farm.new(rows: [(Str, List<Panel>)] = [], launch_points: [(Str, Point)] = []) -> Farm {
+  ann = sign_up("ann")
+  site = add_site(ann)
+  for (name, panels) in rows { put_panels(ann, site, name, panels) }
+  for (name, place) in launch_points {
+    expect put_launch_point(ann, site, name, place).status() == 200
+  }
+
+  Farm { ann, site, survey: add_survey(ann, site) }
+}
+
 pub fn sign_up(name: Str) -> TestClient {
   as_user(name).with_login(anonymous().post("/join", "name={name}&password={name}+password", :form))
 }
