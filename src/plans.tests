@@ -1,9 +1,75 @@
-// The repeat plans that the server sends for rows of different shapes.
-import server/scenarios
+// The repeat plans that the server sends.
+import tasks
+import server/scenarios { TestClient }
 import ./ground { Quad }
 import ./layout { Panel }
 import ./shapes { rectangle }
-import ./steps { Farm, cover, with_server }
+import ./steps { Farm, add_site, add_survey, area, cover, hire, put_row, upload, with_server }
+
+// The survey's runs, as in "A:1,2 B:4".
+fn runs_of(client: TestClient, survey: Str) -> Text {
+  plan = json.decode<RepeatPlan>(client.get("{survey}/repeat-plan").body)
+  plan.runs.map(run => "{run.row}:{run.panels.join(",")}").join(" ")
+}
+
+test "missed panels are grouped into runs along their rows" with scenarios {
+  with_server(() => {
+    Farm { ann, site, survey } = Farm()
+    expect ann.get("{survey}/repeat-plan").body == `{"covered_count":0,"missed_count":0,"runs":[]}`
+    put_row(ann, site, "A", 6)
+    put_row(ann, site, "B", 3, y: 5)
+    expect runs_of(ann, survey) == "A:1,2,3,4,5,6 B:1,2,3"
+
+    _ = upload(ann, survey, area(2, 0, 4, 6), 50)  // It cuts through row B.
+    _ = upload(ann, survey, area(0, 0, 9, 9), 49)  // It's blurred.
+    expect runs_of(ann, survey) == "A:1,2 A:5,6 B:1,2,3"
+    plan = ann.get("{survey}/repeat-plan")
+    expect plan.int_at("covered_count") == 2 and plan.int_at("missed_count") == 7
+    expect plan.json_at("runs.1.from") == `{"x":4.500,"y":1.000}`
+    expect plan.json_at("runs.1.to") == `{"x":5.500,"y":1.000}`
+
+    _ = upload(ann, survey, area(0, 0, 9, 9), 50)
+    expect runs_of(ann, survey) == ""
+  })
+}
+
+test "pictures from another survey, or another site, never fill a gap" with scenarios {
+  with_server(() => {
+    Farm { ann, site, survey: april } = Farm()
+    other_site = add_site(ann)
+    put_row(ann, site, "A", 2)
+    (may, june) = (add_survey(ann, site), add_survey(ann, site))
+    for other in [april, june, add_survey(ann, other_site)] {
+      expect upload(ann, other, area(0, 0, 9, 9), 99).status() == 201
+    }
+
+    expect runs_of(ann, may) == "A:1,2" and runs_of(ann, june) == ""
+    expect ann.get("{may.replace(site, other_site)}/repeat-plan").status() == 404
+  })
+}
+
+test "a plan that's read while two pilots upload shows each picture wholly or not at all"
+    with scenarios {
+  with_server(() => {
+    Farm { ann, site, survey } = Farm()
+    pat = hire(ann, site, "pat", "pilot")
+    put_row(ann, site, "A", 5)
+    (west, east, runs) = simulate(
+      only: [],
+      () => tasks.all(
+        () => upload(ann, survey, area(0, 0, 2, 2), 80).status(),
+        () => upload(pat, survey, area(3, 0, 5, 2), 80).status(),
+        () => runs_of(pat, survey),
+      ),
+    )
+
+    expect west == 201 and east == 201
+    expect runs is "A:1,2,3,4,5" | "A:3,4,5" | "A:1,2,3" | "A:3"
+    expect runs_of(ann, survey) == "A:3"
+  })
+}
+
+// ## Rows of different shapes
 
 // Each panel that isn't missed gets a sharp picture with exactly its corners.
 fn expect_plan(rows: [(Str, List<Panel>)], missed: [Text], expected: [RepeatRun]) {

@@ -1,0 +1,43 @@
+// Supplying a site's layout.
+import server/scenarios
+import ./steps { Farm, put_row, row_body, with_server }
+
+test "a row can be supplied, replaced and removed" with scenarios {
+  with_server(() => {
+    Farm { ann, site, .. } = Farm()
+    put_row(ann, site, "A", 3)
+    put_row(ann, site, "B", 2, y: 5)
+    put_row(ann, site, "A", 4)
+    expect ann.get("{site}/rows/A").body == row_body(4)
+
+    first = ann.get("{site}/rows?limit=1")
+    expect first.json_at("items") == `[{"name":"A","panel_count":4}]`
+    second = ann.get("{site}/rows?from={first.text_at("next")}")
+    expect second.body == `{"items":[{"name":"B","panel_count":2}],"next":null}`
+
+    expect ann.delete("{site}/rows/A").status() == 204
+    expect ann.get("{site}/rows/A").status() == 404 and ann.delete("{site}/rows/A").status() == 404
+  })
+}
+
+test "a bad row is refused, and the old one stays" with scenarios {
+  with_server(() => {
+    Farm { ann, site, .. } = Farm()
+    put_row(ann, site, "A", 2)
+    good = row_body(2)
+    bad_rows = [
+      row_body(0),
+      good.replace(`"name":"2"`, `"name":"1"`),
+      good.replace(`"name":"2"`, `"name":"a/b"`),
+      good.replace(`"x":2.000`, `"x":2.0001`),
+      good.replace(`"x":2.000`, `"x":10000000.001`),
+      good.replace(`{"x":2.000,"y":0.000},`, ""),
+    ]
+
+    for body in bad_rows { expect ann.put("{site}/rows/A", body).status() == 400 }
+    flat = ann.put("{site}/rows/A", good.replace(`"x":2.000`, `"x":1.000`))
+    expect flat.status() == 400 and flat.text_at("field") == "panels[1].corners"
+    expect ann.put("{site}/rows/A%20B", good).status() == 400
+    expect ann.get("{site}/rows/A").body == good
+  })
+}
