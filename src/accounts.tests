@@ -5,7 +5,7 @@ import server/scenarios {
   Reply, TestClient, anonymous, as_user, checkpoint, count_writes_containing, kill, power_loss,
   start, wait,
 }
-import ./steps { add_site, add_survey, area, send_passwords, sign_up, upload, with_server }
+import ./steps { Credentials, Farm, add_site, area, send_passwords, sign_up, upload, with_server }
 
 const code = "sunny-hilltop-2027"
 
@@ -15,17 +15,11 @@ fn restart_with(join_code: Str) {
 }
 
 fn join_as(name: Str, sent_code: Str? = none) -> Reply {
-  var body = json.object().put("name", name).put("password", "{name} password")
-  if sent_code is some(text) { body = body.put("code", text) }
-  anonymous().post("/join", body.finish())
-}
-
-fn credentials(name: Str, password: Str) -> Text {
-  json.object().put("name", name).put("password", password).finish()
+  anonymous().post("/join", Credentials(name, code: sent_code).to_json())
 }
 
 fn can_log_in(name: Str, password: Str? = none) -> Bool {
-  status = anonymous().post("/login", credentials(name, password else "{name} password")).status()
+  status = anonymous().post("/login", Credentials(name, password).to_json()).status()
   expect status is 200 | 401
   status == 200
 }
@@ -122,14 +116,11 @@ type Which = Int where 0 <= it < names.size
 
 fn Attempt.send(self) -> Reply {
   (name, guess) = (names[@name], @guess.text())
-  login = json.object().put("name", name).put("password", "{name} password").finish()
+  login = Credentials(name).to_json()
   opening = "{login.trim_suffix("}")},\"code\":"
   match @place {
     :json_body => join_as(name, guess)
-    :form_body => {
-      form = "name={name}&password={name}+password&code={guess.percent_encode()}"
-      anonymous().post("/join", form, :form)
-    }
+    :form_body => anonymous().post("/join", Credentials(name, code: guess).to_form(), :form)
     :query => anonymous().post("/join?code={guess.percent_encode()}", login)
     :header => anonymous().with_header("code", guess.percent_encode()).post("/join", login)
     :list => anonymous().post("/join", "{opening}[{json.quote(guess)}]}")
@@ -221,7 +212,7 @@ test "a new password ends the account's earlier tokens, and keeps its sites" wit
     expect not is_signed_in(first) and not is_signed_in(second) and is_signed_in(pat)
     expect as_user("ann").with_login(changed).get("/sites").text_at("items.0.role") == "manager"
     expect not can_log_in("ann")
-    login = anonymous().post("/login", credentials("ann", fresh))
+    login = anonymous().post("/login", Credentials("ann", fresh).to_json())
     expect login.body.replace(login.text_at("token"), changed.text_at("token")) == changed.body
   })
 }
@@ -241,7 +232,7 @@ test "a new password is refused just if /join would refuse it" with scenarios {
     passwords = weak + like_the_name + long
     password = passwords[each(0..passwords.size)]
 
-    joined = anonymous().post("/join", credentials(name, password))
+    joined = anonymous().post("/join", Credentials(name, password).to_json())
     if joined.status() == 200 {
       zoe = as_user("zoe").with_login(joined)
       expect send_passwords(zoe, password, password).status() == 200 and not is_signed_in(zoe)
@@ -282,7 +273,7 @@ test "of two changes at once only one is made, and a login meanwhile doesn't out
       () => tasks.all(
         () => send_passwords(ann, "ann password", fresh),
         () => send_passwords(thief, "ann password", "the thief's own"),
-        () => anonymous().post("/login", credentials("ann", "ann password")),
+        () => anonymous().post("/login", Credentials("ann").to_json()),
       ),
     )
 
@@ -300,10 +291,9 @@ test "of two changes at once only one is made, and a login meanwhile doesn't out
 test "an upload that's under way, or a repeated request, doesn't get an earlier token in"
     with scenarios {
   with_server(() => {
-    _ = sign_up("ann")
+    Farm { survey, .. } = Farm()
     repeater = anonymous().with_header("idempotency-key", "login")
-    thief = as_user("thief").with_login(repeater.post("/login", credentials("ann", "ann password")))
-    survey = add_survey(thief, add_site(thief))
+    thief = as_user("thief").with_login(repeater.post("/login", Credentials("ann").to_json()))
     changer = steps.log_in("ann").with_header("idempotency-key", "change")
 
     // A short upload is refused as it's saved. A long one is cut off when its token is next
@@ -319,7 +309,7 @@ test "an upload that's under way, or a repeated request, doesn't get an earlier 
 
     expect uploaded.status() == status
     expect as_user("ann").with_login(changed).get("{survey}/pictures").int_at("items.size") == 0
-    expect repeater.post("/login", credentials("ann", "ann password")).status() == 401
+    expect repeater.post("/login", Credentials("ann").to_json()).status() == 401
     expect send_passwords(changer, "ann password", fresh).status() == 401
   })
 }

@@ -1,9 +1,8 @@
 // Joining and leaving a crew, and what each role may do.
-import json
 import tasks
 import server/scenarios { anonymous, as_user }
 import ./steps {
-  Farm, add_site, area, hire, jpeg, row_body, set_role, sign_up, upload, with_server,
+  Credentials, Farm, add_site, area, hire, jpeg, row_body, set_role, sign_up, upload, with_server,
 }
 
 test "the crew can see the site until they're dismissed, and only managers change it"
@@ -111,8 +110,7 @@ test "whatever a person is called, their listed name serves to demote them, dism
 ) with scenarios {
   with_server(() => {
     name = parts.map(part => name_parts[part]).join("")
-    login = json.object().put("name", name).put("password", "a long password").finish()
-    joined = anonymous().post("/join", login)
+    joined = anonymous().post("/join", Credentials(name, "a long password").to_json())
     if joined.status() == 400 and joined.text_at("error") == "bad_name" { return }
 
     founder = as_user("founder").with_login(joined)

@@ -23,13 +23,28 @@ pub fn Farm.new(rows: [(Str, List<Panel>)] = [], launch_points: [(Str, Point)] =
   Farm { ann, site, survey: add_survey(ann, site) }
 }
 
-pub fn sign_up(name: Str) -> TestClient {
-  as_user(name).with_login(anonymous().post("/join", "name={name}&password={name}+password", :form))
+// What /join and /login are sent.
+pub data Credentials is json.Json { name: Text, password: Text, code: Text? }
+
+// Unless it's given, Ann's password is "ann password", and so on.
+pub fn Credentials.new(name: Str, password: Str? = none, code: Str? = none) -> Credentials {
+  Credentials { name, password: password else "{name} password", code }
 }
 
-pub fn log_in(name: Str) -> TestClient {
-  as_user(name)
-    .with_login(anonymous().post("/login", "name={name}&password={name}+password", :form))
+pub fn Credentials.to_json(self) -> Text { json.encode(self) }
+
+pub fn Credentials.to_form(self) -> Text {
+  form = "name={form_value(@name)}&password={form_value(@password)}"
+  if @code is some(code) { "{form}&code={form_value(code)}" } else { form }
+}
+
+fn form_value(text: Str) -> Text { text.percent_encode().replace("%20", "+") }
+
+pub fn sign_up(name: Str) -> TestClient { signed_in_by("/join", name) }
+pub fn log_in(name: Str) -> TestClient { signed_in_by("/login", name) }
+
+fn signed_in_by(route: Str, name: Str) -> TestClient {
+  as_user(name).with_login(anonymous().post(route, Credentials(name).to_form(), :form))
 }
 
 pub fn send_passwords(person: TestClient, old_password: Str, new_password: Str) -> Reply {
