@@ -1,6 +1,6 @@
 import tasks
-import ./ground { Coordinate, Metres, Point }
-import ./shapes { panel, quad, rectangle }
+import ./ground { Metres, Point }
+import ./shapes { Degrees, panel, rectangle, rectangle_around, turned }
 
 const target = rectangle(10, 10, 12, 14)
 
@@ -33,29 +33,16 @@ test "a picture of any size covers the panels in its corners, and none that cros
 
 // ## The work that a plan takes
 
-type Side = Int where 1 <= it <= 2_000  // in metres
-type Degrees = Int where 0 <= it < 360
+type Side = Int where 1 <= it <= 2_000     // in metres
 type Spacing = Int where 1 <= it <= 5_000  // in millimetres
 
 // A grid of pictures that's flown to and fro, with the camera turned by `turn`.
 data Flight { width: Side, height: Side, turn: Degrees, spacing: Spacing }
 
 fn Flight.shot(self, column: Int, line: Int) -> Shot {
-  angle = F64(@turn + 180 * (line % 2)).to_radians()
-  corners = [(-1, -1), (1, -1), (1, 1), (-1, 1)].map(((right, up)) => {
-    (x, y) = (F64(500 * right * @width), F64(500 * up * @height))
-    Point {
-      x: metres(F64(column * @spacing) + x * angle.cos() - y * angle.sin()),
-      y: metres(F64(line * @spacing) + x * angle.sin() + y * angle.cos()),
-    }
-  })
-
-  [a, b, c, d] = corners else panic("there are four")
-  Shot { footprint: Quad.through(a, b, c, d) else panic("it's a rectangle"), sharpness: 1 }
-}
-
-fn metres(millimetres: F64) -> Coordinate {
-  Metres.units(millimetres.round().to_int() else panic("it's a few kilometres at most"))
+  place = Point { x: Metres.units(column * @spacing), y: Metres.units(line * @spacing) }
+  upright = rectangle_around(0, 0, @width, @height)
+  Shot { footprint: turned(upright, F64(@turn + 180 * (line % 2)), place), sharpness: 1 }
 }
 
 // A test measures CPU time in steps, so the limit means the same on any machine.

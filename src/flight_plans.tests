@@ -1,9 +1,9 @@
 // The flights that the server sends.
 import tasks
 import server/scenarios { TestClient, anonymous, kill, start }
-import ./ground { Point, Quad }
+import ./ground { Point }
 import ./layout { Panel }
-import ./shapes { point, rectangle }
+import ./shapes { point, rectangle, rectangle_around }
 import ./steps {
   Farm, add_site, add_survey, cover, hire, put_launch_point, put_panels, sign_up, with_server,
 }
@@ -25,11 +25,7 @@ fn Farm.plan(self, range: Str, turn: Str? = none) -> Text {
 
 // A panel that's 1 m square, with its centre here.
 fn square(name: Str, x: Int, y: Int) -> Panel {
-  [a, b, c, d] = [(-500, -500), (500, -500), (500, 500), (-500, 500)].map(((east, north)) => {
-    Point { x: Metres.units(1_000 * x + east), y: Metres.units(1_000 * y + north) }
-  }) else panic("there are four")
-
-  Panel { name, outline: Quad { a, b, c, d } }
+  Panel { name, outline: rectangle_around(x, y, 1, 1) }
 }
 
 fn two_rows() -> Farm {

@@ -1,7 +1,7 @@
 import tasks
 import ./ground { Point }
 import ./passes { Range, Turn }
-import ./shapes { point }
+import ./shapes { point, turned_point }
 
 // Each pass is given by its ends, and the base is at (0, 0). The first pass has the panels "0a" and
 // "0b", and so on. A flight is its length, and then each pass's panels.
@@ -50,17 +50,12 @@ const many = 4_000
 type Crowd = grid | line | ring | heap
 
 fn Crowd.place(self, i: Int) -> Point {
-  angle = F64(i).to_radians() * 360.0 / F64(many)
   match self {
     :grid => point(i % 64, i / 64)
     :line => point(i - many / 2, many / 2 - i)
-    :ring => Point { x: on_ring(angle.cos()), y: on_ring(angle.sin()) }
+    :ring => turned_point(point(5_000, 0), F64(i) * 360.0 / F64(many))
     :heap => point(3, 4)
   }
-}
-
-fn on_ring(share: F64) -> ground.Coordinate {
-  Metres.units((5_000_000.0 * share).round().to_int() else panic("it's on the grid"))
 }
 
 // A test measures CPU time in steps, so the limit means the same on any machine. With the shorter

@@ -1,9 +1,8 @@
 // The repeat plans that the server sends.
 import tasks
 import server/scenarios { TestClient }
-import ./ground { Quad }
 import ./layout { Panel }
-import ./shapes { rectangle }
+import ./shapes { rectangle, turned }
 import ./steps { Farm, add_site, add_survey, area, cover, hire, put_row, upload, with_server }
 
 // The survey's runs, as in "A:1,2 B:4".
@@ -97,23 +96,11 @@ fn two_high(length: Int) -> List<Panel> {
   List.filled_by(length, i => lower(i + 1)) + List.filled_by(length, i => upper(i + 1))
 }
 
-// Turns it about the origin, so that (1, 0) goes to (0.8, 0.6).
-fn turned(panel: Panel) -> Panel {
-  [a, b, c, d] = panel.outline.corners().map(corner => Point {
-    x: ground.Metres.units((8 * corner.x.units - 6 * corner.y.units) / 10),
-    y: ground.Metres.units((6 * corner.x.units + 8 * corner.y.units) / 10),
-  }) else panic("there are four")
-
-  Panel { ..panel, outline: Quad { a, b, c, d } }
-}
-
 test "a run doesn't cross the covered panels of a turned row that's two high" with scenarios {
+  degrees = F64(0.6).atan2(0.8).to_degrees()  // It takes (1, 0) to (0.8, 0.6).
+  row = two_high(4).map(it => Panel { ..it, outline: turned(it.outline, degrees) })
   (l1, u3) = (Point { x: -0.2, y: 1.1 }, Point { x: 0.2, y: 3.9 })
-  expect_plan(
-    [("A", two_high(4).map(turned))],
-    ["L1", "U3"],
-    [run_in_a(["L1"], l1, l1), run_in_a(["U3"], u3, u3)],
-  )
+  expect_plan([("A", row)], ["L1", "U3"], [run_in_a(["L1"], l1, l1), run_in_a(["U3"], u3, u3)])
 }
 
 test "a missed upper tier is one run" with scenarios {

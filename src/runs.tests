@@ -1,6 +1,5 @@
 import tasks
-import ./ground { Metres, Point }
-import ./shapes { panel }
+import ./shapes { Degrees, panel, point, turned }
 
 // In the pattern, "#" is a covered panel, and "." is a missed one. The runs are given by their
 // positions in the pattern.
@@ -20,25 +19,11 @@ expect runs_for("..#.##...") == [(0, 2), (3, 4), (6, 9)]
 
 // ## Long rows, at any angle
 
-type Degrees = Int where 0 <= it < 360
-
 // A panel of 1 m by 2 m, in a row that's turned about a point in UTM. Its corners are rounded to
 // millimetres, as a surveyor's are, so the tiers aren't quite straight.
 fn turned_panel(column: Int, tier: Int, turn: Degrees) -> Panel {
-  angle = F64(turn).to_radians()
-  [a, b, c, d] = [(0, 0), (1, 0), (1, 1), (0, 1)].map(((right, up)) => {
-    (x, y) = (F64(1_000 * (column + right)), F64(2_000 * (tier + up)))
-    Point {
-      x: metres(500_000_000 + x * angle.cos() - y * angle.sin()),
-      y: metres(4_649_776_000 + x * angle.sin() + y * angle.cos()),
-    }
-  }) else panic("there are four")
-
-  Panel { name: "any", outline: Quad { a, b, c, d } }
-}
-
-fn metres(millimetres: F64) -> ground.Coordinate {
-  Metres.units(millimetres.round().to_int() else panic("it's on the grid"))
+  upright = panel("any", column, 2 * tier)
+  Panel { ..upright, outline: turned(upright.outline, F64(turn), point(500_000, 4_649_776)) }
 }
 
 type StretchLength = Int where 1 <= it <= 70
