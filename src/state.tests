@@ -34,22 +34,33 @@ test "only a site's managers can change it" {
   expect is_allowed(user, state => state.sites.put("new", Site("New", "pat"))) == (user == "pat")
 }
 
+// What else may change about a site as someone leaves it.
+type WithLeaving =
+  | nothing_else
+  | other_dismissed
+  | other_promoted
+  | stranger_added
+  | back_as_manager
+  | renamed
+  | founder_replaced
+
 test "anyone else in the crew can leave it, and can change nothing more" {
-  (user, something_else) = (each("pat", "tess"), each(0..7))
+  (user, something_else) = (each("pat", "tess"), each(WithLeaving.all))
   other = if user == "pat" { "tess" } else { "pat" }
   var site = farm().sites.get("farm") else panic("the farm is there")
   _ = site.crew.swap_remove(user)
   match something_else {
-    0 => {}
-    1 => _ = site.crew.swap_remove(other)
-    2 => site.crew[other] = :manager
-    3 => site.crew["stranger"] = :pilot
-    4 => site.crew[user] = :manager
-    5 => site.name = "Mine"
-    else => site.founder = user
+    :nothing_else => {}
+    :other_dismissed => _ = site.crew.swap_remove(other)
+    :other_promoted => site.crew[other] = :manager
+    :stranger_added => site.crew["stranger"] = :pilot
+    :back_as_manager => site.crew[user] = :manager
+    :renamed => site.name = "Mine"
+    :founder_replaced => site.founder = user
   }
 
-  expect is_allowed(user, state => state.sites.put("farm", site)) == (something_else == 0)
+  expect is_allowed(user, state => state.sites.put("farm", site))
+    == (something_else is :nothing_else)
   for someone_else in [other, "stranger"] {
     expect not is_allowed(someone_else, state => state.sites.put("farm", site))
   }
@@ -184,6 +195,15 @@ test "a saved picture is never altered" {
     == "a saved picture is never altered"
 }
 
+// What else may change as a picture is removed.
+type WithRemoval =
+  | moved_to_another_survey
+  | second_picture_removed
+  | row_added
+  | survey_removed
+  | launch_point_added
+  | crew_changed
+
 test "a change that adds or removes a picture does nothing else" {
   (rule, picture) =
     ("a change that adds or removes a picture does nothing else", picture_of("farm"))
@@ -191,16 +211,16 @@ test "a change that adds or removes a picture does nothing else" {
   before.surveys.insert(("farm", "1"), survey_of("farm"))
   before.pictures.insert(("farm", "0", "1"), picture)
 
-  (row, something_else) = (short_row(), each(0..6))
+  (row, something_else) = (short_row(), each(WithRemoval.all))
   broken = broken_rule(before, "ann", state => {
     state.pictures.remove(("farm", "0", "0"))
     match something_else {
-      0 => state.pictures.insert(("farm", "1", "0"), picture)  // It moves to another survey.
-      1 => state.pictures.remove(("farm", "0", "1"))
-      2 => state.rows.insert(("farm", "A"), row)
-      3 => state.surveys.remove(("farm", "1"))
-      4 => state.launch_points.insert(("farm", "Gate"), launch_point_of("farm"))
-      else => state.sites.put("farm", Site("Farm", "ann"))
+      :moved_to_another_survey => state.pictures.insert(("farm", "1", "0"), picture)
+      :second_picture_removed => state.pictures.remove(("farm", "0", "1"))
+      :row_added => state.rows.insert(("farm", "A"), row)
+      :survey_removed => state.surveys.remove(("farm", "1"))
+      :launch_point_added => state.launch_points.insert(("farm", "Gate"), launch_point_of("farm"))
+      :crew_changed => state.sites.put("farm", Site("Farm", "ann"))
     }
   })
 
