@@ -2,10 +2,9 @@
 // The gate doesn't run this. After `stet build`, run it from the project's top:
 //
 //     DATA=$(mktemp -d) PROGRAM=$PWD/tmp/main PORT=8091 URL=http://127.0.0.1:8091 stet run slow/high_flight.stet
-import exec
 import tasks
 import web
-import /test/support/farm { Plan, put_row, row_count, timed_get }
+import /test/support/farm { Plan, area, put_row, row_count, timed_get }
 import /test/support/server
 
 const pictures_per_row = 200
@@ -13,8 +12,7 @@ const pictures_per_row = 200
 // Each picture is 260 m by 200 m, so up to 2,000 of them overlap. They reach as far as x = 1,255.
 fn fly_row_high(api: web.Client, site: Str, survey: Str, row: Int) {
   for i in 0..pictures_per_row {
-    (west, east, south, north) = (i * 5, i * 5 + 260, row * 5 - 100, row * 5 + 100)
-    corners = "{west},{south},{east},{south},{east},{north},{west},{north}"
+    corners = area(i * 5, row * 5 - 100, i * 5 + 260, row * 5 + 100)
     _ = server.upload(api, site, survey, corners, "II*")
   }
 }
@@ -35,5 +33,5 @@ fn main() {
     and plan.runs.size == row_count
     and plan.runs.all(run => run.panels.size == 745 and run.panels[0] == "1255")
   if not is_right { panic("the plan from high up is wrong") }
-  if exec.stop(running, :term, 30s) is not :exited(0) { panic("the server didn't stop cleanly") }
+  server.stop(running, 30s)
 }

@@ -1,6 +1,5 @@
 // Runs the largest layout and survey that the limits allow through the built server: 250 rows of
 // 2,000 panels, and 50,000 pictures.
-import exec
 import json { Json }
 import tasks
 import web
@@ -59,5 +58,5 @@ fn main() {
 
   views = timed_get<Views>(api, "a view", "/sites/{site}/rows/100/panels/1000/views")
   if views.items != [View { is_covered: true }] { panic("the view is wrong") }
-  if exec.stop(running, :term, 30s) is not :exited(0) { panic("the server didn't stop cleanly") }
+  server.stop(running, 30s)
 }

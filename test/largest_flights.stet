@@ -1,6 +1,5 @@
 // Plans the flights over the largest site, which has to take under 10 s, with one launch point and
 // with 100, and with turns or without.
-import exec
 import json { Json }
 import tasks
 import web
@@ -121,5 +120,5 @@ fn main() {
   api = server.sign_up()
   check_straight_rows(api)
   check_ring(api)
-  if exec.stop(running, :term, 30s) is not :exited(0) { panic("the server didn't stop cleanly") }
+  server.stop(running, 30s)
 }

@@ -2,7 +2,6 @@
 //
 // The build of b950a71 wrote support/old_data. It has Ann's site, whose one panel is the square
 // from (1000, 600) to (1001, 601), and a survey whose one picture is 2,000 m by 1,250 m.
-import exec
 import io
 import json { Json }
 import web
@@ -48,5 +47,5 @@ fn main() {
   removal = web.Request { method: "DELETE" }
   removed = api.request("/sites/{site}/surveys/{survey}/pictures/{id}", removal)
   if removed.status != 204 or counts(api, site, survey) != (0, 1) { panic("it wasn't removed") }
-  if exec.stop(running, :term, 10s) is not :exited(0) { panic("the server didn't stop cleanly") }
+  server.stop(running, 10s)
 }

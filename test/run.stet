@@ -1,6 +1,7 @@
 // Checks that the built server keeps the largest picture on a real disk, through a kill.
 import exec
 import web
+import ./support/farm { area }
 import ./support/server
 
 const largest_picture = 100 << 20
@@ -11,12 +12,12 @@ fn main() {
   site = server.add_site(api)
   survey = server.add_survey(api, site)
   image = List.filled_by(largest_picture, i => u8(i % 251))
-  id = server.upload(api, site, survey, "0,0,9,0,9,9,0,9", image)
+  id = server.upload(api, site, survey, area(0, 0, 9, 9), image)
 
   _ = exec.stop(running, :kill, 0s)
   running = server.start()
   download = web.Request { max_body: largest_picture }
   reply = api.request("/sites/{site}/surveys/{survey}/pictures/{id}/image", download)
   if reply.body != image { panic("the picture changed") }
-  if exec.stop(running, :term, 10s) is not :exited(0) { panic("the server didn't stop cleanly") }
+  server.stop(running, 10s)
 }

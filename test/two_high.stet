@@ -1,6 +1,5 @@
 // Plans the largest site when its rows are turned and two panels high, and every upper tier is
 // missed. Each run's line then passes beside 1,000 covered panels.
-import exec
 import tasks
 import ./support/farm { Plan, put_panels, row_count, timed_get }
 import ./support/server
@@ -46,5 +45,5 @@ fn main() {
     and plan.runs.size == row_count
     and plan.runs.all(run => run.panels == upper_tier)
   if not is_right { panic("the plan of upper tiers is wrong") }
-  if exec.stop(running, :term, 30s) is not :exited(0) { panic("the server didn't stop cleanly") }
+  server.stop(running, 30s)
 }

@@ -13,6 +13,13 @@ pub fn start() -> exec.Child {
   server
 }
 
+// Asks the server to stop, and checks that it does so cleanly, and in time.
+pub fn stop(take running: exec.Child, time_limit: Duration) {
+  if exec.stop(running, :term, time_limit) is not :exited(0) {
+    panic("the server didn't stop cleanly")
+  }
+}
+
 data Joined is Json { token: Text }
 data Made is Json { id: Text }
 
