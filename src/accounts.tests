@@ -217,6 +217,13 @@ test "a new password ends the account's earlier tokens, and keeps its sites" wit
   })
 }
 
+test "a bad new password is refused before a wrong old one" with scenarios {
+  with_server(() => {
+    ann = sign_up("ann")
+    expect send_passwords(ann, "not her password", "short").status() == 400 and is_signed_in(ann)
+  })
+}
+
 test "a new password is refused just if /join would refuse it" with scenarios {
   with_server(() => {
     name = "Zoë Strauß"

@@ -1,6 +1,6 @@
 import tasks
 import ./ground { Metres, Point }
-import ./shapes { Degrees, panel, rectangle, rectangle_around, turned }
+import ./shapes { Degrees, panel, point, rectangle, rectangle_around, turned }
 
 const target = rectangle(10, 10, 12, 14)
 
@@ -41,7 +41,7 @@ data Flight { width: Side, height: Side, turn: Degrees, spacing: Spacing }
 
 fn Flight.shot(self, column: Int, line: Int) -> Shot {
   place = Point { x: Metres.units(column * @spacing), y: Metres.units(line * @spacing) }
-  upright = rectangle_around(0, 0, @width, @height)
+  upright = rectangle_around(point(0, 0), @width, @height)
   Shot { footprint: turned(upright, F64(@turn + 180 * (line % 2)), place), sharpness: 1 }
 }
 

@@ -3,7 +3,7 @@ import tasks
 import server/scenarios { TestClient, anonymous, kill, start }
 import ./ground { Point }
 import ./layout { Panel }
-import ./shapes { point, rectangle, rectangle_around }
+import ./shapes { panel, point, rectangle, rectangle_around }
 import ./steps {
   Farm, add_site, add_survey, cover, hire, put_launch_point, put_panels, sign_up, with_server,
 }
@@ -25,7 +25,7 @@ fn Farm.plan(self, range: Str, turn: Str? = none) -> Text {
 
 // A panel that's 1 m square, with its centre here.
 fn square(name: Str, x: Int, y: Int) -> Panel {
-  Panel { name, outline: rectangle_around(x, y, 1, 1) }
+  Panel { name, outline: rectangle_around(point(x, y), 1, 1) }
 }
 
 fn two_rows() -> Farm {
@@ -137,6 +137,23 @@ test "part of a run is split again if its own line would cross a covered panel" 
   })
 }
 
+test "a panel whose centre is inside a covered one is a run and a pass by itself" with scenarios {
+  with_server(() => {
+    big = Panel { name: "big", outline: rectangle(0, 0, 4, 2) }
+    m1 = Panel { name: "m1", outline: rectangle_around(Point { x: 3.5, y: 1 }, 2, 2) }
+    Farm { ann, survey, .. } =
+      Farm([("A", [big, m1, panel("m2", 5, 0), panel("m3", 6, 0)])], [("Gate", point(0, 1))])
+    cover(ann, survey, big)
+
+    lines = `[{"row":"A","panels":["m1"],"from":{"x":3.500,"y":1.000},"to":{"x":3.500,"y":1.000}},`
+      + `{"row":"A","panels":["m2","m3"],"from":{"x":5.500,"y":1.000},"to":{"x":6.500,"y":1.000}}]`
+    expect ann.get("{survey}/repeat-plan").json_at("runs") == lines
+    plan = ann.get("{survey}/flights?range=100")
+    expect plan.int_at("flights.size") == 1 and plan.json_at("flights.0.length") == "13.000"
+    expect plan.json_at("flights.0.passes") == lines
+  })
+}
+
 test "a tie between rows goes to the first name as text" with scenarios {
   with_server(() => {
     farm = Farm([("2", [square("1", -5, 0)]), ("10", [square("1", 5, 0)])], [("Gate", point(0, 0))])
@@ -205,7 +222,7 @@ test "a pass has one turn, whether it has one panel or several" with scenarios {
     second = Farm { ..farm, survey: add_survey(farm.ann, farm.site) }
     expect second.plan("45", turn: "2.5") == "3 missed, 42.500 m; Mid 42.500 A:p1,p2,p3"
 
-    for panel in panels { cover(second.ann, second.survey, panel) }
+    for shown in panels { cover(second.ann, second.survey, shown) }
     expect second.plan("45", turn: "2.5") == "0 missed, 0.000 m"
   })
 }
@@ -277,6 +294,21 @@ test "a misspelt turn is refused by name, at the same point as a bad range" with
     expect sign_up("eve").get("{survey}/flights?range=100&turns=5").status() == 400
     expect anonymous().get("{survey}/flights?range=100&turns=5").status() == 401
     expect ann.get("{survey}/repeat-plan?wind=3").status() == 200
+  })
+}
+
+test "a bad range or turn is refused by its own name, before any that's unknown" with scenarios {
+  with_server(() => {
+    Farm { ann, survey, .. } = one_panel()
+    for (query, field) in [
+      ("range=100.0000", "range"),
+      ("range=100&turn=5.0000", "turn"),
+      ("turns=5&range=0", "range"),
+      ("range=100&turn=-1&wind=3", "turn"),
+    ] {
+      refusal = ann.get("{survey}/flights?{query}")
+      expect refusal.status() == 400 and refusal.text_at("field") == field
+    }
   })
 }
 

@@ -42,6 +42,15 @@ test "a launch point needs a plain name and a place on the grid" with scenarios 
   })
 }
 
+test "a launch point may have zeros past its third decimal" with scenarios {
+  with_server(() => {
+    Farm { ann, site, .. } = Farm()
+    saved = ann.put("{site}/launch-points/Gate", `{"x":1.0000,"y":0}`)
+    expect saved.status() == 200 and saved.json_at("x") == "1.000"
+    expect ann.put("{site}/launch-points/Gate", `{"x":1.0001,"y":0}`).status() == 400
+  })
+}
+
 test "the crew can list the launch points, and only managers change them" with scenarios {
   with_server(() => {
     Farm { ann, site, .. } = Farm()

@@ -1,9 +1,13 @@
 // Uploading, reading and removing pictures. faults.tests has the crashes and disk faults.
+import json
 import tasks
 import server/scenarios { kill, start }
 import ./layout { Panel }
-import ./shapes { panel, rectangle }
+import ./shapes { panel, point, rectangle }
 import ./steps { Farm, add_survey, area, hire, jpeg, put_panels, put_row, upload, with_server }
+
+// Where to send a sharp picture, for a test that chooses its bytes.
+fn upload_path(survey: Str) -> Text { "{survey}/pictures?corners={area(0, 0, 9, 9)}&sharpness=80" }
 
 test "a pilot's picture comes back byte for byte, until it's removed" with scenarios {
   with_server(() => {
@@ -43,6 +47,53 @@ test "a picture's corners and score come back to the last decimal, after a crash
   })
 }
 
+test "corners that are sent clockwise come back anticlockwise" with scenarios {
+  with_server(() => {
+    Farm { ann, site, survey } = Farm()
+    saved = upload(ann, survey, "0,0,0,9,9,9,9,0", 80)
+    expect saved.status() == 201
+    expect saved.json_at("corners")
+      == json.encode([point(0, 0), point(9, 0), point(9, 9), point(0, 9)])
+
+    row = `{"panels":[{"name":"1",`
+      + `"corners":[{"x":0,"y":0},{"x":0,"y":2},{"x":1,"y":2},{"x":1,"y":0}]}]}`
+    expect ann.put("{site}/rows/A", row).status() == 200
+    expect ann.get("{site}/rows/A").json_at("panels.0.corners")
+      == json.encode([point(0, 0), point(1, 0), point(1, 2), point(0, 2)])
+    expect ann.get("{survey}/repeat-plan").int_at("covered_count") == 1
+  })
+}
+
+test "a corner may have zeros past its third decimal, and a score may not" with scenarios {
+  with_server(() => {
+    Farm { ann, survey, .. } = Farm()
+    expect upload(ann, survey, "0.000000,0,9,0,9,9,0,9", 80).status() == 201
+    expect upload(ann, survey, "0.0001,0,9,0,9,9,0,9", 80).status() == 400
+
+    path = "{survey}/pictures?corners={area(0, 0, 9, 9)}&sharpness=50.0000"
+    refusal = ann.call_with_bytes("POST", path, jpeg("panels"))
+    expect refusal.status() == 400 and refusal.text_at("field") == "sharpness"
+  })
+}
+
+test "a removed picture is only saved again under a new key" with scenarios {
+  with_server(() => {
+    Farm { ann, survey, .. } = Farm([("A", [panel("1", 0, 0)])])
+    repeater = ann.with_header("idempotency-key", "one")
+    first = upload(repeater, survey, area(0, 0, 9, 9), 80)
+    expect ann.delete("{survey}/pictures/{first.text_at("id")}").status() == 204
+
+    repeated = upload(repeater, survey, area(0, 0, 9, 9), 80)
+    expect repeated.status() == 201 and repeated.body == first.body
+    expect ann.get("{survey}/pictures").int_at("items.size") == 0
+    expect ann.get("{survey}/repeat-plan").int_at("missed_count") == 1
+
+    second = upload(ann.with_header("idempotency-key", "two"), survey, area(0, 0, 9, 9), 80)
+    expect second.status() == 201 and second.text_at("id") != first.text_at("id")
+    expect ann.get("{survey}/repeat-plan").int_at("covered_count") == 1
+  })
+}
+
 test "an upload needs a picture, a convex footprint and a score" with scenarios {
   with_server(() => {
     Farm { ann, survey, .. } = Farm()
@@ -50,7 +101,7 @@ test "an upload needs a picture, a convex footprint and a score" with scenarios 
     expect upload(ann, survey, "0,0,9,0,9,9", 80).text_at("field") == "corners"
     expect upload(ann, survey, area(0, 0, 9, 9), -1).text_at("field") == "sharpness"
 
-    path = "{survey}/pictures?corners={area(0, 0, 9, 9)}&sharpness=80"
+    path = upload_path(survey)
     sends_tiff = ann.with_header("content-type", "image/tiff")
     expect ann.call_with_bytes("POST", path, "<html>not a picture</html>").status() == 415
     expect sends_tiff.call_with_bytes("POST", path, "").status() == 400
@@ -109,10 +160,24 @@ test "a picture's corners may be exactly 500 m apart, and a panel's any distance
   })
 }
 
+test "a PNG is known by its first bytes, even if it's sent as a JPEG" with scenarios {
+  with_server(() => {
+    Farm { ann, survey, .. } = Farm()
+    signature: List<u8> = [0x89, 0x50, 0x4e, 0x47, 0x0d, 0x0a, 0x1a, 0x0a]
+    png = concat([signature, "a picture of panels"])
+    for sender in [ann, ann.with_header("content-type", "image/jpeg")] {
+      saved = sender.call_with_bytes("POST", upload_path(survey), png)
+      expect saved.status() == 201
+      image = ann.get(saved.text_at("image"))
+      expect image.bytes() == png and image.header("content-type") == "image/png"
+    }
+  })
+}
+
 test "a TIFF is accepted however its content type is written" with scenarios {
   with_server(() => {
     Farm { ann, survey, .. } = Farm()
-    path = "{survey}/pictures?corners={area(0, 0, 9, 9)}&sharpness=80"
+    path = upload_path(survey)
     for media_type in ["image/tiff; application=geotiff", "Image/TIFF", "image/tiff ;a=b"] {
       saved = ann.with_header("content-type", media_type).call_with_bytes("POST", path, "II*")
       expect saved.status() == 201
@@ -131,7 +196,7 @@ test "a TIFF is accepted however its content type is written" with scenarios {
 test "a TIFF that's sent without its content type is told what it needs" with scenarios {
   with_server(() => {
     Farm { ann, survey, .. } = Farm()
-    (path, tiff) = ("{survey}/pictures?corners={area(0, 0, 9, 9)}&sharpness=80", "II*\u{0}panels")
+    (path, tiff) = (upload_path(survey), "II*\u{0}panels")
     refusal = ann.with_header("content-type", "application/octet-stream")
       .call_with_bytes("POST", path, tiff)
     expect refusal.status() == 415 and refusal.text_at("error") == "bad_type"
@@ -148,7 +213,7 @@ test "a TIFF that's sent without its content type is told what it needs" with sc
 test "a pilot who does what each refusal says gets any TIFF accepted" with scenarios {
   with_server(() => {
     Farm { ann, survey, .. } = Farm()
-    path = "{survey}/pictures?corners={area(0, 0, 9, 9)}&sharpness=80"
+    path = upload_path(survey)
 
     // These are both byte orders, of a TIFF and of a BigTIFF.
     for tiff in ["II*\u{0}", "MM\u{0}*", "II+\u{0}", "MM\u{0}+"] {

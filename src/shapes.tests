@@ -18,11 +18,10 @@ pub fn panel(name: Str, x: Int, y: Int) -> Panel {
   Panel { name: name, outline: rectangle(x, y, x + 1, y + 2) }
 }
 
-// Its corners are on half metres where a side is odd.
-pub fn rectangle_around(x: Int, y: Int, width: Int, height: Int) -> Quad {
+pub fn rectangle_around(centre: Point, width: Int, height: Int) -> Quad {
   moved(rectangle(-width, -height, width, height), corner => Point {
-    x: Metres.units(1_000 * x + corner.x.units / 2),
-    y: Metres.units(1_000 * y + corner.y.units / 2),
+    x: Metres.units(centre.x.units + corner.x.units / 2),
+    y: Metres.units(centre.y.units + corner.y.units / 2),
   })
 }
 
