@@ -8,7 +8,8 @@ import server/rules
 import server/saved_state { Tx }
 import server/verbs { Verbs }
 import ./access
-import ./coverage { NewShot, Sharpness, Shot }
+import ./coverage { Sharpness, Shot }
+import ./footprint_limit { NewShot }
 import ./ground { Point, Quad }
 import ./paging { Listing, Wanted }
 import ./site { Title }
@@ -51,7 +52,7 @@ data Details is http.Query { corners: Text, sharpness: Sharpness, name: Title? }
 fn Details.shot(self) -> NewShot {
   claim succeeds
     == (ground.read_corners(@corners) is some([a, b, c, d])
-      and coverage.fits_one_picture([a, b, c, d])
+      and footprint_limit.fits_one_picture([a, b, c, d])
       and Quad.through(a, b, c, d) is not none)
   claim if succeeds {
     ground.read_corners(@corners) is some([a, b, c, d])
@@ -66,7 +67,7 @@ fn Details.shot(self) -> NewShot {
   )
 
   // This comes first, since a corner that's far off may well spoil the shape too.
-  if not coverage.fits_one_picture([a, b, c, d]) {
+  if not footprint_limit.fits_one_picture([a, b, c, d]) {
     fail error.with_field(error.bad_request("must all be within 500 m of each other"), "corners")
   }
 

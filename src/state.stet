@@ -4,7 +4,7 @@ import server/private_rows { Private }
 import server/saved_state { Tx }
 import server/store
 import ./access
-import ./coverage
+import ./footprint_limit
 import ./layout { Row }
 import ./site { LaunchPoint, Role, Site, SiteIndexes }
 import ./survey { Picture, Survey }
@@ -253,11 +253,11 @@ fn is_small_enough(state: State, tx: Tx, site_id: Str, added: Private<Picture>) 
   claim every picture: Picture {
     if added == Private(site_id, picture)
         and state.role(site_id, tx.user_id) is some(:manager | :pilot) {
-      result == coverage.fits_one_picture(picture.shot.footprint.corners())
+      result == footprint_limit.fits_one_picture(picture.shot.footprint.corners())
     }
   }
 
   viewer = access.writer_for(state, tx, site_id, :handle_pictures) catch _ { return false }
   viewer.read(added) is some(picture)
-    and coverage.fits_one_picture(picture.shot.footprint.corners())
+    and footprint_limit.fits_one_picture(picture.shot.footprint.corners())
 }
