@@ -233,8 +233,6 @@ pub proof fn nothing_inside_reaches_further(outer: Quad, start: Point, end: Poin
   }
 }
 
-pub proof fn has_its_own_corners(quad: Quad) { claim quad.contains(quad) }
-
 // Nothing that lies beyond all of a shape's corners is counted as inside it.
 pub proof fn has_nothing_out_of_bounds(quad: Quad, point: Point) {
   claim if quad.has(point) { quad.bounds().has(point) }
