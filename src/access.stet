@@ -43,6 +43,13 @@ pub fn writer_for(state: State, tx: Tx, site_id: Str, action: Action) -> Viewer 
   Viewer { reader: private_rows.read_as(site_id) }
 }
 
+// The same for taking the person with this name out of the crew. Anyone may leave it, and only a
+// manager may dismiss someone else.
+pub fn remover_for(state: State, tx: Tx, site_id: Str, name: Str) -> Viewer {
+  is_leaving = tx.members.any_by_name(name)?.id == tx.user_id
+  writer_for(state, tx, site_id, if is_leaving { :leave } else { :manage })
+}
+
 pub fn Viewer.site_id(self) -> Str { @reader.owner }
 
 // Returns none if the row is another site's.
