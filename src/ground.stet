@@ -70,6 +70,9 @@ fn turns_left(a: Point, b: Point, c: Point, d: Point) -> Bool {
 // anticlockwise.
 pub data Quad { a: Point, b: Point, c: Point, d: Point } where turns_left(a, b, c, d)
 
+// How a refusal words what `Quad.through` asks of corners.
+pub const convex_rule: Literal = "must go in order around a convex shape"
+
 // The corners may go around in either direction. Returns none if the outline crosses itself, has a
 // dent, or has three corners in a line.
 pub fn Quad.through(a: Point, b: Point, c: Point, d: Point) -> Quad? {

@@ -6,7 +6,7 @@ import server/private_rows { Private }
 import server/verbs { Verbs }
 import ./access
 import ./ground { Coordinate, Point }
-import ./layout { Label }
+import ./layout
 import ./paging { Listing, Wanted }
 import ./site { LaunchPoint }
 import ./state { database }
@@ -24,11 +24,7 @@ fn describe(name: Str, place: Point) -> LaunchPointResponse {
 }
 
 fn put(caller: SignedIn<Text>, request: Request, site: Str, name: Str, place: Point) -> Response {
-  label = error.check_field(
-    "name",
-    Label.of(name),
-    "must have 1 to 40 letters, digits, hyphens or underscores",
-  )
+  label = layout.read_label("name", name)
   database.write(request, caller, (state, tx) => {
     _ = access.writer_for(state, tx, site, :manage)
     state.launch_points.put((site, label), Private(site, LaunchPoint { place }))

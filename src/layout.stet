@@ -1,4 +1,5 @@
 // The panels of a site, in their rows.
+import error
 import server/store
 import ./ground { Metres, Point, Quad, spread }
 
@@ -10,6 +11,16 @@ const label_characters = ascii_set_where(c => c is 'a'..='z' | 'A'..='Z' | '0'..
 pub type Label = Text
   where 1 <= it.size <= 40 and it.bytes.all(c => label_characters.has(c)),
     "must have 1 to 40 letters, digits, hyphens or underscores"
+
+// Reads a name from a request's path, or fails with 400. Stet only takes a `where`'s message in
+// quotes, and doesn't hand it out, so the words are here too. rows.tests checks that they agree.
+pub fn read_label(field: Str, name: Str) -> Label {
+  error.check_field(
+    field,
+    Label.of(name),
+    "must have 1 to 40 letters, digits, hyphens or underscores",
+  )
+}
 
 pub data Panel { name: Label, outline: Quad }
 

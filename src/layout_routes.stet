@@ -5,7 +5,7 @@ import server/http { Request, Response, SignedIn }
 import server/private_rows { Private }
 import server/verbs { Verbs }
 import ./access
-import ./ground { Point, Quad }
+import ./ground { Point, Quad, convex_rule }
 import ./layout { Label, Panel, Row, RowError }
 import ./paging { Listing, Wanted }
 import ./state { database }
@@ -28,11 +28,7 @@ fn RowBody.to_row(self) -> Row {
   var panels = List<Panel>()
   for at, panel in @panels {
     [a, b, c, d] = panel.corners
-    outline = error.check_field(
-      "panels[{at}].corners",
-      Quad.through(a, b, c, d),
-      "must go in order around a convex shape",
-    )
+    outline = error.check_field("panels[{at}].corners", Quad.through(a, b, c, d), convex_rule)
     panels.push(Panel { name: panel.name, outline })
   }
 
@@ -52,11 +48,7 @@ fn put_row(
   row: Str,
   body: RowBody,
 ) -> Response {
-  name = error.check_field(
-    "row",
-    Label.of(row),
-    "must have 1 to 40 letters, digits, hyphens or underscores",
-  )
+  name = layout.read_label("row", row)
   new_row = body.to_row()
   database.write(request, caller, (state, tx) => {
     _ = access.writer_for(state, tx, site, :manage)

@@ -10,7 +10,7 @@ import server/verbs { Verbs }
 import ./access
 import ./coverage { Sharpness, Shot }
 import ./footprint_limit { NewShot }
-import ./ground { Point, Quad }
+import ./ground { Point, Quad, convex_rule }
 import ./paging { Listing, Wanted }
 import ./site { Title }
 import ./state { database, State }
@@ -71,8 +71,7 @@ fn Details.shot(self) -> NewShot {
     fail error.with_field(error.bad_request("must all be within 500 m of each other"), "corners")
   }
 
-  footprint =
-    error.check_field("corners", Quad.through(a, b, c, d), "must go in order around a convex shape")
+  footprint = error.check_field("corners", Quad.through(a, b, c, d), convex_rule)
   Shot { footprint, sharpness: @sharpness }
 }
 

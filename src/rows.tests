@@ -1,6 +1,7 @@
 // Supplying a site's layout.
 import server/scenarios
-import ./steps { Farm, put_row, row_body, with_server }
+import ./shapes { point }
+import ./steps { Farm, put_launch_point, put_row, row_body, with_server }
 
 test "a row can be supplied, replaced and removed" with scenarios {
   with_server(() => {
@@ -39,5 +40,20 @@ test "a bad row is refused, and the old one stays" with scenarios {
     expect flat.status() == 400 and flat.text_at("field") == "panels[1].corners"
     expect ann.put("{site}/rows/A%20B", good).status() == 400
     expect ann.get("{site}/rows/A").body == good
+  })
+}
+
+test "a bad name is refused in the same words for a row, a panel or a launch point" with scenarios {
+  with_server(() => {
+    Farm { ann, site, .. } = Farm()
+    for (field, refusal) in [
+      ("row", ann.put("{site}/rows/a.b", row_body(1))),
+      ("panels[0].name", ann.put("{site}/rows/A", row_body(1).replace(`"1"`, `"a.b"`))),
+      ("name", put_launch_point(ann, site, "a.b", point(0, 0))),
+    ] {
+      expect refusal.status() == 400 and refusal.text_at("field") == field
+      expect refusal.text_at("message")
+        .ends_with("must have 1 to 40 letters, digits, hyphens or underscores")
+    }
   })
 }
