@@ -4,7 +4,6 @@ import json { Json }
 import server/attachments
 import server/http { Created, Reply, Request, Response, SignedIn }
 import server/private_rows { Private }
-import server/rules
 import server/saved_state { Tx }
 import server/verbs { Verbs }
 import ./access
@@ -12,14 +11,13 @@ import ./coverage { Sharpness, Shot }
 import ./footprint_limit { NewShot }
 import ./ground { Point, Quad, convex_rule }
 import ./paging { Listing, Wanted }
+import ./picture_files { Received }
 import ./site { Title }
 import ./state { database, State }
 import ./survey { Picture }
 
-const max_picture_bytes = 100 << 20
-
 pub fn add_routes(edit router: http.Router<Text>) {
-  router.with(http.Options { max_body: max_picture_bytes, stream_body: true }, group => {
+  router.with(http.Options { max_body: picture_files.max_bytes, stream_body: true }, group => {
     group.write_stream("POST /sites/:site/surveys/:survey/pictures", upload)
   })
 
@@ -84,51 +82,15 @@ fn upload(
   details: Details,
 ) {
   shot = details.shot()
-  (by, folder) = (rules.caller(caller), database.upload_folder())
-
-  // Heat cameras often write TIFF. The library can't recognize it, so we take the pilot's word.
-  if request.media_type() == "image/tiff" {
-    attachments.receive(
-      request,
-      by,
-      folder,
-      max_picture_bytes,
-      edit out,
-      database,
-      (state, tx) => authorize_upload(state, tx, site, survey),
-      (state, tx, file) => {
-        picture = Picture { name: details.name, shot, file, media_type: "image/tiff" }
-        save(edit state, edit tx, site, survey, picture)
-      },
-    )
-  } else {
-    attachments.receive_only(
-      [:jpeg, :png],
-      request,
-      by,
-      folder,
-      max_picture_bytes,
-      edit out,
-      database,
-      (state, tx) => authorize_upload(state, tx, site, survey),
-      (state, tx, file, file_type) => {
-        picture = Picture { name: details.name, shot, file, media_type: file_type.media_type }
-        save(edit state, edit tx, site, survey, picture)
-      },
-    ) catch e {
-      fail with_tiff_advice(e)
-    }
-  }
-}
-
-// The library doesn't know that we take TIFFs. It also sends 415 for a body that's compressed or in
-// a form, and only its words tell the two apart.
-fn with_tiff_advice(take failure: error.Error) -> error.Error {
-  if failure.reason != "the file has to be a JPEG or PNG" { return failure }
-  error.new(
-    415,
-    "the file has to be a JPEG or PNG, or a TIFF that's sent with Content-Type: image/tiff",
-    code: "bad_type",
+  picture_files.receive(
+    caller,
+    request,
+    edit out,
+    (state, tx) => authorize_upload(state, tx, site, survey),
+    (state, tx, Received { file, media_type }) => {
+      picture = Picture { name: details.name, shot, file, media_type }
+      save(edit state, edit tx, site, survey, picture)
+    },
   )
 }
 
