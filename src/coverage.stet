@@ -1,6 +1,7 @@
 // Which panels a survey's pictures cover.
 import ./enclosure { Enclosure }
-import ./ground { Point, Quad }
+import ./ground { Quad }
+import ./layout { Panel, Row }
 
 // Higher is sharper. The scale is whichever one the pilots use.
 pub type Score = Decimal(3)
@@ -42,6 +43,26 @@ pub fn Coverage.new(shots: [Shot], min_sharpness: Sharpness) -> Coverage {
 }
 
 pub fn Coverage.covers(self, panel: Quad) -> Bool { @root.covers(panel) }
+
+// The row's missed panels, and the outlines of its covered ones. Both are in the row's order.
+pub fn Coverage.sort_out(self, row: Row) -> (List<Panel>, List<Quad>) {
+  claim result.0 == @missed_in(row) and result.1 == @covered_in(row)
+
+  var missed = List<Panel>(), covered = List<Quad>()
+  for panel in row.panels {
+    if @covers(panel.outline) { covered.push(panel.outline) } else { missed.push(panel) }
+  }
+
+  (missed, covered)
+}
+
+pub spec fn Coverage.missed_in(self, row: Row) -> [Panel] {
+  row.panels.filter(panel => not @covers(panel.outline))
+}
+
+pub spec fn Coverage.covered_in(self, row: Row) -> [Quad] {
+  row.panels.filter(panel => @covers(panel.outline)).map(panel => panel.outline)
+}
 
 fn group(footprints: [Quad]) -> Group {
   claim every panel: Quad {

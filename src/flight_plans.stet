@@ -8,7 +8,6 @@ import ./flights { Flight, times_flown }
 import ./ground { Metres, Point }
 import ./layout { Label, Row }
 import ./passes { Base, Battery, Pass, is_too_far, times_at_bases }
-import ./plans { covered_in, missed_in }
 import ./state { State }
 
 part proofs/flight_plans
@@ -76,26 +75,27 @@ pub fn for_survey(state: State, viewer: Viewer, survey_id: Str, battery: Battery
     }
   }
 
-  covered = coverage_of(state, viewer, survey_id)
+  coverage = coverage_of(state, viewer, survey_id)
   var bases = bases_of(state, viewer)
   if bases.is_empty() {
     fail error.conflict("The site has no launch point.", code: "no_launch_point")
   }
 
-  (missed_count, out_of_range) = share_out(state, viewer, covered, edit bases, battery)
+  (missed_count, out_of_range) = share_out(state, viewer, coverage, edit bases, battery)
   flown = fly_all(bases, battery)
   prove every flight in flown {
     every pass in flight.passes {
-      row_named(state, viewer, pass.row) is some(row) and is_clear_in(pass, row, covered)
+      row_named(state, viewer, pass.row) is some(row) and is_clear_in(pass, row, coverage)
     }
   } by {
-    flown_passes_are_clear(state, viewer, covered, bases, flight, battery)
+    flown_passes_are_clear(state, viewer, coverage, bases, flight, battery)
   }
 
   prove every name: Text {
     if row_named(state, viewer, name) is some(row) and row.has_unique_names() {
       every panel in row.panels {
-        times_missed(row, covered, panel.name) == if covered.covers(panel.outline) { 0 } else { 1 }
+        times_missed(row, coverage, panel.name)
+          == if coverage.covers(panel.outline) { 0 } else { 1 }
       }
     }
   }
@@ -125,25 +125,25 @@ fn bases_of(state: State, viewer: Viewer) -> List<Base> {
 fn share_out(
   state: State,
   viewer: Viewer,
-  covered: Coverage,
+  coverage: Coverage,
   edit bases: [Base],
   battery: Battery,
 ) -> (Int, List<PanelsInRow>) {
   require not bases.is_empty()
   proved require every base in bases { base.passes.is_empty() }
   claim are_same_points(bases, old bases)
-  claim have_good_passes(state, viewer, covered, bases, battery)
+  claim have_good_passes(state, viewer, coverage, bases, battery)
   claim every group in result.1 { is_out_of_reach(state, viewer, group, old bases, battery) }
   claim every name: Text, label: Label {
     if row_named(state, viewer, name) is some(row) {
-      times_shared(bases, result.1, name, label) == times_missed(row, covered, label)
+      times_shared(bases, result.1, name, label) == times_missed(row, coverage, label)
     }
   }
 
   var missed_count = 0, out_of_range = List<PanelsInRow>()
   for entry in state.rows.all().under(viewer.site_id()) {
     invariant are_same_points(bases, old bases)
-    invariant have_good_passes(state, viewer, covered, bases, battery)
+    invariant have_good_passes(state, viewer, coverage, bases, battery)
     invariant every group in out_of_range {
       is_out_of_reach(state, viewer, group, old bases, battery)
     }
@@ -158,7 +158,7 @@ fn share_out(
           == if _rest.rows_left().has((viewer.site_id(), name)) {
             0
           } else {
-            times_missed(row, covered, label)
+            times_missed(row, coverage, label)
           }
       }
     }
@@ -166,7 +166,14 @@ fn share_out(
     (_, row_name) = entry.key()
     stored_row = viewer.open(entry.value())
     prove identical(row_named(state, viewer, row_name), some(stored_row))
-    missed_count += share_row(row_name, stored_row, covered, edit bases, edit out_of_range, battery)
+    missed_count += share_row(
+      row_name,
+      stored_row,
+      coverage,
+      edit bases,
+      edit out_of_range,
+      battery,
+    )
   }
 
   (missed_count, out_of_range)
@@ -176,7 +183,7 @@ fn share_out(
 fn share_row(
   name: Str,
   row: Row,
-  covered: Coverage,
+  coverage: Coverage,
   edit bases: [Base],
   edit out_of_range: List<PanelsInRow>,
   battery: Battery,
@@ -190,8 +197,8 @@ fn share_row(
     bases[i].has_grown_from(
       (old bases)[i],
       name,
-      missed_in(row, covered),
-      covered_in(row, covered),
+      coverage.missed_in(row),
+      coverage.covered_in(row),
       battery,
     )
   }
@@ -204,11 +211,11 @@ fn share_row(
   claim every other: Text, label: Label {
     times_shared(bases, out_of_range, other, label)
       == times_shared(old bases, old out_of_range, other, label)
-        + if other == name { times_missed(row, covered, label) } else { 0 }
+        + if other == name { times_missed(row, coverage, label) } else { 0 }
   }
 
-  (missed, outlines) = plans.sort_out(row, covered)
-  panels = passes.add_row(edit bases, name, missed, outlines, battery)
+  (missed, covered) = coverage.sort_out(row)
+  panels = passes.add_row(edit bases, name, missed, covered, battery)
   if not panels.is_empty() { out_of_range.push(PanelsInRow { row: name, panels }) }
   missed.size
 }
@@ -245,8 +252,8 @@ spec fn times_shared(bases: [Base], groups: [PanelsInRow], row: Str, label: Labe
   times_at_bases(bases, row, label) + times_listed(groups, row, label)
 }
 
-spec fn times_missed(row: Row, covered: Coverage, label: Label) -> Int {
-  missed_in(row, covered).count(panel => panel.name == label)
+spec fn times_missed(row: Row, coverage: Coverage, label: Label) -> Int {
+  coverage.missed_in(row).count(panel => panel.name == label)
 }
 
 spec fn are_same_points(bases: [Base], earlier: [Base]) -> Bool {
@@ -256,15 +263,15 @@ spec fn are_same_points(bases: [Base], earlier: [Base]) -> Bool {
 }
 
 // It's in one of the site's rows, between missed panels and clear of the covered ones.
-spec fn is_good(state: State, viewer: Viewer, covered: Coverage, pass: Pass) -> Bool {
+spec fn is_good(state: State, viewer: Viewer, coverage: Coverage, pass: Pass) -> Bool {
   row_named(state, viewer, pass.row) is some(row)
-    and pass.joins_centres(missed_in(row, covered))
-    and pass.keeps_clear(covered_in(row, covered))
+    and pass.joins_centres(coverage.missed_in(row))
+    and pass.keeps_clear(coverage.covered_in(row))
 }
 
-spec fn is_clear_in(pass: Pass, row: Row, covered: Coverage) -> Bool {
+spec fn is_clear_in(pass: Pass, row: Row, coverage: Coverage) -> Bool {
   pass.joins_centres(row.panels) and every panel in row.panels {
-    if pass.panels.size >= 2 and covered.covers(panel.outline) {
+    if pass.panels.size >= 2 and coverage.covers(panel.outline) {
       not panel.outline.is_crossed(pass.from, pass.to)
     }
   }
@@ -273,13 +280,14 @@ spec fn is_clear_in(pass: Pass, row: Row, covered: Coverage) -> Bool {
 spec fn have_good_passes(
   state: State,
   viewer: Viewer,
-  covered: Coverage,
+  coverage: Coverage,
   bases: [Base],
   battery: Battery,
 ) -> Bool {
   every base in bases {
     every pass in base.passes {
-      is_good(state, viewer, covered, pass) and passes.fits(base.place, pass.from, pass.to, battery)
+      is_good(state, viewer, coverage, pass)
+        and passes.fits(base.place, pass.from, pass.to, battery)
     }
   }
 }

@@ -7,6 +7,7 @@ import ./shapes { panel, point, rectangle, rectangle_around }
 import ./steps {
   Farm, add_site, add_survey, cover, hire, put_launch_point, put_panels, sign_up, with_server,
 }
+import ./plans
 
 // The plan in brief, as in "3 missed, 20.000 m; West 20.000 A:1,2; out B:1".
 fn Farm.plan(self, range: Str, turn: Str? = none) -> Text {

@@ -4,9 +4,9 @@ import server/private_rows { Private }
 import ./access { Viewer }
 import ./coverage { Coverage }
 import ./findings { coverage_of, is_covered, row_named }
-import ./ground { Point, Quad }
+import ./ground { Point }
 import ./layout { Label, Panel, Row }
-import ./runs { Run }
+import ./runs { Span }
 import ./state { State }
 
 part proofs/plans
@@ -47,48 +47,48 @@ pub fn for_survey(state: State, viewer: Viewer, survey_id: Str) -> RepeatPlan {
   }
 
   // Every run is in one of the site's rows, and goes on until its line would be blocked.
-  claim if coverage_of(state, viewer, survey_id) returns covered {
+  claim if coverage_of(state, viewer, survey_id) returns coverage {
     succeeds and every run in result.runs {
-      row_named(state, viewer, run.row) is some(row) and run.is_run_in(row, covered)
+      row_named(state, viewer, run.row) is some(row) and run.is_run_in(row, coverage)
     }
   }
 
   // The counts are of all the site's panels that are covered, and of all that aren't.
-  claim if coverage_of(state, viewer, survey_id) returns covered {
+  claim if coverage_of(state, viewer, survey_id) returns coverage {
     succeeds
-      and result.covered_count == count_panels(rows_of(state, viewer), viewer, covered, true)
-      and result.missed_count == count_panels(rows_of(state, viewer), viewer, covered, false)
+      and result.covered_count == count_panels(rows_of(state, viewer), viewer, coverage, true)
+      and result.missed_count == count_panels(rows_of(state, viewer), viewer, coverage, false)
   }
 
-  covered = coverage_of(state, viewer, survey_id)
+  coverage = coverage_of(state, viewer, survey_id)
   var plan = RepeatPlan {}
   spec var left = rows_of(state, viewer)
   for entry in state.rows.all().under(viewer.site_id()) {
     invariant every key: (Text, Text) { identical(left.get(key), _rest.rows_left().get(key)) }
     invariant every run in plan.runs {
-      row_named(state, viewer, run.row) is some(row) and run.is_run_in(row, covered)
+      row_named(state, viewer, run.row) is some(row) and run.is_run_in(row, coverage)
     }
 
     invariant every run in plan.runs { not left.has((viewer.site_id(), run.row)) }
     invariant every name: Text {
       if row_named(state, viewer, name) is some(row) and not left.has((viewer.site_id(), name)) {
-        names_each_missed_panel(plan.runs, name, row, covered)
+        names_each_missed_panel(plan.runs, name, row, coverage)
       }
     }
 
-    invariant plan.covered_count + count_panels(left, viewer, covered, true)
-      == count_panels(rows_of(state, viewer), viewer, covered, true)
-    invariant plan.missed_count + count_panels(left, viewer, covered, false)
-      == count_panels(rows_of(state, viewer), viewer, covered, false)
+    invariant plan.covered_count + count_panels(left, viewer, coverage, true)
+      == count_panels(rows_of(state, viewer), viewer, coverage, true)
+    invariant plan.missed_count + count_panels(left, viewer, coverage, false)
+      == count_panels(rows_of(state, viewer), viewer, coverage, false)
 
     (_, row_name) = entry.key()
     row = viewer.open(entry.value())
-    in_row = runs_in(row_name, row, covered)
+    in_row = runs_in(row_name, row, coverage)
     missed_count = in_row.sum(run => run.panels.size)
     prove identical(left.get((viewer.site_id(), row_name)), some(entry.value()))
-    proof rows_are_counted_apart(left, viewer, covered, (viewer.site_id(), row_name), row)
+    proof rows_are_counted_apart(left, viewer, coverage, (viewer.site_id(), row_name), row)
     spec left = left.without((viewer.site_id(), row_name))
-    proof rows_are_named_apart(plan.runs, in_row, row_name, covered)
+    proof rows_are_named_apart(plan.runs, in_row, row_name, coverage)
     plan.missed_count += missed_count
     plan.covered_count += row.panels.size - missed_count
     plan.runs.append(in_row)
@@ -97,43 +97,31 @@ pub fn for_survey(state: State, viewer: Viewer, survey_id: Str) -> RepeatPlan {
   // Every row has been counted.
   prove left.entry_list().is_empty()
   prove every run in plan.runs {
-    row_named(state, viewer, run.row) is some(row) and run.keeps_clear(row, covered)
+    row_named(state, viewer, run.row) is some(row) and run.keeps_clear(row, coverage)
   } by {
-    if row_named(state, viewer, run.row) is some(row) { line_is_clear(run, row, covered) }
+    if row_named(state, viewer, run.row) is some(row) { line_is_clear(run, row, coverage) }
   }
 
   plan
 }
 
-fn runs_in(name: Str, row: Row, covered: Coverage) -> List<RepeatRun> {
-  claim every run in result { run.row == name and run.is_run_in(row, covered) }
-  claim names_each_missed_panel(result, name, row, covered)
-  claim result.sum(run => run.panels.size) == count_in(row, covered, false)
+fn runs_in(name: Str, row: Row, coverage: Coverage) -> List<RepeatRun> {
+  claim every run in result { run.row == name and run.is_run_in(row, coverage) }
+  claim names_each_missed_panel(result, name, row, coverage)
+  claim result.sum(run => run.panels.size) == count_in(row, coverage, false)
 
-  (missed, outlines) = sort_out(row, covered)
-  spans = runs.along(missed, outlines)
+  (missed, covered) = coverage.sort_out(row)
+  spans = runs.along(missed, covered)
   repeats = spans.map(span => repeat_run(name, missed, span))
   prove every i in 0..spans.size {
     repeats[i].row == name and repeats[i].follows(spans[i], missed)
   }
 
-  proof each_missed_panel_is_named_once(repeats, spans, name, row, covered)
+  proof each_missed_panel_is_named_once(repeats, spans, name, row, coverage)
   repeats
 }
 
-// The row's missed panels, and the outlines of its covered ones.
-pub fn sort_out(row: Row, covered: Coverage) -> (List<Panel>, List<Quad>) {
-  claim result.0 == missed_in(row, covered) and result.1 == covered_in(row, covered)
-
-  var missed = List<Panel>(), outlines = List<Quad>()
-  for panel in row.panels {
-    if covered.covers(panel.outline) { outlines.push(panel.outline) } else { missed.push(panel) }
-  }
-
-  (missed, outlines)
-}
-
-fn repeat_run(name: Str, missed: [Panel], span: Run) -> RepeatRun {
+fn repeat_run(name: Str, missed: [Panel], span: Span) -> RepeatRun {
   require span.start < span.end <= missed.size
   claim result.row == name and result.follows(span, missed)
 
@@ -156,39 +144,31 @@ spec fn names_each_missed_panel(
   repeats: [RepeatRun],
   name: Str,
   row: Row,
-  covered: Coverage,
+  coverage: Coverage,
 ) -> Bool {
   opaque
   not row.has_unique_names() or every panel in row.panels {
-    times_named(repeats, name, panel.name) == if covered.covers(panel.outline) { 0 } else { 1 }
+    times_named(repeats, name, panel.name) == if coverage.covers(panel.outline) { 0 } else { 1 }
   }
 }
 
-pub spec fn missed_in(row: Row, covered: Coverage) -> [Panel] {
-  row.panels.filter(panel => not covered.covers(panel.outline))
-}
-
-pub spec fn covered_in(row: Row, covered: Coverage) -> [Quad] {
-  row.panels.filter(panel => covered.covers(panel.outline)).map(panel => panel.outline)
-}
-
-spec fn RepeatRun.is_run_in(self, row: Row, covered: Coverage) -> Bool {
-  any span: Run {
-    span.goes_until_blocked(missed_in(row, covered), covered_in(row, covered))
-      and @follows(span, missed_in(row, covered))
+spec fn RepeatRun.is_run_in(self, row: Row, coverage: Coverage) -> Bool {
+  any span: Span {
+    span.goes_until_blocked(coverage.missed_in(row), coverage.covered_in(row))
+      and @follows(span, coverage.missed_in(row))
   }
 }
 
-spec fn RepeatRun.keeps_clear(self, row: Row, covered: Coverage) -> Bool {
+spec fn RepeatRun.keeps_clear(self, row: Row, coverage: Coverage) -> Bool {
   every panel in row.panels {
-    if @panels.size >= 2 and covered.covers(panel.outline) {
+    if @panels.size >= 2 and coverage.covers(panel.outline) {
       not panel.outline.is_crossed(@from, @to)
     }
   }
 }
 
 // It names the span's panels in order, and goes from the centre of the first to that of the last.
-spec fn RepeatRun.follows(self, span: Run, missed: [Panel]) -> Bool {
+spec fn RepeatRun.follows(self, span: Span, missed: [Panel]) -> Bool {
   span.start < span.end <= missed.size
     and @panels.size == span.end - span.start
     and (every i in 0..@panels.size { @panels[i] == missed[span.start + i].name })
@@ -204,14 +184,14 @@ spec fn rows_of(state: State, viewer: Viewer) -> SpecMap<(Text, Text), Private<R
 spec fn count_panels(
   rows: SpecMap<(Text, Text), Private<Row>>,
   viewer: Viewer,
-  covered: Coverage,
+  coverage: Coverage,
   wanted: Bool,
 ) -> Int {
   rows.entry_list().sum(entry => {
-    if viewer.read(entry.value) is some(row) { count_in(row, covered, wanted) } else { 0 }
+    if viewer.read(entry.value) is some(row) { count_in(row, coverage, wanted) } else { 0 }
   })
 }
 
-spec fn count_in(row: Row, covered: Coverage, wanted: Bool) -> Int {
-  row.panels.count(panel => covered.covers(panel.outline) == wanted)
+spec fn count_in(row: Row, coverage: Coverage, wanted: Bool) -> Int {
+  row.panels.count(panel => coverage.covers(panel.outline) == wanted)
 }

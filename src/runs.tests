@@ -8,7 +8,7 @@ fn runs_for(pattern: Str) -> List<(Int, Int)> {
   missed = positions.filter(at => pattern[at] == '.')
   covered = positions.filter(at => pattern[at] == '#').map(at => panel("{at}", at, 0).outline)
   along(missed.map(at => panel("{at}", at, 0)), covered)
-    .map(run => (missed[run.start], missed[run.end - 1] + 1))
+    .map(span => (missed[span.start], missed[span.end - 1] + 1))
 }
 
 expect runs_for("####") == []
@@ -32,10 +32,10 @@ test "a straight row that's one panel high has a run for each gap" (
   gaps: List<(StretchLength, StretchLength)>,
   turn: Degrees,
 ) {
-  var missed = List<Panel>(), covered = List<Quad>(), expected = List<Run>()
+  var missed = List<Panel>(), covered = List<Quad>(), expected = List<Span>()
   for (missed_count, covered_count) in gaps {
     first = missed.size + covered.size
-    expected.push(Run { start: missed.size, end: missed.size + missed_count })
+    expected.push(Span { start: missed.size, end: missed.size + missed_count })
     for i in 0..missed_count { missed.push(turned_panel(first + i, 0, turn)) }
     for i in 0..covered_count {
       covered.push(turned_panel(first + missed_count + i, 0, turn).outline)
@@ -51,11 +51,11 @@ test "a missed tier is one run, and its line is tried against few covered panels
   missed = List.filled_by(1_000, column => turned_panel(column, 1, turn))
   covered = List.filled_by(1_000, column => turned_panel(column, 0, turn).outline)
   found = tasks.isolated(limits: tasks.Limits { cpu: :total(10ms) }, () => along(missed, covered))
-  expect found == [Run { start: 0, end: 1_000 }]
+  expect found == [Span { start: 0, end: 1_000 }]
 }
 
 test "a covered panel at the very edge of the grid still ends a run" {
   (x, y) = (each(-10_000_000, 9_999_997), each(-10_000_000, 9_999_998))
-  runs = along([panel("1", x, y), panel("3", x + 2, y)], [panel("2", x + 1, y).outline])
-  expect runs == [Run { start: 0, end: 1 }, Run { start: 1, end: 2 }]
+  spans = along([panel("1", x, y), panel("3", x + 2, y)], [panel("2", x + 1, y).outline])
+  expect spans == [Span { start: 0, end: 1 }, Span { start: 1, end: 2 }]
 }

@@ -2,34 +2,34 @@
 part of plans
 
 // A run's line is the last one that was found to be clear, as its panels were added.
-proof fn line_is_clear(run: RepeatRun, row: Row, covered: Coverage) {
-  require run.is_run_in(row, covered)
-  claim run.keeps_clear(row, covered)
+proof fn line_is_clear(run: RepeatRun, row: Row, coverage: Coverage) {
+  require run.is_run_in(row, coverage)
+  claim run.keeps_clear(row, coverage)
 
   prove every panel in row.panels {
-    if covered.covers(panel.outline) { covered_in(row, covered).has(panel.outline) }
+    if coverage.covers(panel.outline) { coverage.covered_in(row).has(panel.outline) }
   }
 
-  spec missed = missed_in(row, covered)
-  prove every span: Run {
-    if span.goes_until_blocked(missed, covered_in(row, covered))
+  spec missed = coverage.missed_in(row)
+  prove every span: Span {
+    if span.goes_until_blocked(missed, coverage.covered_in(row))
         and run.follows(span, missed)
         and run.panels.size >= 2 {
-      every outline in covered_in(row, covered) { not outline.is_crossed(run.from, run.to) }
+      every outline in coverage.covered_in(row) { not outline.is_crossed(run.from, run.to) }
     }
   } by {
-    prove not runs.is_blocked(missed[span.start], missed[span.end - 1], covered_in(row, covered))
+    prove not runs.is_blocked(missed[span.start], missed[span.end - 1], coverage.covered_in(row))
   }
 }
 
 proof fn each_missed_panel_is_named_once(
   repeats: [RepeatRun],
-  spans: [Run],
+  spans: [Span],
   name: Str,
   row: Row,
-  covered: Coverage,
+  coverage: Coverage,
 ) {
-  spec missed = missed_in(row, covered)
+  spec missed = coverage.missed_in(row)
 
   require repeats.size == spans.size
   require every i in 0..spans.size {
@@ -38,7 +38,7 @@ proof fn each_missed_panel_is_named_once(
 
   require every at in 0..missed.size { spans.count(span => span.includes(at)) == 1 }
 
-  claim names_each_missed_panel(repeats, name, row, covered)
+  claim names_each_missed_panel(repeats, name, row, coverage)
 
   if row.has_unique_names() {
     prove every at in 0..missed.size { times_named(repeats, name, missed[at].name) == 1 } by {
@@ -46,7 +46,7 @@ proof fn each_missed_panel_is_named_once(
     }
 
     prove every panel in row.panels {
-      if covered.covers(panel.outline) {
+      if coverage.covers(panel.outline) {
         every other in missed { other.name != panel.name }
       } else {
         missed.has(panel)
@@ -58,7 +58,7 @@ proof fn each_missed_panel_is_named_once(
 // The runs that name a missed panel are the ones that include its position.
 proof fn names_stand_for_positions(
   repeats: [RepeatRun],
-  spans: [Run],
+  spans: [Span],
   name: Str,
   missed: [Panel],
   at: Int,
@@ -84,16 +84,16 @@ proof fn rows_are_named_apart(
   earlier: [RepeatRun],
   added: [RepeatRun],
   added_name: Str,
-  covered: Coverage,
+  coverage: Coverage,
 ) {
   require every run in earlier { run.row != added_name }
   require every run in added { run.row == added_name }
   claim every name: Text, row: Row {
-    names_each_missed_panel(earlier + added, name, row, covered) == names_each_missed_panel(
+    names_each_missed_panel(earlier + added, name, row, coverage) == names_each_missed_panel(
       if name == added_name { added } else { earlier },
       name,
       row,
-      covered,
+      coverage,
     )
   }
 
@@ -110,14 +110,14 @@ proof fn rows_are_named_apart(
 proof fn rows_are_counted_apart(
   rows: SpecMap<(Text, Text), Private<Row>>,
   viewer: Viewer,
-  covered: Coverage,
+  coverage: Coverage,
   key: (Text, Text),
   row: Row,
 ) {
   require rows.get(key) is some(stored) and identical(viewer.read(stored), some(row))
-  claim count_panels(rows, viewer, covered, true)
-    == count_panels(rows.without(key), viewer, covered, true) + count_in(row, covered, true)
-  claim count_panels(rows, viewer, covered, false)
-    == count_panels(rows.without(key), viewer, covered, false) + count_in(row, covered, false)
-  claim row.panels.size == count_in(row, covered, true) + count_in(row, covered, false)
+  claim count_panels(rows, viewer, coverage, true)
+    == count_panels(rows.without(key), viewer, coverage, true) + count_in(row, coverage, true)
+  claim count_panels(rows, viewer, coverage, false)
+    == count_panels(rows.without(key), viewer, coverage, false) + count_in(row, coverage, false)
+  claim row.panels.size == count_in(row, coverage, true) + count_in(row, coverage, false)
 }
