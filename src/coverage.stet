@@ -57,10 +57,16 @@ pub fn Coverage.sort_out(self, row: Row) -> (List<Panel>, List<Quad>) {
 }
 
 pub spec fn Coverage.missed_in(self, row: Row) -> [Panel] {
+  claim every panel in result { row.panels.has(panel) }
+
   row.panels.filter(panel => not @covers(panel.outline))
 }
 
 pub spec fn Coverage.covered_in(self, row: Row) -> [Quad] {
+  claim every panel in row.panels {
+    if @covers(panel.outline) { result.has(panel.outline) }
+  }
+
   row.panels.filter(panel => @covers(panel.outline)).map(panel => panel.outline)
 }
 

@@ -1,12 +1,12 @@
 // Finds the nearest end of a pass that's still to be flown, without trying them all.
 import ./ground { Bounds, Point, squared_distance }
-import ./passes { Pass }
+import ./lines { Line }
 
 // `pass` is a position in a base's passes. Its last end is the later one in the row's order.
 pub data End { pass: Size, is_last: Bool, place: Point }
 
 // A pass that's just a point has only its first end, since that would win the tie.
-pub fn of(passes: [Pass]) -> List<End> {
+pub fn of(passes: [Line]) -> List<End> {
   claim every at in 0..passes.size {
     any end in result { end.pass == at }
   }

@@ -5,7 +5,7 @@ type Count = Int where 1 <= it <= 150
 type Width = Int where 1 <= it <= 40
 
 // Tries both ends of every pass in turn, and keeps the first of any that tie.
-fn plain_nearest(passes: [Pass], from: Point, is_flown: [Bool]) -> End? {
+fn plain_nearest(passes: [Line], from: Point, is_flown: [Bool]) -> End? {
   var best: End? = none
   for at, pass in passes {
     if is_flown[at] { continue }
@@ -31,7 +31,7 @@ test "the tree finds what trying every end does, until no pass is left" (
   var rng = random.new(seed)
   places = List.filled_by(3 * count, _ => point(rng.below(width) - 9, rng.below(height) - 9))
   passes = List.filled_by(count, i => {
-    Pass { row: "A", panels: [], from: places[i], to: places[count + i] }
+    Line { row: "A", panels: [], from: places[i], to: places[count + i] }
   })
 
   var tree = Tree(of(passes)), is_flown = List.filled(count, false)

@@ -7,7 +7,8 @@ import ./findings { PanelsInRow, coverage_of, is_covered, row_named }
 import ./flights { Flight, times_flown }
 import ./ground { Metres, Point }
 import ./layout { Label, Row }
-import ./passes { Base, Battery, Pass, is_too_far, times_at_bases }
+import ./lines { Line }
+import ./passes { Base, Battery, is_too_far, times_at_bases }
 import ./state { State }
 
 part proofs/flight_plans
@@ -85,7 +86,9 @@ pub fn for_survey(state: State, viewer: Viewer, survey_id: Str, battery: Battery
   flown = fly_all(bases, battery)
   prove every flight in flown {
     every pass in flight.passes {
-      row_named(state, viewer, pass.row) is some(row) and is_clear_in(pass, row, coverage)
+      row_named(state, viewer, pass.row) is some(row)
+        and pass.joins_centres(row.panels)
+        and pass.keeps_clear(coverage.covered_in(row))
     }
   } by {
     flown_passes_are_clear(state, viewer, coverage, bases, flight, battery)
@@ -263,18 +266,10 @@ spec fn are_same_points(bases: [Base], earlier: [Base]) -> Bool {
 }
 
 // It's in one of the site's rows, between missed panels and clear of the covered ones.
-spec fn is_good(state: State, viewer: Viewer, coverage: Coverage, pass: Pass) -> Bool {
+spec fn is_good(state: State, viewer: Viewer, coverage: Coverage, pass: Line) -> Bool {
   row_named(state, viewer, pass.row) is some(row)
     and pass.joins_centres(coverage.missed_in(row))
     and pass.keeps_clear(coverage.covered_in(row))
-}
-
-spec fn is_clear_in(pass: Pass, row: Row, coverage: Coverage) -> Bool {
-  pass.joins_centres(row.panels) and every panel in row.panels {
-    if pass.panels.size >= 2 and coverage.covers(panel.outline) {
-      not panel.outline.is_crossed(pass.from, pass.to)
-    }
-  }
 }
 
 spec fn have_good_passes(

@@ -3,10 +3,11 @@ import json { Json }
 import ./ends { End, Tree }
 import ./ground { Metres, Point, distance }
 import ./layout { Label }
-import ./passes { Base, Battery, Pass, Turn, times_named }
+import ./lines { Line, is_either_way, times_named }
+import ./passes { Base, Battery, Turn }
 
 // `length` counts the way out, the way home and a turn for each pass.
-pub data Flight is Json { launch_point: Text, length: Metres, passes: List<Pass> }
+pub data Flight is Json { launch_point: Text, length: Metres, passes: List<Line> }
 
 // The flights are in the order flown.
 pub fn from(base: Base, battery: Battery) -> List<Flight> {
@@ -56,7 +57,7 @@ fn fly(base: Base, first: End, battery: Battery, edit tree: Tree, edit is_flown:
         + times_named(result.passes, row, label)
   }
 
-  var flown: List<Pass> = [beginning_at(first, base.passes)]
+  var flown: List<Line> = [beginning_at(first, base.passes)]
   proof fits_either_way(base.place, flown[0], base.passes[first.pass], battery)
   var here = flown[0].to
   var length =
@@ -89,7 +90,7 @@ fn fly(base: Base, first: End, battery: Battery, edit tree: Tree, edit is_flown:
 }
 
 // The pass, in the direction that it's flown from this end.
-fn beginning_at(end: End, passes: [Pass]) -> Pass {
+fn beginning_at(end: End, passes: [Line]) -> Line {
   claim is_either_way(result, passes[end.pass])
   claim every row: Text, label: Label {
     result.times_naming(row, label) == passes[end.pass].times_naming(row, label)
@@ -98,7 +99,7 @@ fn beginning_at(end: End, passes: [Pass]) -> Pass {
   pass = passes[end.pass]
   if not end.is_last { return pass }
 
-  Pass { row: pass.row, panels: pass.panels.reversed(), from: pass.to, to: pass.from }
+  Line { row: pass.row, panels: pass.panels.reversed(), from: pass.to, to: pass.from }
 }
 
 // ## The terms that the claims use
@@ -121,19 +122,11 @@ pub spec fn Flight.is_round_trip(self, home: Point, turn: Turn) -> Bool {
 }
 
 // The legs from home to the end of the last pass.
-spec fn length_out(home: Point, flown: [Pass]) -> Int {
+spec fn length_out(home: Point, flown: [Line]) -> Int {
   last = flown.last() else return 0
   earlier = flown[..flown.size - 1]
   start = if earlier.last() is some(pass) { pass.to } else { home }
   length_out(home, earlier) + distance(start, last.from) + distance(last.from, last.to)
-}
-
-pub spec fn is_either_way(pass: Pass, given: Pass) -> Bool {
-  pass == given
-    or (pass.row == given.row
-      and pass.panels == given.panels.reversed()
-      and pass.from == given.to
-      and pass.to == given.from)
 }
 
 pub spec fn times_flown(flights: [Flight], row: Str, label: Label) -> Int {
@@ -141,13 +134,13 @@ pub spec fn times_flown(flights: [Flight], row: Str, label: Label) -> Int {
 }
 
 // How often the passes that are marked name this panel.
-spec fn times_marked(given: [Pass], marks: [Bool], row: Str, label: Label) -> Int {
+spec fn times_marked(given: [Line], marks: [Bool], row: Str, label: Label) -> Int {
   range_list(0, given.size).sum(at => {
     if marks.get(at) == true { given[at].times_naming(row, label) } else { 0 }
   })
 }
 
-proof fn marking_adds_its_names(given: [Pass], marks: [Bool], at: Int) {
+proof fn marking_adds_its_names(given: [Line], marks: [Bool], at: Int) {
   require marks.size == given.size, marks.get(at) == false
   claim every row: Text, label: Label {
     times_marked(given, marks.with_item_at(at, true), row, label)
@@ -155,7 +148,7 @@ proof fn marking_adds_its_names(given: [Pass], marks: [Bool], at: Int) {
   }
 }
 
-proof fn fits_either_way(home: Point, pass: Pass, given: Pass, battery: Battery) {
+proof fn fits_either_way(home: Point, pass: Line, given: Line, battery: Battery) {
   require is_either_way(pass, given), passes.fits(home, given.from, given.to, battery)
   claim passes.fits(home, pass.from, pass.to, battery)
 

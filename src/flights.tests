@@ -7,7 +7,7 @@ import ./shapes { point, turned_point }
 // "0b", and so on. A flight is its length, and then each pass's panels.
 fn flights_for(lines: [(Point, Point)], range: Range, turn: Turn = 0) -> List<Text> {
   passes = List.filled_by(lines.size, i => {
-    Pass { row: "A", panels: ["{i}a", "{i}b"], from: lines[i].0, to: lines[i].1 }
+    Line { row: "A", panels: ["{i}a", "{i}b"], from: lines[i].0, to: lines[i].1 }
   })
 
   from(Base { name: "Gate", place: point(0, 0), passes }, Battery { range, turn }).map(flight => {
@@ -63,7 +63,7 @@ fn Crowd.place(self, i: Int) -> Point {
 test "each pick tries few ends, however the passes are crowded" {
   (crowd, range) = (each(Crowd.all), each(Range(10_000.01), Range(100_000)))
   passes = List.filled_by(many, i => {
-    Pass { row: "A", panels: ["{i}"], from: crowd.place(i), to: crowd.place(i) }
+    Line { row: "A", panels: ["{i}"], from: crowd.place(i), to: crowd.place(i) }
   })
 
   base = Base { name: "Gate", place: point(0, 0), passes }

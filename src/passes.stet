@@ -1,8 +1,8 @@
 // Shares a survey's missed panels among the launch points, and groups them into straight passes
 // that one battery can fly.
-import json { Json }
 import ./ground { Metres, Point, Quad, distance, squared_distance }
 import ./layout { Label, Panel }
+import ./lines { Line, times_named }
 import ./obstacles { Obstacles }
 
 // How far one battery flies.
@@ -13,11 +13,8 @@ pub type Turn = Metres where 0 <= it <= 1_000
 
 pub data Battery { range: Range, turn: Turn = 0 }
 
-// `from` and `to` are the centres of the first and last panels.
-pub data Pass is Json { row: Text, panels: List<Label>, from: Point, to: Point }
-
 // A launch point, and the passes that are to be flown from it.
-pub data Base { name: Text, place: Point, passes: List<Pass> = [] }
+pub data Base { name: Text, place: Point, passes: List<Line> = [] }
 
 // `missed` and `covered` are the panels of one row, in its order. Each missed one goes in a pass of
 // the nearest base, or else is out of range. Returns the names of those that are.
@@ -179,19 +176,11 @@ fn Base.add(edit self, row: Str, panel: Panel, obstacles: Obstacles, battery: Ba
     pass.panels.push(panel.name)
     pass.to = centre
   } else {
-    @passes.push(Pass { row, panels: [panel.name], from: centre, to: centre })
+    @passes.push(Line { row, panels: [panel.name], from: centre, to: centre })
   }
 }
 
 // ## The terms that the claims use
-
-pub spec fn Pass.times_naming(self, row: Str, label: Label) -> Int {
-  if @row == row { @panels.count_of(label) } else { 0 }
-}
-
-pub spec fn times_named(passes: [Pass], row: Str, label: Label) -> Int {
-  passes.sum(pass => pass.times_naming(row, label))
-}
 
 pub spec fn times_at_bases(bases: [Base], row: Str, label: Label) -> Int {
   bases.sum(base => times_named(base.passes, row, label))
@@ -200,19 +189,6 @@ pub spec fn times_at_bases(bases: [Base], row: Str, label: Label) -> Int {
 // A battery wouldn't last there, through a turn, and back.
 pub spec fn is_too_far(home: Point, panel: Panel, battery: Battery) -> Bool {
   2 * distance(home, panel.outline.centre()) + battery.turn.units > battery.range.units
-}
-
-// It goes from the centre of its first panel to that of its last.
-pub spec fn Pass.joins_centres(self, panels: [Panel]) -> Bool {
-  not @panels.is_empty()
-    and (any first in panels { first.name == @panels[0] and first.outline.centre() == @from })
-    and any last in panels {
-      last.name == @panels[@panels.size - 1] and last.outline.centre() == @to
-    }
-}
-
-pub spec fn Pass.keeps_clear(self, covered: [Quad]) -> Bool {
-  @panels.size < 2 or every outline in covered { not outline.is_crossed(@from, @to) }
 }
 
 // The passes that it had earlier are unchanged, and still come first.

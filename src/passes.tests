@@ -72,7 +72,7 @@ test "a pass stays in one row" {
   expect add_row(edit bases, "A", [panel("1", 0, 0), panel("2", 1, 0)], [], battery) == []
   expect add_row(edit bases, "B", [panel("1", 2, 0)], [], battery) == []
   expect bases[0].passes == [
-    Pass { row: "A", panels: ["1", "2"], from: Point { x: 0.5, y: 1 }, to: Point { x: 1.5, y: 1 } },
-    Pass { row: "B", panels: ["1"], from: Point { x: 2.5, y: 1 }, to: Point { x: 2.5, y: 1 } },
+    Line { row: "A", panels: ["1", "2"], from: Point { x: 0.5, y: 1 }, to: Point { x: 1.5, y: 1 } },
+    Line { row: "B", panels: ["1"], from: Point { x: 2.5, y: 1 }, to: Point { x: 2.5, y: 1 } },
   ]
 }

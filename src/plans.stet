@@ -4,21 +4,14 @@ import server/private_rows { Private }
 import ./access { Viewer }
 import ./coverage { Coverage }
 import ./findings { coverage_of, is_covered, row_named }
-import ./ground { Point }
 import ./layout { Label, Panel, Row }
+import ./lines { Line }
 import ./runs { Span }
 import ./state { State }
 
 part proofs/plans
 
-// `from` and `to` are the centres of the first and last panels.
-pub data RepeatRun is Json { row: Text, panels: List<Label>, from: Point, to: Point }
-
-pub data RepeatPlan is Json {
-  covered_count: Int = 0,
-  missed_count: Int = 0,
-  runs: List<RepeatRun> = [],
-}
+pub data RepeatPlan is Json { covered_count: Int = 0, missed_count: Int = 0, runs: List<Line> = [] }
 
 pub fn for_survey(state: State, viewer: Viewer, survey_id: Str) -> RepeatPlan {
   claim succeeds == (state.surveys.row((viewer.site_id(), survey_id)) is not none)
@@ -28,7 +21,7 @@ pub fn for_survey(state: State, viewer: Viewer, survey_id: Str) -> RepeatPlan {
     every name: Text {
       if row_named(state, viewer, name) is some(row) and row.has_unique_names() {
         every panel in row.panels {
-          times_named(result.runs, name, panel.name)
+          count_naming(result.runs, name, panel.name)
             == if is_covered(state, viewer, survey_id, panel.outline) { 0 } else { 1 }
         }
       }
@@ -49,7 +42,7 @@ pub fn for_survey(state: State, viewer: Viewer, survey_id: Str) -> RepeatPlan {
   // Every run is in one of the site's rows, and goes on until its line would be blocked.
   claim if coverage_of(state, viewer, survey_id) returns coverage {
     succeeds and every run in result.runs {
-      row_named(state, viewer, run.row) is some(row) and run.is_run_in(row, coverage)
+      row_named(state, viewer, run.row) is some(row) and is_run_in(run, row, coverage)
     }
   }
 
@@ -66,7 +59,7 @@ pub fn for_survey(state: State, viewer: Viewer, survey_id: Str) -> RepeatPlan {
   for entry in state.rows.all().under(viewer.site_id()) {
     invariant every key: (Text, Text) { identical(left.get(key), _rest.rows_left().get(key)) }
     invariant every run in plan.runs {
-      row_named(state, viewer, run.row) is some(row) and run.is_run_in(row, coverage)
+      row_named(state, viewer, run.row) is some(row) and is_run_in(run, row, coverage)
     }
 
     invariant every run in plan.runs { not left.has((viewer.site_id(), run.row)) }
@@ -97,7 +90,7 @@ pub fn for_survey(state: State, viewer: Viewer, survey_id: Str) -> RepeatPlan {
   // Every row has been counted.
   prove left.entry_list().is_empty()
   prove every run in plan.runs {
-    row_named(state, viewer, run.row) is some(row) and run.keeps_clear(row, coverage)
+    row_named(state, viewer, run.row) is some(row) and run.keeps_clear(coverage.covered_in(row))
   } by {
     if row_named(state, viewer, run.row) is some(row) { line_is_clear(run, row, coverage) }
   }
@@ -105,8 +98,8 @@ pub fn for_survey(state: State, viewer: Viewer, survey_id: Str) -> RepeatPlan {
   plan
 }
 
-fn runs_in(name: Str, row: Row, coverage: Coverage) -> List<RepeatRun> {
-  claim every run in result { run.row == name and run.is_run_in(row, coverage) }
+fn runs_in(name: Str, row: Row, coverage: Coverage) -> List<Line> {
+  claim every run in result { run.row == name and is_run_in(run, row, coverage) }
   claim names_each_missed_panel(result, name, row, coverage)
   claim result.sum(run => run.panels.size) == count_in(row, coverage, false)
 
@@ -114,19 +107,19 @@ fn runs_in(name: Str, row: Row, coverage: Coverage) -> List<RepeatRun> {
   spans = runs.along(missed, covered)
   repeats = spans.map(span => repeat_run(name, missed, span))
   prove every i in 0..spans.size {
-    repeats[i].row == name and repeats[i].follows(spans[i], missed)
+    repeats[i].row == name and follows(repeats[i], spans[i], missed)
   }
 
   proof each_missed_panel_is_named_once(repeats, spans, name, row, coverage)
   repeats
 }
 
-fn repeat_run(name: Str, missed: [Panel], span: Span) -> RepeatRun {
+fn repeat_run(name: Str, missed: [Panel], span: Span) -> Line {
   require span.start < span.end <= missed.size
-  claim result.row == name and result.follows(span, missed)
+  claim result.row == name and follows(result, span, missed)
 
   panels = missed[span.start..span.end]
-  RepeatRun {
+  Line {
     row: name,
     panels: panels.map(panel => panel.name),
     from: panels[0].outline.centre(),
@@ -136,44 +129,31 @@ fn repeat_run(name: Str, missed: [Panel], span: Span) -> RepeatRun {
 
 // ## The terms that the claims use
 
-spec fn times_named(repeats: [RepeatRun], row_name: Str, panel_name: Label) -> Int {
+spec fn count_naming(repeats: [Line], row_name: Str, panel_name: Label) -> Int {
   repeats.count(run => run.row == row_name and run.panels.has(panel_name))
 }
 
-spec fn names_each_missed_panel(
-  repeats: [RepeatRun],
-  name: Str,
-  row: Row,
-  coverage: Coverage,
-) -> Bool {
+spec fn names_each_missed_panel(repeats: [Line], name: Str, row: Row, coverage: Coverage) -> Bool {
   opaque
   not row.has_unique_names() or every panel in row.panels {
-    times_named(repeats, name, panel.name) == if coverage.covers(panel.outline) { 0 } else { 1 }
+    count_naming(repeats, name, panel.name) == if coverage.covers(panel.outline) { 0 } else { 1 }
   }
 }
 
-spec fn RepeatRun.is_run_in(self, row: Row, coverage: Coverage) -> Bool {
+spec fn is_run_in(run: Line, row: Row, coverage: Coverage) -> Bool {
   any span: Span {
     span.goes_until_blocked(coverage.missed_in(row), coverage.covered_in(row))
-      and @follows(span, coverage.missed_in(row))
-  }
-}
-
-spec fn RepeatRun.keeps_clear(self, row: Row, coverage: Coverage) -> Bool {
-  every panel in row.panels {
-    if @panels.size >= 2 and coverage.covers(panel.outline) {
-      not panel.outline.is_crossed(@from, @to)
-    }
+      and follows(run, span, coverage.missed_in(row))
   }
 }
 
 // It names the span's panels in order, and goes from the centre of the first to that of the last.
-spec fn RepeatRun.follows(self, span: Span, missed: [Panel]) -> Bool {
+spec fn follows(run: Line, span: Span, missed: [Panel]) -> Bool {
   span.start < span.end <= missed.size
-    and @panels.size == span.end - span.start
-    and (every i in 0..@panels.size { @panels[i] == missed[span.start + i].name })
-    and @from == missed[span.start].outline.centre()
-    and @to == missed[span.end - 1].outline.centre()
+    and run.panels.size == span.end - span.start
+    and (every i in 0..run.panels.size { run.panels[i] == missed[span.start + i].name })
+    and run.from == missed[span.start].outline.centre()
+    and run.to == missed[span.end - 1].outline.centre()
 }
 
 spec fn rows_of(state: State, viewer: Viewer) -> SpecMap<(Text, Text), Private<Row>> {

@@ -1,6 +1,7 @@
 // The repeat plans that the server sends.
 import tasks
 import server/scenarios { TestClient }
+import ./ground { Point }
 import ./layout { Panel }
 import ./shapes { rectangle, turned }
 import ./steps { Farm, add_site, add_survey, area, cover, hire, put_row, upload, with_server }
@@ -71,7 +72,7 @@ test "a plan that's read while two pilots upload shows each picture wholly or no
 // ## Rows of different shapes
 
 // Each panel that isn't missed gets a sharp picture with exactly its corners.
-fn expect_plan(rows: [(Str, List<Panel>)], missed: [Text], expected: [RepeatRun]) {
+fn expect_plan(rows: [(Str, List<Panel>)], missed: [Text], expected: [Line]) {
   with_server(() => {
     Farm { ann, survey, .. } = Farm(rows)
     for (_, panels) in rows {
@@ -85,8 +86,8 @@ fn expect_plan(rows: [(Str, List<Panel>)], missed: [Text], expected: [RepeatRun]
   })
 }
 
-fn run_in_a(panels: [Text], from: Point, to: Point) -> RepeatRun {
-  RepeatRun { row: "A", panels: panels.map(name => Label(name)), from, to }
+fn run_in_a(panels: [Text], from: Point, to: Point) -> Line {
+  Line { row: "A", panels: panels.map(name => Label(name)), from, to }
 }
 
 fn lower(k: Int) -> Panel { Panel { name: "L{k}", outline: rectangle(k - 1, 0, k, 2) } }

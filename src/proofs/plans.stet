@@ -2,28 +2,23 @@
 part of plans
 
 // A run's line is the last one that was found to be clear, as its panels were added.
-proof fn line_is_clear(run: RepeatRun, row: Row, coverage: Coverage) {
-  require run.is_run_in(row, coverage)
-  claim run.keeps_clear(row, coverage)
-
-  prove every panel in row.panels {
-    if coverage.covers(panel.outline) { coverage.covered_in(row).has(panel.outline) }
-  }
+proof fn line_is_clear(run: Line, row: Row, coverage: Coverage) {
+  require is_run_in(run, row, coverage)
+  claim run.keeps_clear(coverage.covered_in(row))
 
   spec missed = coverage.missed_in(row)
   prove every span: Span {
-    if span.goes_until_blocked(missed, coverage.covered_in(row))
-        and run.follows(span, missed)
-        and run.panels.size >= 2 {
-      every outline in coverage.covered_in(row) { not outline.is_crossed(run.from, run.to) }
+    if span.goes_until_blocked(missed, coverage.covered_in(row)) and follows(run, span, missed) {
+      run.keeps_clear(coverage.covered_in(row))
     }
   } by {
-    prove not runs.is_blocked(missed[span.start], missed[span.end - 1], coverage.covered_in(row))
+    prove run.panels.size < 2
+      or not runs.is_blocked(missed[span.start], missed[span.end - 1], coverage.covered_in(row))
   }
 }
 
 proof fn each_missed_panel_is_named_once(
-  repeats: [RepeatRun],
+  repeats: [Line],
   spans: [Span],
   name: Str,
   row: Row,
@@ -33,7 +28,7 @@ proof fn each_missed_panel_is_named_once(
 
   require repeats.size == spans.size
   require every i in 0..spans.size {
-    repeats[i].row == name and repeats[i].follows(spans[i], missed)
+    repeats[i].row == name and follows(repeats[i], spans[i], missed)
   }
 
   require every at in 0..missed.size { spans.count(span => span.includes(at)) == 1 }
@@ -41,7 +36,7 @@ proof fn each_missed_panel_is_named_once(
   claim names_each_missed_panel(repeats, name, row, coverage)
 
   if row.has_unique_names() {
-    prove every at in 0..missed.size { times_named(repeats, name, missed[at].name) == 1 } by {
+    prove every at in 0..missed.size { count_naming(repeats, name, missed[at].name) == 1 } by {
       names_stand_for_positions(repeats, spans, name, missed, at)
     }
 
@@ -57,7 +52,7 @@ proof fn each_missed_panel_is_named_once(
 
 // The runs that name a missed panel are the ones that include its position.
 proof fn names_stand_for_positions(
-  repeats: [RepeatRun],
+  repeats: [Line],
   spans: [Span],
   name: Str,
   missed: [Panel],
@@ -66,10 +61,10 @@ proof fn names_stand_for_positions(
   require missed.all_distinct(panel => panel.name), 0 <= at < missed.size
   require repeats.size == spans.size
   require every i in 0..spans.size {
-    repeats[i].row == name and repeats[i].follows(spans[i], missed)
+    repeats[i].row == name and follows(repeats[i], spans[i], missed)
   }
 
-  claim times_named(repeats, name, missed[at].name) == spans.count(span => span.includes(at))
+  claim count_naming(repeats, name, missed[at].name) == spans.count(span => span.includes(at))
 
   if not spans.is_empty() {
     spec last = spans.size - 1
@@ -80,12 +75,7 @@ proof fn names_stand_for_positions(
 }
 
 // Adding one row's runs settles that row, and makes no difference to any other.
-proof fn rows_are_named_apart(
-  earlier: [RepeatRun],
-  added: [RepeatRun],
-  added_name: Str,
-  coverage: Coverage,
-) {
+proof fn rows_are_named_apart(earlier: [Line], added: [Line], added_name: Str, coverage: Coverage) {
   require every run in earlier { run.row != added_name }
   require every run in added { run.row == added_name }
   claim every name: Text, row: Row {
@@ -98,11 +88,11 @@ proof fn rows_are_named_apart(
   }
 
   prove every name: Text, label: Label {
-    times_named(earlier + added, name, label)
+    count_naming(earlier + added, name, label)
       == if name == added_name {
-        times_named(added, name, label)
+        count_naming(added, name, label)
       } else {
-        times_named(earlier, name, label)
+        count_naming(earlier, name, label)
       }
   }
 }
