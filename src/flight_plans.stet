@@ -8,7 +8,9 @@ import ./flights { Flight, times_flown }
 import ./ground { Metres, Point }
 import ./layout { Label, Row }
 import ./lines { Line }
-import ./passes { Base, Battery, is_too_far, times_at_bases }
+import ./passes {
+  Base, Battery, Grouping, are_same_points, are_too_far, is_too_far, times_at_bases,
+}
 import ./state { State }
 
 part proofs/flight_plans
@@ -151,10 +153,6 @@ fn share_out(
       is_out_of_reach(state, viewer, group, old bases, battery)
     }
 
-    invariant every base in bases {
-      every pass in base.passes { not _rest.rows_left().has((viewer.site_id(), pass.row)) }
-    }
-
     invariant every name: Text, label: Label {
       if row_named(state, viewer, name) is some(row) {
         times_shared(bases, out_of_range, name, label)
@@ -169,58 +167,26 @@ fn share_out(
     (_, row_name) = entry.key()
     stored_row = viewer.open(entry.value())
     prove identical(row_named(state, viewer, row_name), some(stored_row))
-    missed_count += share_row(
-      row_name,
-      stored_row,
-      coverage,
-      edit bases,
-      edit out_of_range,
-      battery,
-    )
+    (missed, covered) = coverage.sort_out(stored_row)
+    Grouping { assignments, out_of_range: panels } =
+      passes.group_row(bases, row_name, missed, covered, battery)
+    prove are_too_far(panels, missed, old bases, battery)
+    prove is_out_of_reach(state, viewer, PanelsInRow { row: row_name, panels }, old bases, battery)
+    spec this_row = row_name
+    spec earlier_bases = bases
+    spec earlier_groups = out_of_range
+    passes.hand_out(assignments, edit bases)
+    if not panels.is_empty() { out_of_range.push(PanelsInRow { row: row_name, panels }) }
+    prove every name: Text, label: Label {
+      times_shared(bases, out_of_range, name, label)
+        == times_shared(earlier_bases, earlier_groups, name, label)
+          + if name == this_row { times_missed(stored_row, coverage, label) } else { 0 }
+    }
+
+    missed_count += missed.size
   }
 
   (missed_count, out_of_range)
-}
-
-// Returns how many of the row's panels were missed.
-fn share_row(
-  name: Str,
-  row: Row,
-  coverage: Coverage,
-  edit bases: [Base],
-  edit out_of_range: List<PanelsInRow>,
-  battery: Battery,
-) -> Int {
-  require not bases.is_empty()
-  proved require every base in bases {
-    every pass in base.passes { pass.row != name }
-  }
-
-  claim bases.size == (old bases).size and every i in 0..bases.size {
-    bases[i].has_grown_from(
-      (old bases)[i],
-      name,
-      coverage.missed_in(row),
-      coverage.covered_in(row),
-      battery,
-    )
-  }
-
-  claim every group in out_of_range {
-    (old out_of_range).has(group)
-      or (group.row == name and are_too_far(group.panels, row, old bases, battery))
-  }
-
-  claim every other: Text, label: Label {
-    times_shared(bases, out_of_range, other, label)
-      == times_shared(old bases, old out_of_range, other, label)
-        + if other == name { times_missed(row, coverage, label) } else { 0 }
-  }
-
-  (missed, covered) = coverage.sort_out(row)
-  panels = passes.add_row(edit bases, name, missed, covered, battery)
-  if not panels.is_empty() { out_of_range.push(PanelsInRow { row: name, panels }) }
-  missed.size
 }
 
 fn fly_all(bases: [Base], battery: Battery) -> List<Flight> {
@@ -259,12 +225,6 @@ spec fn times_missed(row: Row, coverage: Coverage, label: Label) -> Int {
   coverage.missed_in(row).count(panel => panel.name == label)
 }
 
-spec fn are_same_points(bases: [Base], earlier: [Base]) -> Bool {
-  bases.size == earlier.size and every i in 0..bases.size {
-    bases[i].name == earlier[i].name and bases[i].place == earlier[i].place
-  }
-}
-
 // It's in one of the site's rows, between missed panels and clear of the covered ones.
 spec fn is_good(state: State, viewer: Viewer, coverage: Coverage, pass: Line) -> Bool {
   row_named(state, viewer, pass.row) is some(row)
@@ -287,14 +247,6 @@ spec fn have_good_passes(
   }
 }
 
-spec fn are_too_far(labels: [Label], row: Row, bases: [Base], battery: Battery) -> Bool {
-  every label in labels {
-    any panel in row.panels {
-      panel.name == label and every base in bases { is_too_far(base.place, panel, battery) }
-    }
-  }
-}
-
 spec fn is_out_of_reach(
   state: State,
   viewer: Viewer,
@@ -303,5 +255,5 @@ spec fn is_out_of_reach(
   battery: Battery,
 ) -> Bool {
   row_named(state, viewer, group.row) is some(row)
-    and are_too_far(group.panels, row, bases, battery)
+    and are_too_far(group.panels, row.panels, bases, battery)
 }

@@ -16,131 +16,81 @@ pub data Battery { range: Range, turn: Turn = 0 }
 // A launch point, and the passes that are to be flown from it.
 pub data Base { name: Text, place: Point, passes: List<Line> = [] }
 
+// `base` is the position of the one that's to fly the pass.
+pub data Assignment { base: Size, pass: Line }
+
+// What becomes of one row's missed panels.
+pub data Grouping { assignments: List<Assignment>, out_of_range: List<Label> }
+
 // `missed` and `covered` are the panels of one row, in its order. Each missed one goes in a pass of
-// the nearest base, or else is out of range. Returns the names of those that are.
-pub fn add_row(
-  edit bases: [Base],
+// the nearest base, or else is out of range.
+pub fn group_row(
+  bases: [Base],
   row: Str,
   missed: [Panel],
   covered: [Quad],
   battery: Battery,
-) -> List<Label> {
+) -> Grouping {
   require not bases.is_empty()
-  proved require every base in bases {
-    every pass in base.passes { pass.row != row }
-  }
+  claim result.is_right(bases, row, missed, covered, battery)
 
-  claim bases.size == (old bases).size and every i in 0..bases.size {
-    bases[i].has_grown_from((old bases)[i], row, missed, covered, battery)
-  }
-
-  // Each missed panel is named once more than it was, and nothing else is.
-  claim every label: Label {
-    times_at_bases(bases, row, label) + result.count_of(label)
-      == times_at_bases(old bases, row, label) + missed.count(panel => panel.name == label)
-  }
-
-  claim every other: Text, label: Label {
-    other == row or times_at_bases(bases, other, label) == times_at_bases(old bases, other, label)
-  }
-
-  // No panel is given up that any of the bases could reach.
-  claim every label in result {
-    any panel in missed {
-      panel.name == label and every base in old bases { is_too_far(base.place, panel, battery) }
-    }
-  }
-
+  // A turn only changes the row's passes if it makes one of them too long to fly. Counting it from
+  // the start could split one that fits, since a trip can get shorter as its pass grows.
   if battery.turn > 0 {
-    // A turn only changes the row's passes if it makes one of them too long to fly. Counting it
-    // from the start could split one that fits, since a trip can get shorter as its pass grows.
-    counts: List<Size> = bases.map(base => base.passes.size)
-    out_of_range = group_row(edit bases, row, missed, covered, Battery { ..battery, turn: 0 })
-    if new_passes_fit(bases, counts, battery) { return out_of_range }
-
-    for at, count in counts { bases[at].passes.truncate(count) }
-    prove identical(bases, old bases)
+    without_turn = group_in_order(bases, row, missed, covered, Battery { ..battery, turn: 0 })
+    if without_turn.assignments.all(it => it.fits(bases, battery)) { return without_turn }
   }
 
-  group_row(edit bases, row, missed, covered, battery)
+  group_in_order(bases, row, missed, covered, battery)
 }
 
-// `counts` says how many passes each base had before the new ones.
-fn new_passes_fit(bases: [Base], counts: [Size], battery: Battery) -> Bool {
-  require counts.size == bases.size
-  claim if result {
-    every at, base in bases {
-      every i, pass in base.passes {
-        i < counts[at] or fits(base.place, pass.from, pass.to, battery)
-      }
-    }
-  }
-
-  for at, base in bases {
-    for pass in base.passes[counts[at]..] {
-      if not fits(base.place, pass.from, pass.to, battery) { return false }
-    }
-  }
-
-  true
-}
-
-// Adds the row's passes, with a turn counted in every trip. Returns the panels that are out of
-// range.
-fn group_row(
-  edit bases: [Base],
+// Each panel joins its base's latest pass if it can, and otherwise starts one. The
+// battery's turn counts in every trip.
+fn group_in_order(
+  bases: [Base],
   row: Str,
   missed: [Panel],
   covered: [Quad],
   battery: Battery,
-) -> List<Label> {
+) -> Grouping {
   require not bases.is_empty()
-  proved require every base in bases {
-    every pass in base.passes { pass.row != row }
-  }
-
-  claim bases.size == (old bases).size and every i in 0..bases.size {
-    bases[i].has_grown_from((old bases)[i], row, missed, covered, battery)
-      and bases[i].begins_with((old bases)[i])
-  }
-
-  claim every label: Label {
-    times_at_bases(bases, row, label) + result.count_of(label)
-      == times_at_bases(old bases, row, label) + missed.count(panel => panel.name == label)
-  }
-
-  claim every other: Text, label: Label {
-    other == row or times_at_bases(bases, other, label) == times_at_bases(old bases, other, label)
-  }
-
-  claim every label in result {
-    any panel in missed {
-      panel.name == label and every base in old bases { is_too_far(base.place, panel, battery) }
-    }
-  }
+  claim result.is_right(bases, row, missed, covered, battery)
 
   obstacles = Obstacles(covered)
-  var out_of_range = List<Label>()
-  for panel in missed {
-    invariant bases.size == (old bases).size and every i in 0..bases.size {
-      bases[i].has_grown_from((old bases)[i], row, missed, covered, battery)
+  var assignments = List<Assignment>(), out_of_range = List<Label>()
+  var latest: List<Size?> = List.filled(bases.size, none)  // where each base's latest pass is
+  for done, panel in missed {
+    invariant latest.size == bases.size and every base, position in latest {
+      position is not some(i) or (i < assignments.size and assignments[i].base == base)
     }
 
+    invariant every it in assignments { it.is_good(bases, row, missed, covered, battery) }
+    invariant names_each_once(assignments, out_of_range, row, missed[..done])
+
     centre = panel.outline.centre()
-    at = nearest(bases, centre)
-    if fits(bases[at].place, centre, centre, battery) {
-      bases[at].add(row, panel, obstacles, battery)
-    } else {
-      prove every base in bases { is_too_far(base.place, panel, battery) } by {
-        ground.nearer_is_no_further(bases[at].place, centre, base.place, centre)
-        ground.is_as_far_both_ways(bases[at].place, centre)
+    base = nearest(bases, centre)
+    home = bases[base].place
+    if not fits(home, centre, centre, battery) {
+      prove every other in bases { is_too_far(other.place, panel, battery) } by {
+        ground.nearer_is_no_further(home, centre, other.place, centre)
+        ground.is_as_far_both_ways(home, centre)
       }
 
       out_of_range.push(panel.name)
+    } else if latest[base] is some(i)
+        and fits(home, assignments[i].pass.from, centre, battery)
+        and not obstacles.block(assignments[i].pass.from, centre) {
+      edit pass = assignments[i].pass
+      pass.panels.push(panel.name)
+      pass.to = centre
+    } else {
+      latest[base] = assignments.size
+      pass = Line { row, panels: [panel.name], from: centre, to: centre }
+      assignments.push(Assignment { base, pass })
     }
   }
 
-  out_of_range
+  Grouping { assignments, out_of_range }
 }
 
 // A tie goes to the first.
@@ -160,27 +110,76 @@ pub fn fits(home: Point, from: Point, to: Point, battery: Battery) -> Bool {
     <= battery.range.units
 }
 
-// The panel joins the latest pass if it can, and otherwise starts one.
-fn Base.add(edit self, row: Str, panel: Panel, obstacles: Obstacles, battery: Battery) {
-  claim every name: Text, label: Label {
-    times_named(@passes, name, label)
-      == times_named(old @passes, name, label) + Int(name == row and label == panel.name)
+fn Assignment.fits(self, bases: [Base], battery: Battery) -> Bool {
+  @base < bases.size and fits(bases[@base].place, @pass.from, @pass.to, battery)
+}
+
+// Gives each pass to its base.
+pub fn hand_out(take assignments: List<Assignment>, edit bases: [Base]) {
+  proved require every assignment in assignments { assignment.base < bases.size }
+  claim are_same_points(bases, old bases)
+  claim every at, base in bases {
+    every pass in base.passes {
+      (old bases)[at].passes.has(pass) or (old assignments).has(Assignment { base: at, pass })
+    }
   }
 
-  centre = panel.outline.centre()
-  if @passes.last() is some(latest)
-      and latest.row == row
-      and fits(@place, latest.from, centre, battery)
-      and not obstacles.block(latest.from, centre) {
-    edit pass = @passes[@passes.size - 1]
-    pass.panels.push(panel.name)
-    pass.to = centre
-  } else {
-    @passes.push(Line { row, panels: [panel.name], from: centre, to: centre })
+  claim every row: Text, label: Label {
+    times_at_bases(bases, row, label)
+      == times_at_bases(old bases, row, label) + times_assigned(old assignments, row, label)
   }
+
+  for assignment in take assignments { bases[assignment.base].passes.push(take assignment.pass) }
 }
 
 // ## The terms that the claims use
+
+pub spec fn Grouping.is_right(
+  self,
+  bases: [Base],
+  row: Str,
+  missed: [Panel],
+  covered: [Quad],
+  battery: Battery,
+) -> Bool {
+  (every it in @assignments { it.is_good(bases, row, missed, covered, battery) })
+    and names_each_once(@assignments, @out_of_range, row, missed)
+    and are_too_far(@out_of_range, missed, bases, battery)
+}
+
+// The pass is in this row, between missed panels and clear of covered ones, and its base can fly
+// it.
+spec fn Assignment.is_good(
+  self,
+  bases: [Base],
+  row: Str,
+  missed: [Panel],
+  covered: [Quad],
+  battery: Battery,
+) -> Bool {
+  @pass.row == row
+    and @pass.joins_centres(missed)
+    and @pass.keeps_clear(covered)
+    and @fits(bases, battery)
+}
+
+// Each missed panel is named once, in a pass or as out of range, and nothing else is.
+spec fn names_each_once(
+  assignments: [Assignment],
+  out_of_range: [Label],
+  row: Str,
+  missed: [Panel],
+) -> Bool {
+  every name: Text, label: Label {
+    times_assigned(assignments, name, label)
+        + (if name == row { out_of_range.count_of(label) } else { 0 })
+      == if name == row { missed.count(panel => panel.name == label) } else { 0 }
+  }
+}
+
+pub spec fn times_assigned(assignments: [Assignment], row: Str, label: Label) -> Int {
+  assignments.sum(it => it.pass.times_naming(row, label))
+}
 
 pub spec fn times_at_bases(bases: [Base], row: Str, label: Label) -> Int {
   bases.sum(base => times_named(base.passes, row, label))
@@ -191,27 +190,17 @@ pub spec fn is_too_far(home: Point, panel: Panel, battery: Battery) -> Bool {
   2 * distance(home, panel.outline.centre()) + battery.turn.units > battery.range.units
 }
 
-// The passes that it had earlier are unchanged, and still come first.
-spec fn Base.begins_with(self, earlier: Base) -> Bool {
-  earlier.passes.size <= @passes.size and every i, pass in earlier.passes { @passes[i] == pass }
+// None of the bases could reach any of these panels.
+pub spec fn are_too_far(labels: [Label], panels: [Panel], bases: [Base], battery: Battery) -> Bool {
+  every label in labels {
+    any panel in panels {
+      panel.name == label and every base in bases { is_too_far(base.place, panel, battery) }
+    }
+  }
 }
 
-// It's the same launch point, and any pass that it has gained is a good one in this row.
-pub spec fn Base.has_grown_from(
-  self,
-  earlier: Base,
-  row: Str,
-  missed: [Panel],
-  covered: [Quad],
-  battery: Battery,
-) -> Bool {
-  @name == earlier.name and @place == earlier.place and every pass in @passes {
-    if pass.row == row {
-      pass.joins_centres(missed)
-        and pass.keeps_clear(covered)
-        and fits(@place, pass.from, pass.to, battery)
-    } else {
-      earlier.passes.has(pass)
-    }
+pub spec fn are_same_points(bases: [Base], earlier: [Base]) -> Bool {
+  bases.size == earlier.size and every i in 0..bases.size {
+    bases[i].name == earlier[i].name and bases[i].place == earlier[i].place
   }
 }

@@ -12,6 +12,19 @@ fn passes_for(pattern: Str, places: [Metres], range: Range, turn: Turn = 0) -> T
   in_brief(bases, out_of_range)
 }
 
+// Groups a row and hands its passes out, as a plan does. Returns the panels that are out of range.
+fn add_row(
+  edit bases: [Base],
+  row: Str,
+  missed: [Panel],
+  covered: [Quad],
+  battery: Battery,
+) -> List<Label> {
+  grouping = group_row(bases, row, missed, covered, battery)
+  hand_out(grouping.assignments, edit bases)
+  grouping.out_of_range
+}
+
 fn in_brief(bases: [Base], out_of_range: [Label]) -> Text {
   by_base = bases.map(base => base.passes.map(pass => pass.panels.join("")).join(" "))
   "{by_base.join("|")}|{out_of_range.join("")}"
