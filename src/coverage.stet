@@ -84,6 +84,8 @@ fn group(footprints: [Quad]) -> Group {
   middle = in_order.size / 2
   (first, second) = (in_order[..middle], in_order[middle..])
   around = Enclosure(footprints)
+
+  // No footprint is lost in the split.
   prove every footprint in footprints { first.has(footprint) or second.has(footprint) }
   prove every footprint in footprints {
     every panel: Quad {

@@ -172,6 +172,8 @@ fn share_out(
       passes.group_row(bases, row_name, missed, covered, battery)
     prove are_too_far(panels, missed, old bases, battery)
     prove is_out_of_reach(state, viewer, PanelsInRow { row: row_name, panels }, old bases, battery)
+
+    // The row adds each of its missed panels once, and nothing to any other row.
     spec this_row = row_name
     spec earlier_bases = bases
     spec earlier_groups = out_of_range

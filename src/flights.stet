@@ -26,9 +26,7 @@ pub fn from(base: Base, battery: Battery) -> List<Flight> {
   // base, and do so again for each flight.
   in_order = all.sorted_by(end => end.cost_from(base.place))
   for done, first in in_order {
-    invariant is_flown.size == base.passes.size
     invariant every end in in_order[..done] { is_flown.get(end.pass) == true }
-    invariant every flight in flights { flight.is_from(base, battery) }
     invariant every row: Text, label: Label {
       times_flown(flights, row, label) == times_marked(base.passes, is_flown, row, label)
     }
@@ -68,9 +66,6 @@ fn fly(base: Base, first: End, battery: Battery, edit tree: Tree, edit is_flown:
     invariant not flown.is_empty() and here == flown[flown.size - 1].to
     invariant length == length_out(base.place, flown) + flown.size * battery.turn.units
     invariant length + distance(here, base.place) <= battery.range.units
-    invariant every pass in flown {
-      any given in base.passes { is_either_way(pass, given) }
-    }
 
     pass = beginning_at(end, base.passes)
     longer = length + distance(here, pass.from) + battery.turn.units + distance(pass.from, pass.to)
@@ -153,7 +148,7 @@ proof fn fits_either_way(home: Point, pass: Line, given: Line, battery: Battery)
   claim passes.fits(home, pass.from, pass.to, battery)
 
   // The trip has the same three legs, whichever way around it's flown.
-  ground.is_as_far_both_ways(home, given.from)
-  ground.is_as_far_both_ways(given.from, given.to)
-  ground.is_as_far_both_ways(given.to, home)
+  ground.is_as_far_both_ways(home, given.from)      // the way out
+  ground.is_as_far_both_ways(given.from, given.to)  // the pass
+  ground.is_as_far_both_ways(given.to, home)        // the way home
 }

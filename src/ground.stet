@@ -231,6 +231,7 @@ pub proof fn nothing_inside_reaches_further(outer: Quad, start: Point, end: Poin
   prove every point: Point {
     if outer.has(point) { side(start, end, point) >= outer.clearance(start, end) }
   } by {
+    // The point is an average of the picture's corners.
     weights_fit(outer, point)
     average_is_as_far_left(start, end, point, outer, weights_for(outer, point))
   }

@@ -43,6 +43,7 @@ pub proof fn is_as_good_either_way(line: Line, given: Line, panels: [Panel], cov
   require is_either_way(line, given), given.joins_centres(panels), given.keeps_clear(covered)
   claim line.joins_centres(panels) and line.keeps_clear(covered)
 
+  // A line crosses the same panels whichever way it's flown.
   prove every outline in covered {
     outline.is_crossed(given.from, given.to) == outline.is_crossed(given.to, given.from)
   } by {

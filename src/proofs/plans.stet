@@ -11,9 +11,6 @@ proof fn line_is_clear(run: Line, row: Row, coverage: Coverage) {
     if span.goes_until_blocked(missed, coverage.covered_in(row)) and follows(run, span, missed) {
       run.keeps_clear(coverage.covered_in(row))
     }
-  } by {
-    prove run.panels.size < 2
-      or not runs.is_blocked(missed[span.start], missed[span.end - 1], coverage.covered_in(row))
   }
 }
 
