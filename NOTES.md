@@ -36,7 +36,6 @@ Layouts and pictures:
 - A row's panels are put in order by their centres, whatever order they were sent in: from west to east, or from south to north if the row is longer that way. Runs go in that direction, and rows are in the order of their names as text, so "10" comes before "2".
 - A site's layout and launch points apply to all of its surveys, so correcting a misplaced row corrects every survey. A row that was built later shows as missed in the earlier ones.
 - Corners that are too far apart are refused for that, even if their shape isn't convex either.
-- The manager sets the sharpness that each survey needs, on whatever scale the pilots use. Higher is sharper, and a score that equals the minimum is enough.
 
 Plans:
 
