@@ -165,7 +165,8 @@ test "a PNG is known by its first bytes, even if it's sent as a JPEG" with scena
     Farm { ann, survey, .. } = Farm()
     signature: List<u8> = [0x89, 0x50, 0x4e, 0x47, 0x0d, 0x0a, 0x1a, 0x0a]
     png = concat([signature, "a picture of panels"])
-    for sender in [ann, ann.with_header("content-type", "image/jpeg")] {
+    for media_type in ["", "image/jpeg"] {  // An empty one leaves the header out.
+      sender = ann.with_header("content-type", media_type)
       saved = sender.call_with_bytes("POST", upload_path(survey), png)
       expect saved.status() == 201
       image = ann.get(saved.text_at("image"))
