@@ -3,7 +3,7 @@
 import sim { FaultKind }
 import tasks
 import server/scenarios { Reply, TestClient, power_loss, start, wait }
-import ./steps { Farm, add_site, add_survey, area, jpeg, sign_up, upload, with_server }
+import ./steps { Farm, area, jpeg, upload, with_server }
 
 fn upload_once(pilot: TestClient, survey: Str, i: Int) -> Reply {
   upload(pilot.with_header("idempotency-key", "key-{i}"), survey, area(0, 0, 9, 9), 80, "{i}")

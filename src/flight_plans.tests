@@ -1,12 +1,10 @@
 // The flights that the server sends.
 import tasks
-import server/scenarios { TestClient, anonymous, kill, start }
+import server/scenarios { anonymous, kill, start }
 import ./ground { Point }
 import ./layout { Panel }
 import ./shapes { panel, point, rectangle, rectangle_around }
-import ./steps {
-  Farm, add_site, add_survey, cover, hire, put_launch_point, put_panels, sign_up, with_server,
-}
+import ./steps { Farm, add_site, add_survey, cover, hire, put_launch_point, sign_up, with_server }
 import ./plans
 
 // The plan in brief, as in "3 missed, 20.000 m; West 20.000 A:1,2; out B:1".

@@ -44,8 +44,8 @@ pub fn group_row(
   group_in_order(bases, row, missed, covered, battery)
 }
 
-// Each panel joins its base's latest pass if it can, and otherwise starts one. The
-// battery's turn counts in every trip.
+// Each panel joins its base's latest pass if it can, and otherwise starts one. The battery's turn
+// counts in every trip.
 fn group_in_order(
   bases: [Base],
   row: Str,
@@ -110,6 +110,7 @@ pub fn fits(home: Point, from: Point, to: Point, battery: Battery) -> Bool {
     <= battery.range.units
 }
 
+// The claims use this too, and they need it to say that the base is one of these.
 fn Assignment.fits(self, bases: [Base], battery: Battery) -> Bool {
   @base < bases.size and fits(bases[@base].place, @pass.from, @pass.to, battery)
 }
