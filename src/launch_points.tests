@@ -69,7 +69,9 @@ test "the crew can list the launch points, and only managers change them" with s
 
 test "a site keeps 100 launch points, even if two managers add the last at once" with scenarios {
   with_server(() => {
-    Farm { ann, site, .. } = Farm()
+    // There's no survey, since the longer the set-up is, the fewer orders the race is tried in.
+    ann = sign_up("ann")
+    site = add_site(ann)
     bo = hire(ann, site, "bo", "manager")
     for i in 0..99 {
       expect put_launch_point(ann, site, "{i}", point(i, 0)).status() == 200
